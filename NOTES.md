@@ -1,0 +1,20 @@
+# Notes
+
+## Open questions
+- The spec's pleats show "tiny workers laying clot, soft callus and new bone". That could mean one
+  job for each stage of the recovery, or all three every week. Every pleat shows all three, and the
+  clot gives way to callus and then to bone as the weeks pass.
+- The spec doesn't say how "fell off a ladder" becomes "Avoid ladders". The command guesses, in
+  English only, and prints its guess. `--avoid` overrules it.
+- "Any length of recovery" is taken as any whole number of weeks from 1. It stops at a billion, only
+  so that no length can overflow.
+
+## What must always hold
+1. At the last fold, and no sooner, the teeth of the break meet exactly, for any seed and any length
+   of recovery. The tab then reaches from one slit to the other.
+2. Each fold hides all of its own week, and nothing of any other.
+3. After the last fold the scraps of lettering join up in order, with nothing missing or repeated.
+4. I can build it with scissors alone: every piece fits on its sheet, every tab has a slit, and no
+   joint gets in the way of a fold.
+5. I can tell a cut from a fold, and one kind of fold from the other, on a black-and-white printer.
+6. The same command makes the same leg, so I can print a lost sheet again.

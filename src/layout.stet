@@ -1,0 +1,73 @@
+// Where everything lies along the leg while it's still flat. Lengths are whole tenths of a
+// millimeter, so that "exactly" means exactly. x runs from the thigh to the foot.
+//
+//   knee, upper bone | scrap | week 1 | scrap | week 2 | … | last week | scrap | ankle
+//
+// A week is a Z-shaped pleat. It has a valley fold in its middle and a mountain fold at its end,
+// and folding it lays the mountain on the week's start. The scraps of lettering lie between the
+// pleats, so they're all that is left of the gap at the end.
+
+// The upper limit is only there so that no length can overflow.
+pub type Weeks = Int where 1 <= it <= 1_000_000_000, "must be from 1 to a billion"
+
+pub const strip_height = 880
+
+// The middle of the upper bone's broken edge, which is also where the lettering begins.
+pub const break_x = 1900
+
+// Every number of scraps from 2 to `max_scraps` divides this.
+pub const lettering_width = 840
+
+// Narrower scraps would be spoiled by a slightly careless fold.
+const max_scraps = 8
+
+// A pleat's depth is half of its length. The last one is deeper, because the lower bone is cut out
+// of it, to reach over the scraps.
+const week_depth = 480
+const last_week_depth = 900
+
+pub data Layout { weeks: Weeks }
+
+pub data Pleat { start: Int, valley: Int, mountain: Int }
+
+// The part of the lettering from `from` to `to`, which is printed at `x`. It may be empty.
+pub data Scrap { x: Int, from: Int, to: Int }
+
+pub fn Scrap.width(self) -> Int { @to - @from }
+
+fn Layout.scrap_count(self) -> Int { min(@weeks + 1, max_scraps) }
+
+// How much of the lettering lies on the knee's side of this week. The scraps are spread evenly over
+// the recovery, with one before the first week, one before the last, and one after it.
+fn Layout.lettering_before(self, week: Int) -> Int {
+  require 1 <= week <= @weeks
+
+  between_weeks = if week == 1 { 0 } else { (week - 1) * (@scrap_count() - 2) / (@weeks - 1) }
+  (1 + between_weeks) * (lettering_width / @scrap_count())
+}
+
+pub fn Layout.pleat(self, week: Int) -> Pleat {
+  require 1 <= week <= @weeks
+
+  start = break_x + @lettering_before(week) + (week - 1) * 2 * week_depth
+  depth = if week == @weeks { last_week_depth } else { week_depth }
+  Pleat { start, valley: start + depth, mountain: start + 2 * depth }
+}
+
+// The scrap that follows this week. Week 0 stands for the knee.
+pub fn Layout.scrap_after(self, week: Int) -> Scrap {
+  require 0 <= week <= @weeks
+
+  Scrap {
+    x: if week == 0 { break_x } else { @pleat(week).mountain },
+    from: if week == 0 { 0 } else { @lettering_before(week) },
+    to: if week == @weeks { lettering_width } else { @lettering_before(week + 1) },
+  }
+}
+
+// How much shorter the leg is once this many weeks are folded.
+pub fn Layout.folded_length(self, folds: Int) -> Int {
+  require 0 <= folds <= @weeks
+
+  folds * 2 * week_depth + if folds == @weeks { 2 * (last_week_depth - week_depth) } else { 0 }
+}

@@ -13,7 +13,7 @@ pub type Weeks = Int where 1 <= it <= 1_000_000_000, "must be from 1 to a billio
 pub const strip_height = 880
 
 // The middle of the upper bone's broken edge, which is also where the lettering begins.
-pub const break_x = 1900
+pub const break_x = 1800
 
 // Every number of scraps from 2 to `max_scraps` divides this.
 pub const lettering_width = 840

@@ -1,8 +1,8 @@
 test "a single week has half of the lettering on each side" {
   leg = Layout { weeks: 1 }
-  expect leg.scrap_after(0) == Scrap { x: 1900, from: 0, to: 420 }
-  expect leg.pleat(1) == Pleat { start: 2320, valley: 3220, mountain: 4120 }
-  expect leg.scrap_after(1) == Scrap { x: 4120, from: 420, to: 840 }
+  expect leg.scrap_after(0) == Scrap { x: 1800, from: 0, to: 420 }
+  expect leg.pleat(1) == Pleat { start: 2220, valley: 3120, mountain: 4020 }
+  expect leg.scrap_after(1) == Scrap { x: 4020, from: 420, to: 840 }
 }
 
 test "a long recovery has eight equal scraps, and one of them is just before the last week" {

@@ -1,0 +1,185 @@
+// Divides the leg into strips that fit on a sheet, and says where each is cut and folded.
+//
+// A strip ends in an eared tab, which goes through a slit in the next. The slit's strip begins with
+// a blank lap that lies behind its neighbor, so the two pictures meet exactly at the slit.
+import ./drawing { Point }
+import ./folding
+import ./fracture { Fracture, bone_bottom, bone_top, lower_break_x, slit_distance }
+import ./layout { Layout, break_x, strip_height }
+
+pub const lap_length = 100
+pub const tab_length = 120
+
+// A joint lies this far inside a week, where it's clear of the folds. Nothing to be read is drawn
+// in that margin.
+pub const week_margin = 120
+
+// From the last mountain to the foot's joint. It's more than the widest scrap.
+pub const ankle_length = 460
+
+const joint_top = 240
+const joint_bottom = 640
+
+// The ends of the slits for the locking tab. They're off center, so most of the teeth still show.
+pub const lock_top = 270
+pub const lock_bottom = 370
+
+// A tab's neck is this much short of each end of its slit.
+pub const neck_clearance = 3
+
+const catch_size = 60
+
+pub type LineKind = cut | valley | mountain
+pub data Line { kind: LineKind, points: List<Point> }
+
+// The part of the leg from `from` to `to`. It has the creases of the weeks from `first_week` up to,
+// but not including, `next_week`. The knee's strip has the number 0, and no creases.
+pub data Strip { number: Int, from: Int, to: Int, first_week: Int, next_week: Int }
+
+// The knee, then the weeks in twos, and then the last week by itself. The foot isn't a strip.
+pub fn strip_count(leg: Layout) -> Int { leg.weeks / 2 + 2 }
+
+fn first_week_of(leg: Layout, number: Int) -> Int {
+  require 0 <= number <= strip_count(leg)
+
+  if number == strip_count(leg) { leg.weeks + 1 } else { (2 * number - 1).clamp(0, leg.weeks) }
+}
+
+pub fn foot_x(leg: Layout) -> Int { leg.pleat(leg.weeks).mountain + ankle_length }
+
+fn joint_x(leg: Layout, week: Int) -> Int {
+  require 0 <= week <= leg.weeks + 1
+
+  if week == 0 { return 0 }
+  if week > leg.weeks { foot_x(leg) } else { leg.pleat(week).start + week_margin }
+}
+
+pub fn Strip.new(leg: Layout, number: Int) -> Strip {
+  require 0 <= number < strip_count(leg)
+
+  first_week = first_week_of(leg, number)
+  next_week = first_week_of(leg, number + 1)
+  Strip {
+    number,
+    from: joint_x(leg, first_week),
+    to: joint_x(leg, next_week),
+    first_week,
+    next_week,
+  }
+}
+
+// With its lap and its tab, no strip is longer than 26 cm.
+pub proof fn strips_fit(leg: Layout, number: Int) {
+  require 0 <= number < strip_count(leg)
+
+  spec strip = Strip(leg, number)
+  claim strip.from < strip.to
+  claim lap_length + strip.to - strip.from + tab_length <= 2600
+}
+
+// The strips make up the whole leg, with each week's creases on just one of them.
+pub proof fn strips_follow_on(leg: Layout, number: Int) {
+  require 1 <= number < strip_count(leg)
+
+  spec (before, after) = (Strip(leg, number - 1), Strip(leg, number))
+  claim before.to == after.from and before.next_week == after.first_week
+  claim Strip(leg, 0).from == 0 and Strip(leg, 0).next_week == 1
+  claim if number == strip_count(leg) - 1 {
+    after.to == foot_x(leg) and after.next_week == leg.weeks + 1
+  }
+}
+
+// No crease of any week runs through the lap, the slit or the tab of any joint.
+pub proof fn joints_are_never_folded(leg: Layout, number: Int, week: Int) {
+  require 0 <= number < strip_count(leg), 1 <= week <= leg.weeks
+
+  spec strip = Strip(leg, number)
+  spec pleat = leg.pleat(week)
+  claim pleat.mountain < strip.to - lap_length or pleat.valley > strip.to + tab_length
+
+  if week < strip.next_week <= leg.weeks { folding.weeks_are_apart(leg, week, strip.next_week) }
+  if strip.next_week < week { folding.weeks_are_apart(leg, strip.next_week, week) }
+  if week < leg.weeks { folding.weeks_are_apart(leg, week, leg.weeks) }
+}
+
+fn line(kind: LineKind, points: [(Int, Int)]) -> Line {
+  Line { kind, points: points.map(((x, y)) => Point { x, y }) }
+}
+
+fn upright(kind: LineKind, x: Int, top: Int, bottom: Int) -> Line {
+  line(kind, [(x, top), (x, bottom)])
+}
+
+// The slit at the start of a piece, which takes the tab of the piece before.
+pub fn joint_slit() -> Line { upright(:cut, 0, joint_top, joint_bottom) }
+
+fn Strip.outline(self) -> Line {
+  left = if @number == 0 { 0 } else { -lap_length }
+  right = @to - @from
+  (top, bottom) = (joint_top + neck_clearance, joint_bottom - neck_clearance)
+  line(:cut, [
+    (left, 0),
+    (right, 0),
+    (right, top),
+    (right + 12, top - 60),
+    (right + tab_length, top + 40),
+    (right + tab_length, bottom - 40),
+    (right + 12, bottom + 60),
+    (right, bottom),
+    (right, strip_height),
+    (left, strip_height),
+    (left, 0),
+  ])
+}
+
+// Two slanted snips, like photo corners, which hold down the folds that land at x.
+fn catches(x: Int) -> List<Line> {
+  [
+    line(:cut, [(x + catch_size, 0), (x, catch_size)]),
+    line(:cut, [(x + catch_size, strip_height), (x, strip_height - catch_size)]),
+  ]
+}
+
+// The lower bone is cut free on three sides, and the last mountain stops at its root.
+fn lower_bone_lines(fracture: Fracture, edge_x: Int, root: Int) -> List<Line> {
+  var tongue: List<Point> = [Point { x: root, y: bone_top }]
+  tongue.append(fracture.edge_at(edge_x))
+  tongue.push(Point { x: root, y: bone_bottom })
+  [
+    Line { kind: :cut, points: tongue },
+    upright(:cut, edge_x + slit_distance, lock_top, lock_bottom),
+    upright(:mountain, root, 0, bone_top),
+    upright(:mountain, root, bone_bottom, strip_height),
+  ]
+}
+
+// Every cut and fold, measured from the strip's `from`.
+pub fn Strip.lines(self, leg: Layout, fracture: Fracture) -> List<Line> {
+  var lines: List<Line> = [@outline()]
+  lines.push(
+    if @number == 0 {
+      upright(:cut, break_x - slit_distance, lock_top, lock_bottom)
+    } else {
+      joint_slit()
+    }
+  )
+
+  for week in max(@first_week, 1)..@next_week {
+    pleat = leg.pleat(week)
+    lines.push(upright(:valley, pleat.valley - @from, 0, strip_height))
+    if week < leg.weeks {
+      lines.push(upright(:mountain, pleat.mountain - @from, 0, strip_height))
+    } else {
+      lines.append(lower_bone_lines(fracture, lower_break_x(leg) - @from, pleat.mountain - @from))
+    }
+  }
+
+  // A week with no scrap before it lands on the same spot as the last, and shares its catches.
+  for week in @first_week + 1..=min(@next_week, leg.weeks) {
+    if leg.scrap_after(week - 1).width() > 0 {
+      lines.append(catches(leg.pleat(week).start - @from))
+    }
+  }
+
+  lines
+}

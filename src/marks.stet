@@ -1,0 +1,37 @@
+// How cuts and folds are printed. They differ by pattern and never by color, and each is black on a
+// white track, so it shows on any background.
+import markup
+import ./drawing { Point, moved, through }
+import ./lettering { label }
+import ./pieces { Line, LineKind }
+
+table dashes(kind: LineKind) -> Str {
+  :cut      => "none"
+  :valley   => "22 16"
+  :mountain => "44 11 4 11 4 11"
+}
+
+table meaning(kind: LineKind) -> Str {
+  :cut      => "cut"
+  :valley   => "valley fold"
+  :mountain => "mountain fold"
+}
+
+pub fn along_path(kind: LineKind, path: Str) -> Html {
+  width = if kind == :cut { 4 } else { 3 }
+  """
+    <g fill='none' stroke-linejoin='round'><path d='{path}' stroke='#fff' stroke-width='{width + 4}'/>
+    <path class='{kind.name}' d='{path}' stroke='#000' stroke-width='{width}' stroke-dasharray='{dashes(kind)}'/></g>
+
+    """
+}
+
+pub fn draw(line: Line) -> Html { along_path(line.kind, through(line.points)) }
+
+// A sample of each line with its meaning, in a row 13 cm long.
+pub fn key() -> List<Html> {
+  [(LineKind.cut, 0), (LineKind.valley, 330), (LineKind.mountain, 800)].map(((kind, x)) => {
+    sample = Line { kind, points: [Point { x: 0, y: -8 }, Point { x: 214, y: -8 }] }
+    moved(x, 0, [draw(sample), label(230, 0, 28, meaning(kind))])
+  })
+}

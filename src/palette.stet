@@ -2,3 +2,24 @@
 
 pub const ink = "#3b3048"
 pub const faint_ink = "#77707f"
+
+pub const skin = "#eeb287"
+pub const fat = "#fcdfa4"
+pub const muscle = "#de8078"
+pub const deep_muscle = "#cf6a69"
+
+pub const bone = "#fdf6e0"
+pub const bone_shade = "#e8d7ab"
+pub const callus = "#b5e6dc"
+pub const callus_shade = "#5fb0ab"
+
+pub const white = "#fff"
+
+// Pairs of a strong color and a pale one, for the pajamas and the sock.
+pub const cloths: List<(Text, Text)> = [
+  ("#3f6fa8", "#cfe2f4"),
+  ("#2f7d6b", "#d3ecd6"),
+  ("#7a559c", "#e6d9f0"),
+  ("#c8502f", "#fbe3c2"),
+  ("#39527a", "#f5cf5f"),
+]

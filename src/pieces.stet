@@ -2,9 +2,10 @@
 //
 // A strip ends in an eared tab, which goes through a slit in the next. The slit's strip begins with
 // a blank lap that lies behind its neighbor, so the two pictures meet exactly at the slit.
-import ./drawing { Point }
+import ./drawing { Point, points }
 import ./folding
 import ./fracture { Fracture, bone_bottom, bone_top, lower_break_x, slit_distance }
+import ./knee
 import ./layout { Layout, break_x, strip_height }
 
 pub const lap_length = 100
@@ -102,9 +103,7 @@ pub proof fn joints_are_never_folded(leg: Layout, number: Int, week: Int) {
   if week < leg.weeks { folding.weeks_are_apart(leg, week, leg.weeks) }
 }
 
-fn line(kind: LineKind, points: [(Int, Int)]) -> Line {
-  Line { kind, points: points.map(((x, y)) => Point { x, y }) }
-}
+fn line(kind: LineKind, pairs: [(Int, Int)]) -> Line { Line { kind, points: points(pairs) } }
 
 fn upright(kind: LineKind, x: Int, top: Int, bottom: Int) -> Line {
   line(kind, [(x, top), (x, bottom)])
@@ -113,12 +112,14 @@ fn upright(kind: LineKind, x: Int, top: Int, bottom: Int) -> Line {
 // The slit at the start of a piece, which takes the tab of the piece before.
 pub fn joint_slit() -> Line { upright(:cut, 0, joint_top, joint_bottom) }
 
+// The start of a piece, from bottom to top.
+pub fn lap() -> List<Point> { points([(-lap_length, strip_height), (-lap_length, 0)]) }
+
 fn Strip.outline(self) -> Line {
-  left = if @number == 0 { 0 } else { -lap_length }
+  start = if @number == 0 { knee.silhouette() } else { lap() }
   right = @to - @from
   (top, bottom) = (joint_top + neck_clearance, joint_bottom - neck_clearance)
-  line(:cut, [
-    (left, 0),
+  end = points([
     (right, 0),
     (right, top),
     (right + 12, top - 60),
@@ -127,9 +128,9 @@ fn Strip.outline(self) -> Line {
     (right + 12, bottom + 60),
     (right, bottom),
     (right, strip_height),
-    (left, strip_height),
-    (left, 0),
   ])
+
+  Line { kind: :cut, points: start + end + [start[0]] }
 }
 
 // Two slanted snips, like photo corners, which hold down the folds that land at x.

@@ -33,8 +33,9 @@ test "every crease is marked once, in its place, on the strip that has it" {
 test "every line stays on its strip" (weeks: layout.Weeks, pick: u32) {
   leg = Layout { weeks }
   strip = Strip(leg, Int(pick) % strip_count(leg))
+  overhang = if strip.number == 0 { knee.overhang } else { 0 }
   for mark in lines_of(leg, strip.number) {
     expect mark.points.all(point => -lap_length <= point.x <= strip.to - strip.from + tab_length)
-    expect mark.points.all(point => 0 <= point.y <= strip_height)
+    expect mark.points.all(point => -overhang <= point.y <= strip_height + overhang)
   }
 }

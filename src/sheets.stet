@@ -2,10 +2,12 @@
 import markup
 import ./drawing { document, moved }
 import ./injury { Injury }
+import ./knee
 import ./layout { Layout, strip_height }
 import ./lettering { label }
 import ./marks
 import ./palette
+import ./picture
 import ./pieces { Strip, lap_length, strip_count }
 
 // Both are used sideways.
@@ -20,7 +22,8 @@ const printed_height = 1900
 
 const strip_spacing = strip_height + 60
 
-pub fn sheet_count(leg: Layout) -> Int { strip_count(leg).ceil_div(2) }
+// The knee has the first sheet, and the other strips go two to a sheet.
+pub fn sheet_count(leg: Layout) -> Int { 1 + strip_count(leg) / 2 }
 
 // A joint has the same number on its tab and on its lap, and both are hidden once it's made.
 fn joint_number(x: Int, number: Int) -> Html {
@@ -29,20 +32,22 @@ fn joint_number(x: Int, number: Int) -> Html {
 }
 
 fn draw_strip(injury: Injury, strip: Strip) -> Html {
-  var parts: List<Html> = [joint_number(strip.to - strip.from + 70, strip.number + 1)]
+  var parts: List<Html> = [picture.between(injury, strip.from, strip.to)]
+  parts.push(joint_number(strip.to - strip.from + 70, strip.number + 1))
   if strip.number > 0 { parts.push(joint_number(-40, strip.number)) }
   parts.append(strip.lines(injury.leg, injury.fracture()).map(marks.draw))
   "<g class='strip'>{parts}</g>"
 }
 
-fn strips_on(injury: Injury, index: Int) -> List<Html> {
-  var parts = List<Html>()
-  for number in 2 * index..min(2 * index + 2, strip_count(injury.leg)) {
-    strip = draw_strip(injury, Strip(injury.leg, number))
-    parts.push(moved(lap_length, number % 2 * strip_spacing, [strip]))
-  }
+fn first_sheet(injury: Injury) -> List<Html> {
+  [moved(0, knee.overhang, [draw_strip(injury, Strip(injury.leg, 0))])]
+}
 
-  parts
+fn middle_sheet(injury: Injury, number: Int) -> List<Html> {
+  first = 2 * number - 3
+  List.filled_by(min(2, strip_count(injury.leg) - first), row => {
+    moved(lap_length, row * strip_spacing, [draw_strip(injury, Strip(injury.leg, first + row))])
+  })
 }
 
 // Sheets are numbered from 1.
@@ -50,7 +55,7 @@ pub fn sheet(injury: Injury, paper: Paper, number: Int) -> Text {
   require 1 <= number <= sheet_count(injury.leg)
 
   title = "Fold Once a Week, sheet {number} of {sheet_count(injury.leg)}"
-  var parts = strips_on(injury, number - 1)
+  var parts = if number == 1 { first_sheet(injury) } else { middle_sheet(injury, number) }
   parts.push(label(0, printed_height - 15, 28, title))
   parts.push(moved(1330, printed_height - 15, marks.key()))
   (left, top) = ((paper.width - printed_width) / 2, (paper.height - printed_height) / 2)

@@ -9,5 +9,5 @@ test "$(ls leg | wc -l)" = 3
 
 # A century in plaster.
 "$PROGRAM" Ann "fell off a ladder" 5200 --out long > /dev/null
-test -s long/sheet-0001-of-1301.svg
-test -s long/sheet-1301-of-1301.svg
+test -s long/sheet-0001-of-1302.svg
+test -s long/sheet-1302-of-1302.svg

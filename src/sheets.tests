@@ -1,0 +1,18 @@
+fn all_sheets(weeks: layout.Weeks) -> List<Text> {
+  injury = Injury("Ann", "fell off a ladder", weeks, 1)
+  List.filled_by(sheet_count(injury.leg), index => sheet(injury, :a4, index + 1))
+}
+
+test "every strip and both bones are printed, once each" {
+  weeks = each(1..12)
+  printed = all_sheets(weeks).join("")
+  expect printed.count("class='strip'") == weeks / 2 + 2
+  expect printed.count("class='bone'") == 2
+}
+
+test "black is used only for cuts and folds" {
+  printed = all_sheets(each(1, 6, 20)).join("")
+  marks = ["cut", "valley", "mountain"].sum(kind => printed.count("class='{kind}'"))
+  expect printed.count("'#000'") == marks
+  expect printed.count("stroke-dasharray") == marks
+}

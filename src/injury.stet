@@ -13,12 +13,13 @@ pub fn Injury.new(patient: Str, cause: Str, weeks: Weeks, seed: Int?) -> Injury 
 }
 
 // Each part has its own random numbers, so it comes out the same on whichever sheet it's drawn.
-pub type Part = fracture | pajamas
+pub type Part = fracture | pajamas | sock
 
 pub fn Injury.dice(self, part: Part) -> random.Rng {
   random.stream(@seed, match part {
     :fracture => 0
     :pajamas => 1
+    :sock => 2
   })
 }
 

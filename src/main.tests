@@ -7,15 +7,15 @@ fn with_tool(scene: fn()) {
 
 test "saves numbered sheets in ./leg" with scenarios {
   with_tool(() => {
-    expect run_command("Ann ladders 6") == CommandResult { stdout: "Saved 3 sheets in leg.\n" }
-    expect (read_file("leg/sheet-3-of-3.svg") else "").contains("width='297mm' height='210mm'")
+    expect run_command("Ann ladders 6") == CommandResult { stdout: "Saved 4 sheets in leg.\n" }
+    expect (read_file("leg/sheet-3-of-4.svg") else "").contains("width='297mm' height='210mm'")
   })
 }
 
 test "takes another folder and another paper" with scenarios {
   with_tool(() => {
     expect run_command("Ann ladders 6 --paper letter -o a/b").exit_code == 0
-    expect (read_file("a/b/sheet-1-of-3.svg") else "").contains("width='279.4mm' height='215.9mm'")
+    expect (read_file("a/b/sheet-1-of-4.svg") else "").contains("width='279.4mm' height='215.9mm'")
   })
 }
 
@@ -25,8 +25,8 @@ test "the same command makes the same leg, and another seed makes another" with 
       expect run_command("Ann ladders 6 {arguments}").exit_code == 0
     }
 
-    expect read_file("a/sheet-3-of-3.svg") == read_file("b/sheet-3-of-3.svg")
-    expect read_file("a/sheet-3-of-3.svg") != read_file("c/sheet-3-of-3.svg")
+    expect read_file("a/sheet-3-of-4.svg") == read_file("b/sheet-3-of-4.svg")
+    expect read_file("a/sheet-3-of-4.svg") != read_file("c/sheet-3-of-4.svg")
   })
 }
 

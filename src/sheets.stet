@@ -1,10 +1,12 @@
 // Puts the pieces on sheets of paper.
 import markup
 import ./drawing { document, moved }
+import ./foot
 import ./injury { Injury }
 import ./knee
 import ./layout { Layout, strip_height }
 import ./lettering { label }
+import ./lump
 import ./marks
 import ./palette
 import ./picture
@@ -22,8 +24,8 @@ const printed_height = 1900
 
 const strip_spacing = strip_height + 60
 
-// The knee has the first sheet, and the other strips go two to a sheet.
-pub fn sheet_count(leg: Layout) -> Int { 1 + strip_count(leg) / 2 }
+// The knee has the first sheet and the foot has the last. The other strips go two to a sheet.
+pub fn sheet_count(leg: Layout) -> Int { 2 + strip_count(leg) / 2 }
 
 // A joint has the same number on its tab and on its lap, and both are hidden once it's made.
 fn joint_number(x: Int, number: Int) -> Html {
@@ -50,12 +52,31 @@ fn middle_sheet(injury: Injury, number: Int) -> List<Html> {
   })
 }
 
+fn last_sheet(injury: Injury) -> List<Html> {
+  var rng = injury.dice(:sock)
+  foot_parts = foot.picture(edit rng)
+    + [joint_number(-40, strip_count(injury.leg))]
+    + foot.lines().map(marks.draw)
+  lump_parts = lump.picture(injury.fracture()) + [marks.draw(lump.outline())]
+  [
+    moved(lap_length, foot.rise, ["<g class='foot'>{foot_parts}</g>"]),
+    moved(400, 100, ["<g class='lump'>{lump_parts}</g>"]),
+  ]
+}
+
 // Sheets are numbered from 1.
 pub fn sheet(injury: Injury, paper: Paper, number: Int) -> Text {
   require 1 <= number <= sheet_count(injury.leg)
 
   title = "Fold Once a Week, sheet {number} of {sheet_count(injury.leg)}"
-  var parts = if number == 1 { first_sheet(injury) } else { middle_sheet(injury, number) }
+  var parts = if number == 1 {
+    first_sheet(injury)
+  } else if number == sheet_count(injury.leg) {
+    last_sheet(injury)
+  } else {
+    middle_sheet(injury, number)
+  }
+
   parts.push(label(0, printed_height - 15, 28, title))
   parts.push(moved(1330, printed_height - 15, marks.key()))
   (left, top) = ((paper.width - printed_width) / 2, (paper.height - printed_height) / 2)

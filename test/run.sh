@@ -5,9 +5,9 @@ set -eu
 "$PROGRAM" --help | grep -q WEEKS
 
 "$PROGRAM" Ann "fell off a ladder" 6 > /dev/null
-test "$(ls leg | wc -l)" = 3
+test "$(ls leg | wc -l)" = 4
 
 # A century in plaster.
 "$PROGRAM" Ann "fell off a ladder" 5200 --out long > /dev/null
-test -s long/sheet-0001-of-1302.svg
-test -s long/sheet-1302-of-1302.svg
+test -s long/sheet-0001-of-1303.svg
+test -s long/sheet-1303-of-1303.svg

@@ -1,0 +1,93 @@
+// The ankle and the foot, toes up, in a sock. x is measured from the foot's joint.
+import markup
+import random
+import ./drawing { Point, curve, ellipse, moved, points, rectangle, shape, stroke, through }
+import ./layout { strip_height }
+import ./palette
+import ./pieces { Line }
+import ./shin
+
+pub const length = 1400
+
+// How far the toes reach above the strip, and the heel below it.
+pub const rise = 880
+pub const drop = 60
+
+const cuff_x = 430
+
+fn front() -> List<Point> { curve([(0, 0), (130, 0), (280, 50), (cuff_x, 60)]) }
+
+fn back() -> List<Point> { curve([(cuff_x, 810), (280, 820), (130, 880), (0, 880)]) }
+
+fn sock_edge() -> List<Point> {
+  instep = curve([(590, 70), (760, 80), (880, -90), (900, -420), (860, -620), (900, -730)])
+  big_toe = curve([(900, -730), (870, -810), (930, -880), (1050, -880), (1100, -810), (1090, -750)])
+  sole = curve([
+    (1090, -750),
+    (1290, -720),
+    (1410, -420),
+    (1310, -20),
+    (1330, 350),
+    (1420, 700),
+    (1300, 960),
+    (990, 930),
+    (800, 790),
+    (590, 800),
+  ])
+
+  points([(cuff_x, 30), (590, 30)]) + instep + big_toe + sole + points([(590, 840), (cuff_x, 840)])
+}
+
+pub fn lines() -> List<Line> {
+  lap = pieces.lap()
+  outline = Line { kind: :cut, points: lap + front() + sock_edge() + back() + [lap[0]] }
+  [outline, pieces.joint_slit()]
+}
+
+fn ankle() -> List<Html> {
+  var parts = shin.layers.map(((depth, color)) => {
+    upper = front().map(point => Point { ..point, y: point.y + depth })
+    lower = back().map(point => Point { ..point, y: point.y - depth })
+    shape(through(upper + lower), color)
+  })
+
+  parts + shin.ankle_end(cuff_x)
+}
+
+type Knit = stripes | spots | argyle
+
+// One repeat of the pattern, which is 150 square.
+fn motif(knit: Knit, color: Str) -> List<Html> {
+  match knit {
+    :stripes => [shape("M0 110L152-42V28L0 180Z", color)]
+    :spots => [ellipse(38, 38, 24, 24, color), ellipse(113, 113, 24, 24, color)]
+    :argyle => [shape("M75 0L150 75L75 150L0 75Z", color), ellipse(75, 75, 12, 12, palette.white)]
+  }
+}
+
+fn sock(edit rng: random.Rng) -> Html {
+  (strong, pale) = palette.cloths[rng.below(palette.cloths.size)]
+  knit = Knit.all[rng.below(Knit.all.size)]
+  var parts: List<Html> = [rectangle(cuff_x, -rise, length, rise + strip_height + drop, pale)]
+  for x in 590..length by 150 {
+    for y in -rise..strip_height + drop by 150 { parts.push(moved(x, y, motif(knit, strong))) }
+  }
+
+  // The heel and the toe are patches, and the cuff is ribbed.
+  for (x, y, width, height) in [(1330, 860, 370, 390), (1180, -860, 460, 400)] {
+    parts.push(ellipse(x, y, width + 22, height + 22, palette.white))
+    parts.push(ellipse(x, y, width, height, strong))
+  }
+
+  parts.push(rectangle(cuff_x, 0, 160, strip_height, strong))
+  for y in 70..830 by 52 { parts.push(stroke("M{cuff_x + 25} {y}h110", 14, pale)) }
+
+  // The big toe has come through.
+  parts.push(ellipse(990, -790, 150, 125, pale))
+  parts.push(ellipse(985, -810, 132, 122, palette.skin))
+  parts.push(rectangle(890, -852, 78, 92, palette.bone, 34))
+
+  "<clipPath id='sock'><path d='{through(sock_edge())}'/></clipPath><g clip-path='url(#sock)'>{parts}</g>"
+}
+
+pub fn picture(edit rng: random.Rng) -> List<Html> { ankle() + [sock(edit rng)] }

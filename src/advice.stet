@@ -1,0 +1,111 @@
+// Guesses what to avoid from how it happened: "fell off a ladder" gives "ladders".
+import unicode
+
+fn word_list(text: Str) -> List<Text> { text.words().map(word => "{word}") }
+
+const indefinite = word_list("a an another")
+const definite = word_list("the my his her their our your some")
+
+const links = word_list("""
+  about across after against and as at because before behind between but by down during for from in
+  into near of off on onto out over that then through to under up when which while whilst who with
+  """)
+
+// These say nothing about the cause, or end the name of it.
+const fillers = word_list("""
+  i he she we they it me him them was were is got had went fell fall hit ran broke bit threw gave
+  came took won lost left slid fought caught struck met did again badly yesterday today last
+  """)
+
+// Nobody can be told to avoid these.
+const body_parts = word_list("leg shin shinbone tibia bone foot feet ankle knee footing balance")
+
+// Common culprits that take a plural even when they're given with no "a".
+const countable = word_list("""
+  ladder stair step stool chair horse pony dog cat goat bike bicycle motorbike motorcycle scooter
+  skateboard ski sled trampoline roof tree curb kerb pothole car rug banana
+  """)
+
+const odd_plurals: Map<Text, Text> = Map.of_pairs([
+  ("child", "children"),
+  ("person", "people"),
+  ("man", "men"),
+  ("woman", "women"),
+  ("snowman", "snowmen"),
+  ("mouse", "mice"),
+  ("goose", "geese"),
+  ("ox", "oxen"),
+  ("sheep", "sheep"),
+  ("deer", "deer"),
+  ("moose", "moose"),
+  ("fish", "fish"),
+  ("shelf", "shelves"),
+  ("leaf", "leaves"),
+  ("calf", "calves"),
+  ("wolf", "wolves"),
+  ("potato", "potatoes"),
+  ("tomato", "tomatoes"),
+])
+
+fn is_among(word: Str, list: [Text]) -> Bool { list.has(unicode.lower(word)) }
+
+fn plural(noun: Str) -> Text {
+  lower = unicode.lower(noun)
+  if odd_plurals.get(lower) is some(odd) { return odd }
+  if ["s", "x", "z", "ch", "sh"].any(ending => lower.ends_with(ending)) { return "{noun}es" }
+  if noun.strip_suffix("y") is some(stem)
+      and not ["a", "e", "o", "u"].any(vowel => stem.ends_with(vowel)) {
+    return "{stem}ies"
+  }
+
+  "{noun}s"
+}
+
+// A run of words that may name a thing, and the "a" or "the" before it.
+data Phrase { article: Text = "", words: List<Text> = [] }
+
+// "Tripped" is a verb, but "a parked car" and "a shed" are things.
+fn Phrase.is_ended_by(self, word: Str) -> Bool {
+  is_verb = word.size > 5 and word.ends_with("ed") and not word.ends_with("eed")
+  follows_article = not @article.is_empty() and @words.is_empty()
+  is_among(word, links) or is_among(word, fillers) or (is_verb and not follows_article)
+}
+
+fn phrases(cause: Str) -> List<Phrase> {
+  var found: List<Phrase> = [Phrase {}]
+  for written in unicode.words(cause) {
+    word = written.trim_chars(ascii_set(".,;:!?()\""))
+    edit current = found[found.size - 1]
+    if is_among(word, indefinite) or is_among(word, definite) {
+      found.push(Phrase { article: unicode.lower(word) })
+    } else if is_among(word, body_parts) {
+      current = Phrase {}
+    } else if word.is_empty() or current.is_ended_by(word) {
+      found.push(Phrase {})
+    } else {
+      current.words.push(word)
+      if not written.ends_with(word) { found.push(Phrase {}) }
+    }
+  }
+
+  found.filter(phrase => not phrase.words.is_empty())
+}
+
+fn Phrase.as_advice(self) -> Text {
+  if definite.has(@article) { return "the {@words.join(" ")}" }
+
+  var words = copy @words
+  edit noun = words[words.size - 1]
+  if indefinite.has(@article) or is_among(noun, countable) { noun = plural(noun) }
+  words.join(" ")
+}
+
+// The first thing with an "a" or a "the", or else the first thing at all. If the cause names
+// nothing, as in "fell over", the advice has to be general.
+pub fn thing_to_avoid(cause: Str) -> Text {
+  things = phrases(cause)
+  thing = things.first_where(phrase => not phrase.article.is_empty())
+    else things.first()
+    else return "gravity"
+  thing.as_advice()
+}

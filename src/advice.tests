@@ -1,0 +1,29 @@
+test "finds the culprit" {
+  for (cause, expected) in [
+    ("fell off a ladder", "ladders"),
+    ("Fell off a ladder while painting the shed.", "ladders"),
+    ("ladder", "ladders"),
+    ("ladders", "ladders"),
+    ("skiing", "skiing"),
+    ("broke her leg skiing in Austria", "skiing"),
+    ("playing football", "playing football"),
+    ("slipped on black ice", "black ice"),
+    ("tripped over my cat", "the cat"),
+    ("fell down the stairs, twice", "the stairs"),
+    ("a horse kicked him", "horses"),
+    ("cycled into a parked car", "parked cars"),
+    ("hit by a bus", "buses"),
+    ("chased by a goose", "geese"),
+    ("jumped off a balcony", "balconies"),
+    ("an argument with a donkey", "arguments"),
+    ("danced with Kevin", "Kevin"),
+    ("fell over", "gravity"),
+    ("梯子", "梯子"),
+  ] {
+    expect thing_to_avoid(cause) == expected
+  }
+}
+
+test "there is always something to avoid" (cause: Text) {
+  expect not unicode.trim(thing_to_avoid(cause)).is_empty()
+}

@@ -8,7 +8,7 @@ const definite = word_list("the my his her their our your some")
 
 const links = word_list("""
   about across after against and as at because before behind between but by down during for from in
-  into near of off on onto out over that then through to under up when which while whilst who with
+  into near off on onto out over that then through to under up when which while whilst who with
   """)
 
 // These say nothing about the cause, or end the name of it.
@@ -68,6 +68,7 @@ data Phrase { article: Text = "", words: List<Text> = [] }
 fn Phrase.is_ended_by(self, word: Str) -> Bool {
   is_verb = word.size > 5 and word.ends_with("ed") and not word.ends_with("eed")
   follows_article = not @article.is_empty() and @words.is_empty()
+  if word == "of" { return @words.is_empty() }
   is_among(word, links) or is_among(word, fillers) or (is_verb and not follows_article)
 }
 
@@ -76,7 +77,8 @@ fn phrases(cause: Str) -> List<Phrase> {
   for written in unicode.words(cause) {
     word = written.trim_chars(ascii_set(".,;:!?()\""))
     edit current = found[found.size - 1]
-    if is_among(word, indefinite) or is_among(word, definite) {
+    is_article = is_among(word, indefinite) or is_among(word, definite)
+    if is_article and not current.words.has("of") {
       found.push(Phrase { article: unicode.lower(word) })
     } else if is_among(word, body_parts) {
       current = Phrase {}
@@ -95,7 +97,7 @@ fn Phrase.as_advice(self) -> Text {
   if definite.has(@article) { return "the {@words.join(" ")}" }
 
   var words = copy @words
-  edit noun = words[words.size - 1]
+  edit noun = words[(@words.find("of") else @words.size) - 1]
   if indefinite.has(@article) or is_among(noun, countable) { noun = plural(noun) }
   words.join(" ")
 }

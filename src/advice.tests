@@ -10,6 +10,9 @@ test "finds the culprit" {
     ("slipped on black ice", "black ice"),
     ("tripped over my cat", "the cat"),
     ("fell down the stairs, twice", "the stairs"),
+    ("fell down a flight of stairs", "flights of stairs"),
+    ("fell off the back of a lorry", "the back of a lorry"),
+    ("fell out of a tree", "trees"),
     ("a horse kicked him", "horses"),
     ("cycled into a parked car", "parked cars"),
     ("hit by a bus", "buses"),

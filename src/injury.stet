@@ -1,15 +1,23 @@
 // All that a leg is made from.
 import fnv
 import random
+import ./advice
 import ./fracture { Fracture }
 import ./layout { Layout, Weeks }
 
-pub data Injury { patient: Text, cause: Text, leg: Layout, seed: Int }
+pub data Injury { patient: Text, cause: Text, advice: Text, leg: Layout, seed: Int }
 
 // Without a seed, the same patient and cause always make the same leg.
-pub fn Injury.new(patient: Str, cause: Str, weeks: Weeks, seed: Int?) -> Injury {
+pub fn Injury.new(
+  patient: Str,
+  cause: Str,
+  weeks: Weeks,
+  seed: Int?,
+  avoid: Str? = none,
+) -> Injury {
   chosen_seed = seed else Int(fnv.hash_32("{patient}\n{cause}"))
-  Injury { patient, cause, leg: Layout { weeks }, seed: chosen_seed }
+  culprit = if avoid is some(given) { "{given}" } else { advice.thing_to_avoid(cause) }
+  Injury { patient, cause, advice: "Avoid {culprit}", leg: Layout { weeks }, seed: chosen_seed }
 }
 
 // Each part has its own random numbers, so it comes out the same on whichever sheet it's drawn.

@@ -1,6 +1,7 @@
 // The command: reads who broke what, and saves the sheets.
 import cli
 import io
+import printf
 import unicode
 import ./injury { Injury }
 import ./layout { Weeks }
@@ -15,6 +16,7 @@ data Options {
   name: Words,         // whose leg it is
   cause: Words,        // how it happened, such as "fell off a ladder"
   weeks: Weeks,        // how many weeks they've been given
+  avoid: Words?,       // what the lettering says to avoid, in place of a guess from CAUSE
   out: cli.File?,      // the folder to save in, which is ./leg if none is given
   paper: Paper = :a4,  // the size of the sheets
   seed: Int?,          // any number, for another break
@@ -37,10 +39,12 @@ fn save_sheets(injury: Injury, paper: Paper, folder: Path) {
 }
 
 fn run(options: Options) {
-  injury = Injury(options.name, options.cause, options.weeks, options.seed)
+  injury = Injury(options.name, options.cause, options.weeks, options.seed, options.avoid)
   folder: Path = if options.out is some(out) { out.path() } else { "leg" }
   io.make_folders(folder)
   save_sheets(injury, options.paper, folder)
+  hint = if options.avoid is none { " To change that, use --avoid." } else { "" }
+  Console.print("It will read \"{printf.replace_control_chars(injury.advice)}\".{hint}")
 }
 
 fn main() -> u8 {

@@ -7,8 +7,18 @@ fn with_tool(scene: fn()) {
 
 test "saves numbered sheets in ./leg" with scenarios {
   with_tool(() => {
-    expect run_command("Ann ladders 6") == CommandResult { stdout: "Saved 4 sheets in leg.\n" }
+    expect run_command("Ann ladders 6") == CommandResult {
+      stdout: "Saved 4 sheets in leg.\nIt will read \"Avoid ladders\". To change that, use --avoid.\n",
+    }
+
     expect (read_file("leg/sheet-3-of-4.svg") else "").contains("width='297mm' height='210mm'")
+  })
+}
+
+test "the advice can be given, and markup in it stays text" with scenarios {
+  with_tool(() => {
+    expect run_command("Ann ladders 6 --avoid '<b> & co'").stdout.ends_with("\"Avoid <b> & co\".\n")
+    expect (read_file("leg/sheet-1-of-4.svg") else "").contains("&lt;b&gt; &amp; co")
   })
 }
 

@@ -13,6 +13,7 @@ pub const bone_shade = "#e8d7ab"
 pub const callus = "#b5e6dc"
 pub const callus_shade = "#5fb0ab"
 
+pub const yellow = "#ffd84d"
 pub const white = "#fff"
 
 // Pairs of a strong color and a pale one, for the pajamas and the sock.

@@ -1,11 +1,12 @@
 // The picture along the leg, as it is before any folding.
 import markup
-import ./drawing { Area, cropped, moved }
+import ./drawing { Area, cropped }
 import ./fracture { lower_break_x }
 import ./injury { Injury }
 import ./knee
 import ./layout { strip_height }
-import ./pieces { foot_x }
+import ./pieces { Strip, foot_x }
+import ./scraps
 import ./shin
 
 fn upper_leg(injury: Injury, end_x: Int) -> List<Html> {
@@ -14,17 +15,19 @@ fn upper_leg(injury: Injury, end_x: Int) -> List<Html> {
   flesh + knee.joint() + knee.pajamas(edit rng) + shin.upper_bone(injury.fracture())
 }
 
-// The picture from `from` to `to`, measured from `from`. Viewers lose precision on large numbers,
+// The picture on a strip, measured from the strip's start. Viewers lose precision on large numbers,
 // so no place on a long leg is ever written as its distance from the thigh.
-pub fn between(injury: Injury, from: Int, to: Int) -> Html {
-  leg = injury.leg
-  var parts: List<Html> = if from < leg.pleat(1).start {
-    [moved(-from, 0, upper_leg(injury, to))]
-  } else {
-    shin.flesh(0, to - from)
+pub fn on_strip(injury: Injury, strip: Strip) -> Html {
+  (leg, from, to) = (injury.leg, strip.from, strip.to)
+  var parts = if strip.number == 0 { upper_leg(injury, to) } else { shin.flesh(0, to - from) }
+  for week in strip.first_week..strip.next_week {
+    scrap = leg.scrap_after(week)
+    if scrap.width() > 0 {
+      parts.push(scraps.draw(injury.advice, scrap, scrap.x - from))
+    }
   }
 
-  if to > leg.pleat(leg.weeks).valley {
+  if strip.first_week == leg.weeks {
     parts.append(shin.lower_bone(injury.fracture(), lower_break_x(leg) - from, foot_x(leg) - from))
   }
 

@@ -7,6 +7,7 @@ import ./folding
 import ./fracture { Fracture, bone_bottom, bone_top, lower_break_x, slit_distance }
 import ./knee
 import ./layout { Layout, break_x, strip_height }
+import ./scraps
 
 pub const lap_length = 100
 pub const tab_length = 120
@@ -141,7 +142,7 @@ fn catches(x: Int) -> List<Line> {
   ]
 }
 
-// The lower bone is cut free on three sides, and the last mountain stops at its root.
+// The lower bone is cut free on three sides.
 fn lower_bone_lines(fracture: Fracture, edge_x: Int, root: Int) -> List<Line> {
   var tongue: List<Point> = [Point { x: root, y: bone_top }]
   tongue.append(fracture.edge_at(edge_x))
@@ -149,8 +150,6 @@ fn lower_bone_lines(fracture: Fracture, edge_x: Int, root: Int) -> List<Line> {
   [
     Line { kind: :cut, points: tongue },
     upright(:cut, edge_x + slit_distance, lock_top, lock_bottom),
-    upright(:mountain, root, 0, bone_top),
-    upright(:mountain, root, bone_bottom, strip_height),
   ]
 }
 
@@ -168,11 +167,15 @@ pub fn Strip.lines(self, leg: Layout, fracture: Fracture) -> List<Line> {
   for week in max(@first_week, 1)..@next_week {
     pleat = leg.pleat(week)
     lines.push(upright(:valley, pleat.valley - @from, 0, strip_height))
-    if week < leg.weeks {
-      lines.push(upright(:mountain, pleat.mountain - @from, 0, strip_height))
-    } else {
-      lines.append(lower_bone_lines(fracture, lower_break_x(leg) - @from, pleat.mountain - @from))
+    mountain = pleat.mountain - @from
+    is_last = week == leg.weeks
+    if is_last {
+      lines.append(lower_bone_lines(fracture, lower_break_x(leg) - @from, mountain))
     }
+
+    // A mountain stays in sight, so its line skips the lettering. The last one stops at the bone.
+    lines.push(upright(:mountain, mountain, 0, if is_last { bone_top } else { scraps.top }))
+    lines.push(upright(:mountain, mountain, strip_height, scraps.bottom))
   }
 
   // A week with no scrap before it lands on the same spot as the last, and shares its catches.

@@ -34,7 +34,7 @@ fn joint_number(x: Int, number: Int) -> Html {
 }
 
 fn draw_strip(injury: Injury, strip: Strip) -> Html {
-  var parts: List<Html> = [picture.between(injury, strip.from, strip.to)]
+  var parts: List<Html> = [picture.on_strip(injury, strip)]
   parts.push(joint_number(strip.to - strip.from + 70, strip.number + 1))
   if strip.number > 0 { parts.push(joint_number(-40, strip.number)) }
   parts.append(strip.lines(injury.leg, injury.fracture()).map(marks.draw))

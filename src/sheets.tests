@@ -3,12 +3,13 @@ fn all_sheets(weeks: layout.Weeks) -> List<Text> {
   List.filled_by(sheet_count(injury.leg), index => sheet(injury, :a4, index + 1))
 }
 
-test "every piece and both bones are printed, once each" {
+test "every piece, bone and scrap is printed, once each" {
   weeks = each(1..12)
   printed = all_sheets(weeks).join("")
   expect printed.count("class='strip'") == weeks / 2 + 2
   expect printed.count("class='foot'") == 1 and printed.count("class='lump'") == 1
   expect printed.count("class='bone'") == 2
+  expect printed.count("class='scrap'") == min(weeks + 1, 8)
 }
 
 test "black is used only for cuts and folds" {

@@ -5,7 +5,7 @@ import ./advice
 import ./fracture { Fracture }
 import ./layout { Layout, Weeks }
 
-pub data Injury { patient: Text, cause: Text, advice: Text, leg: Layout, seed: Int }
+pub data Injury { patient: Text, cause: Text, culprit: Text, leg: Layout, seed: Int }
 
 // Without a seed, the same patient and cause always make the same leg.
 pub fn Injury.new(
@@ -17,17 +17,20 @@ pub fn Injury.new(
 ) -> Injury {
   chosen_seed = seed else Int(fnv.hash_32("{patient}\n{cause}"))
   culprit = if avoid is some(given) { "{given}" } else { advice.thing_to_avoid(cause) }
-  Injury { patient, cause, advice: "Avoid {culprit}", leg: Layout { weeks }, seed: chosen_seed }
+  Injury { patient, cause, culprit, leg: Layout { weeks }, seed: chosen_seed }
 }
 
+pub fn Injury.advice(self) -> Text { "Avoid {@culprit}" }
+
 // Each part has its own random numbers, so it comes out the same on whichever sheet it's drawn.
-pub type Part = fracture | pajamas | sock
+pub type Part = fracture | pajamas | sock | reports
 
 pub fn Injury.dice(self, part: Part) -> random.Rng {
   random.stream(@seed, match part {
     :fracture => 0
     :pajamas => 1
     :sock => 2
+    :reports => 3
   })
 }
 

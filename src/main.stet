@@ -44,7 +44,7 @@ fn run(options: Options) {
   io.make_folders(folder)
   save_sheets(injury, options.paper, folder)
   hint = if options.avoid is none { " To change that, use --avoid." } else { "" }
-  Console.print("It will read \"{printf.replace_control_chars(injury.advice)}\".{hint}")
+  Console.print("It will read \"{printf.replace_control_chars(injury.advice())}\".{hint}")
 }
 
 fn main() -> u8 {

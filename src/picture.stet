@@ -1,6 +1,7 @@
 // The picture along the leg, as it is before any folding.
 import markup
-import ./drawing { Area, cropped }
+import ./cards
+import ./drawing { Area, cropped, moved }
 import ./fracture { lower_break_x }
 import ./injury { Injury }
 import ./knee
@@ -12,7 +13,11 @@ import ./shin
 fn upper_leg(injury: Injury, end_x: Int) -> List<Html> {
   var rng = injury.dice(:pajamas)
   flesh = shin.layers.map(((depth, color)) => knee.layer(depth, color, end_x))
-  flesh + knee.joint() + knee.pajamas(edit rng) + shin.upper_bone(injury.fracture())
+  flesh
+    + knee.joint()
+    + knee.pajamas(edit rng)
+    + shin.upper_bone(injury.fracture())
+    + cards.admission(injury)
 }
 
 // The picture on a strip, measured from the strip's start. Viewers lose precision on large numbers,
@@ -21,9 +26,13 @@ pub fn on_strip(injury: Injury, strip: Strip) -> Html {
   (leg, from, to) = (injury.leg, strip.from, strip.to)
   var parts = if strip.number == 0 { upper_leg(injury, to) } else { shin.flesh(0, to - from) }
   for week in strip.first_week..strip.next_week {
+    if week > 0 {
+      parts.push(moved(leg.pleat(week).start - from, 0, cards.weekly(injury, week)))
+    }
+
     scrap = leg.scrap_after(week)
     if scrap.width() > 0 {
-      parts.push(scraps.draw(injury.advice, scrap, scrap.x - from))
+      parts.push(scraps.draw(injury.advice(), scrap, scrap.x - from))
     }
   }
 

@@ -12,6 +12,12 @@ test "every piece, bone and scrap is printed, once each" {
   expect printed.count("class='scrap'") == min(weeks + 1, 8)
 }
 
+test "each week has its report, once" {
+  printed = all_sheets(12).join("")
+  for left in 1..12 { expect printed.count(">{left} to go.<") == 1 }
+  expect printed.count("The last one.") == 1
+}
+
 test "black is used only for cuts and folds" {
   printed = all_sheets(each(1, 6, 20)).join("")
   marks = ["cut", "valley", "mountain"].sum(kind => printed.count("class='{kind}'"))

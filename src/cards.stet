@@ -1,0 +1,59 @@
+// The paperwork that's printed on the leg.
+import markup
+import ./drawing { Area, rectangle }
+import ./injury { Injury }
+import ./lettering { label, paragraph }
+import ./palette
+import ./reports
+import ./scraps
+
+const top = scraps.top
+const height = scraps.bottom - scraps.top
+
+fn card(area: Area, shadow: Str) -> List<Html> {
+  [
+    rectangle(area.x, area.y + 10, area.width, area.height - 10, shadow, 12),
+    rectangle(area.x, area.y, area.width, area.height - 10, palette.white, 12),
+  ]
+}
+
+// Measured from the week's start. The heading ends before an ordinary week's valley and the report
+// begins after it. Both end before the last week's valley.
+pub fn weekly(injury: Injury, week: Int) -> List<Html> {
+  left = injury.leg.weeks - week
+  right = if left == 0 { 885 } else { 935 }
+  var parts = card(Area { x: 140, y: top, width: right - 140, height }, palette.deep_muscle)
+  parts.push(
+    paragraph(reports.heading(week), Area { x: 165, y: top + 15, width: 295, height: 125 }, 54)
+  )
+  parts.push(
+    label(
+      165,
+      top + 175,
+      24,
+      if left == 0 { "The last one." } else { "{left} to go." },
+      palette.faint_ink,
+    )
+  )
+  report = Area { x: 505, y: top + 12, width: right - 520, height: height - 34 }
+  parts + [paragraph(reports.report(injury, week), report, 33)]
+}
+
+// The hospital's label, pinned to the pajamas.
+pub fn admission(injury: Injury) -> List<Html> {
+  var parts = card(Area { x: 50, y: 110, width: 520, height: 670 }, palette.faint_ink)
+  parts.push(rectangle(50, 140, 520, 62, palette.ink))
+  parts.push(label(80, 184, 40, "ONE LEG, BROKEN", palette.white))
+  for (y, room, title, answer) in [
+    (250, 100, "Property of", "{injury.patient}"),
+    (400, 180, "How it happened", "{injury.cause}"),
+    (635, 100, "Sentence", injury.leg.weeks.with_noun("week", "weeks")),
+  ] {
+    parts.push(label(80, y, 26, title, palette.faint_ink))
+    parts.push(
+      paragraph(answer, Area { x: 80, y: y + 12, width: 460, height: room }, room / 5 + 42)
+    )
+  }
+
+  parts
+}

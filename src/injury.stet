@@ -23,7 +23,7 @@ pub fn Injury.new(
 pub fn Injury.advice(self) -> Text { "Avoid {@culprit}" }
 
 // Each part has its own random numbers, so it comes out the same on whichever sheet it's drawn.
-pub type Part = fracture | pajamas | sock | reports
+pub type Part = fracture | pajamas | sock | reports | rota | site(week: Int)
 
 pub fn Injury.dice(self, part: Part) -> random.Rng {
   random.stream(@seed, match part {
@@ -31,6 +31,8 @@ pub fn Injury.dice(self, part: Part) -> random.Rng {
     :pajamas => 1
     :sock => 2
     :reports => 3
+    :rota => 4
+    :site(week) => 4 + week
   })
 }
 

@@ -10,6 +10,7 @@ pub const deep_muscle = "#cf6a69"
 
 pub const bone = "#fdf6e0"
 pub const bone_shade = "#e8d7ab"
+pub const mortar = "#cdb680"
 pub const callus = "#b5e6dc"
 pub const callus_shade = "#5fb0ab"
 
@@ -24,3 +25,13 @@ pub const cloths: List<(Text, Text)> = [
   ("#c8502f", "#fbe3c2"),
   ("#39527a", "#f5cf5f"),
 ]
+
+pub const gap = "#f5bfae"
+pub const clot = "#b3223f"
+pub const clot_shade = "#7f1730"
+
+pub const overalls = "#33518c"
+pub const vest = "#ff8a2b"
+pub const steel = "#8592a6"
+pub const wood = "#9a6238"
+pub const faces: List<Text> = ["#fbd9bb", "#e3a877", "#b57848", "#86552f"]

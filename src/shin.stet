@@ -16,6 +16,11 @@ pub fn flesh(from: Int, to: Int) -> List<Html> {
   layers.map(((depth, color)) => rectangle(from, depth, to - from, strip_height - 2 * depth, color))
 }
 
+// The empty bed where the bone should be.
+pub fn gap(from: Int, to: Int) -> Html {
+  rectangle(from, bone_top, to - from, bone_bottom - bone_top, palette.gap)
+}
+
 // The straight part of a bone, from a broken edge to x on either side of it.
 fn shaft(edge: [Point], x: Int) -> List<Html> {
   (above, corner) = (edge[edge.size - 2], edge[edge.size - 1])

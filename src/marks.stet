@@ -8,7 +8,7 @@ import ./pieces { Line, LineKind }
 table dashes(kind: LineKind) -> Str {
   :cut      => "none"
   :valley   => "22 16"
-  :mountain => "44 11 4 11 4 11"
+  :mountain => "34 12 4 12 4 12"
 }
 
 table meaning(kind: LineKind) -> Str {

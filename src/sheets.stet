@@ -3,6 +3,7 @@ import markup
 import ./drawing { document, moved }
 import ./foot
 import ./injury { Injury }
+import ./instructions
 import ./knee
 import ./layout { Layout, strip_height }
 import ./lettering { label }
@@ -42,7 +43,10 @@ fn draw_strip(injury: Injury, strip: Strip) -> Html {
 }
 
 fn first_sheet(injury: Injury) -> List<Html> {
-  [moved(0, knee.overhang, [draw_strip(injury, Strip(injury.leg, 0))])]
+  [
+    moved(0, knee.overhang, [draw_strip(injury, Strip(injury.leg, 0))]),
+    moved(0, 1300, instructions.getting_started()),
+  ]
 }
 
 fn middle_sheet(injury: Injury, number: Int) -> List<Html> {
@@ -60,7 +64,9 @@ fn last_sheet(injury: Injury) -> List<Html> {
   lump_parts = lump.picture(injury.fracture()) + [marks.draw(lump.outline())]
   [
     moved(lap_length, foot.rise, ["<g class='foot'>{foot_parts}</g>"]),
-    moved(400, 100, ["<g class='lump'>{lump_parts}</g>"]),
+    moved(2030, 800, ["<g class='lump'>{lump_parts}</g>"]),
+    label(1935, 1270, 36, "The lump."),
+    moved(1750, 330, instructions.finishing()),
   ]
 }
 

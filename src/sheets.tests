@@ -18,6 +18,12 @@ test "each week has its report, once" {
   expect printed.count("The last one.") == 1
 }
 
+test "the first and last sheets say what to do, and every sheet has the key" {
+  printed = all_sheets(6)
+  expect printed[0].contains("1. Cut") and printed[3].contains("5. The last week")
+  expect printed.all(text => text.contains("valley fold") and text.contains("mountain fold"))
+}
+
 test "black is used only for cuts and folds" {
   printed = all_sheets(each(1, 6, 20)).join("")
   marks = ["cut", "valley", "mountain"].sum(kind => printed.count("class='{kind}'"))

@@ -5,6 +5,7 @@ import printf
 import unicode
 import ./injury { Injury }
 import ./layout { Weeks }
+import ./preview
 import ./sheets { Paper }
 
 const command = "fold-once-a-week"
@@ -19,11 +20,17 @@ data Options {
   avoid: Words?,       // what the lettering says to avoid, in place of a guess from CAUSE
   out: cli.File?,      // the folder to save in, which is ./leg if none is given
   paper: Paper = :a4,  // the size of the sheets
-  seed: Int?,          // any number, for another break
-}
+  seed: Int?,          // any number, for another break, sock and set of reports
+  preview: Int?,       // in place of the sheets, save a picture of the leg after this many folds
+} where 0 <= (preview else 0) <= weeks, "--preview must be from 0 to WEEKS"
 
 Options is cli.Cli {
-  name as "NAME", cause as "CAUSE", weeks as "WEEKS", out as "-o --out FOLDER", paper as "--paper"
+  name as "NAME",
+  cause as "CAUSE",
+  weeks as "WEEKS",
+  out as "-o --out FOLDER",
+  paper as "--paper",
+  preview as "--preview FOLDS"
 }
 
 // A file's name has the number of sheets in it, so that what's left of an earlier, longer leg can't
@@ -38,11 +45,21 @@ fn save_sheets(injury: Injury, paper: Paper, folder: Path) {
   Console.print("Saved {count.with_noun("sheet", "sheets")} in {folder}.")
 }
 
+fn save_preview(injury: Injury, folds: Int, folder: Path) {
+  path: Path = "{folder}/preview-{folds}.svg"
+  io.save(path, preview.draw(injury, folds), durable: false)
+  Console.print("Saved {path}.")
+}
+
 fn run(options: Options) {
   injury = Injury(options.name, options.cause, options.weeks, options.seed, options.avoid)
   folder: Path = if options.out is some(out) { out.path() } else { "leg" }
   io.make_folders(folder)
-  save_sheets(injury, options.paper, folder)
+  match options.preview {
+    some(folds) => save_preview(injury, folds, folder)
+    none => save_sheets(injury, options.paper, folder)
+  }
+
   hint = if options.avoid is none { " To change that, use --avoid." } else { "" }
   Console.print("It will read \"{printf.replace_control_chars(injury.advice())}\".{hint}")
 }

@@ -40,6 +40,17 @@ test "the same command makes the same leg, and another seed makes another" with 
   })
 }
 
+test "a preview takes the place of the sheets, and can't fold more weeks than there are"
+    with scenarios {
+  impossible = each(-1, 7)
+  with_tool(() => {
+    expect run_command("Ann ladders 6 --preview 6").stdout.starts_with("Saved leg/preview-6.svg.")
+    expect (read_file("leg/preview-6.svg") else "").contains("leg after 6 folds")
+    expect read_file("leg/sheet-1-of-4.svg") is none
+    expect run_command("Ann ladders 6 --preview {impossible}").exit_code == 2
+  })
+}
+
 test "refuses what isn't a recovery" with scenarios {
   arguments = each("Ann ladders 0", "Ann ladders -3", "Ann ladders six", "Ann 6", "' ' ladders 6")
   with_tool(() => {

@@ -15,6 +15,7 @@ pub const callus = "#b5e6dc"
 pub const callus_shade = "#5fb0ab"
 
 pub const yellow = "#ffd84d"
+pub const tabletop = "#dfe8e6"
 pub const white = "#fff"
 
 // Pairs of a strong color and a pale one, for the pajamas and the sock.

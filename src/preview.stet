@@ -1,0 +1,78 @@
+// A picture of the assembled leg after some folds. It's made of the printed strips' own pictures,
+// cropped to the parts that still show.
+import markup
+import ./drawing { Area, cropped, document, moved, rectangle, stroke, through }
+import ./foot
+import ./fracture { slit_distance }
+import ./injury { Injury }
+import ./knee
+import ./layout { Layout, break_x, strip_height }
+import ./lump
+import ./palette
+import ./picture
+import ./pieces { Strip, foot_x, strip_count }
+import ./shin
+
+const margin = 120
+
+// A part of the flat leg that still shows, and how far it has moved toward the knee.
+data Showing { from: Int, to: Int, shift: Int }
+
+fn showing(leg: Layout, folds: Int, strip: Strip) -> List<Showing> {
+  var spans = List<Showing>()
+  for week in strip.first_week..min(strip.next_week, folds) {
+    scrap = leg.scrap_after(week)
+    from = if week == 0 { 0 } else { scrap.x }
+    spans.push(Showing { from, to: scrap.x + scrap.width(), shift: leg.folded_length(week) })
+  }
+
+  rest = if folds == 0 { 0 } else { leg.scrap_after(folds).x }
+  spans.push(Showing { from: max(rest, strip.from), to: strip.to, shift: leg.folded_length(folds) })
+  spans.filter(span => span.from < span.to)
+}
+
+// The lower bone lies over the scraps, and the lump is in place.
+fn mended_break(injury: Injury) -> List<Html> {
+  fracture = injury.fracture()
+  end_x = foot_x(injury.leg) - injury.leg.folded_length(injury.leg.weeks)
+  seam = stroke(through(fracture.edge_at(break_x)), 5, palette.mortar)
+  rim = stroke(through(lump.outline().points), 10, palette.mortar)
+  between_slits = Area { x: -slit_distance, y: 0, width: 2 * slit_distance, height: strip_height }
+  locked = moved(break_x, 0, [cropped(between_slits, [rim] + lump.picture(fracture))])
+  shin.lower_bone(fracture, break_x, end_x) + [seam, locked]
+}
+
+pub fn draw(injury: Injury, folds: Int) -> Text {
+  require 0 <= folds <= injury.leg.weeks
+
+  leg = injury.leg
+  ankle_x = foot_x(leg) - leg.folded_length(folds)
+  var parts = shin.flesh(break_x, ankle_x + 2)  // This fills any hairline between two parts.
+  for number in 0..strip_count(leg) {
+    strip = Strip(leg, number)
+    for span in showing(leg, folds, strip) {
+      area = Area {
+        x: span.from - strip.from,
+        y: -knee.overhang,
+        width: span.to - span.from,
+        height: strip_height + 2 * knee.overhang,
+      }
+
+      parts.push(moved(strip.from - span.shift, 0, [
+        cropped(area, [picture.on_strip(injury, strip)]),
+      ]))
+    }
+  }
+
+  if folds == leg.weeks { parts.append(mended_break(injury)) }
+  var rng = injury.dice(:sock)
+  parts.push(moved(ankle_x, 0, foot.picture(edit rng)))
+
+  width = ankle_x + foot.length + 2 * margin
+  height = foot.rise + strip_height + knee.overhang + 2 * margin
+  title = "{injury.patient}'s leg after {folds.with_noun("fold", "folds")}"
+  document(title, width, height, [
+    rectangle(0, 0, width, height, palette.tabletop),
+    moved(margin, margin + foot.rise, parts),
+  ])
+}

@@ -41,6 +41,13 @@ pub fn upper_bone(fracture: Fracture) -> List<Html> {
     shape(head, palette.bone),
   ]
 
+  // A rim of clot makes the teeth stand out, even in gray. The lower bone covers it in the end.
+  parts.push(
+    shape(
+      through(fracture.edge_at(break_x + 18) + fracture.edge_at(break_x - 5).reversed()),
+      palette.clot,
+    )
+  )
   parts.append(shaft(fracture.edge_at(break_x), 1520))
   parts.push(marrow(1290, break_x - 240))
   parts

@@ -139,7 +139,7 @@ pub fn draw(
 
   parts.push(caption(left + brick_width, "new bone"))
 
-  // This one keeps to one side of the valley fold.
-  parts.push(caption(if plan.bricks == 2 { 395 } else { 575 }, "soft callus"))
+  // The valley fold misses this one, or runs between its two words.
+  parts.push(caption([395, 494, 575][plan.bricks - 2], "soft callus"))
   parts + [caption((clot_x + right) / 2, "clot")]
 }

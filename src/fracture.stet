@@ -51,6 +51,14 @@ spec fn tongue_lands(leg: Layout, folds: Int, x: Int) -> Int {
   lands(leg, folds, root) + x - root
 }
 
+// Whatever is on the tongue, such as a slit or a pennant, ends up as far from the upper break as it
+// was printed from the lower one.
+pub proof fn tongue_arrives(leg: Layout, offset: Int) {
+  claim tongue_lands(leg, leg.weeks, lower_break_x(leg) + offset) == break_x + offset
+
+  folding.the_rest_slides(leg, leg.weeks, leg.pleat(leg.weeks).mountain)
+}
+
 pub proof fn teeth_meet(leg: Layout, fracture: Fracture, index: Int) {
   require 0 <= index < fracture.corners.size
 

@@ -67,7 +67,7 @@ pub fn getting_started() -> List<Html> {
   [
     moved(0, 0, step("1. Cut", snipping(), """
       Print every sheet on one side, all at the same scale. Cut every solid black line, including the
-      slanted snips at the edges, and the long tongue of the lower bone. To start a slit, bend the
+      slanted snips at the edges, and the lower bone with its pennants. To start a slit, bend the
       paper gently across it and snip.
       """)),
     moved(665, 0, step("2. Join", joining(), """

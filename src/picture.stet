@@ -51,12 +51,13 @@ pub fn on_strip(injury: Injury, strip: Strip) -> Html {
 
     scrap = leg.scrap_after(week)
     if scrap.width() > 0 {
-      parts.push(scraps.draw(injury.advice(), scrap, scrap.x - from))
+      parts.push(scraps.draw(injury.advice(), leg, scrap, scrap.x - from))
     }
   }
 
   if strip.first_week == leg.weeks {
     parts.append(shin.lower_bone(injury.fracture(), lower_break_x(leg) - from, foot_x(leg) - from))
+    parts.push(scraps.draw_pennants(injury.advice(), leg, lower_break_x(leg) - from))
   }
 
   height = strip_height + 2 * knee.overhang

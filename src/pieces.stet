@@ -142,15 +142,13 @@ fn catches(x: Int) -> List<Line> {
   ]
 }
 
-// The lower bone is cut free on three sides.
-fn lower_bone_lines(fracture: Fracture, edge_x: Int, root: Int) -> List<Line> {
-  var tongue: List<Point> = [Point { x: root, y: bone_top }]
-  tongue.append(fracture.edge_at(edge_x))
-  tongue.push(Point { x: root, y: bone_bottom })
-  [
-    Line { kind: :cut, points: tongue },
-    upright(:cut, edge_x + slit_distance, lock_top, lock_bottom),
-  ]
+// The cut that frees the lower bone and its pennants on three sides, measured from `from`.
+pub fn tongue(leg: Layout, fracture: Fracture, from: Int) -> List<Point> {
+  (edge_x, root) = (lower_break_x(leg) - from, leg.pleat(leg.weeks).mountain - from)
+  points([(root, bone_top)])
+    + fracture.edge_at(edge_x)
+    + scraps.pennant_edge(leg, edge_x)
+    + points([(root, bone_bottom)])
 }
 
 // Every cut and fold, measured from the strip's `from`.
@@ -170,7 +168,8 @@ pub fn Strip.lines(self, leg: Layout, fracture: Fracture) -> List<Line> {
     mountain = pleat.mountain - @from
     is_last = week == leg.weeks
     if is_last {
-      lines.append(lower_bone_lines(fracture, lower_break_x(leg) - @from, mountain))
+      lines.push(Line { kind: :cut, points: tongue(leg, fracture, @from) })
+      lines.push(upright(:cut, lower_break_x(leg) + slit_distance - @from, lock_top, lock_bottom))
     }
 
     // A mountain stays in sight, so its line skips the lettering. The last one stops at the bone.

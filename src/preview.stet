@@ -33,13 +33,19 @@ fn showing(leg: Layout, folds: Int, strip: Strip) -> List<Showing> {
 
 // The lower bone lies over the scraps, and the lump is in place.
 fn mended_break(injury: Injury) -> List<Html> {
-  fracture = injury.fracture()
-  end_x = foot_x(injury.leg) - injury.leg.folded_length(injury.leg.weeks)
+  (leg, fracture) = (injury.leg, injury.fracture())
+  strip = Strip(leg, strip_count(leg) - 1)
+  cut = through(pieces.tongue(leg, fracture, strip.from))
+  tongue = moved(strip.from - leg.folded_length(leg.weeks), 0, [
+    "<clipPath id='tongue'><path d='{cut}'/></clipPath>",
+    "<g clip-path='url(#tongue)'>{picture.on_strip(injury, strip)}</g>",
+  ])
+
   seam = stroke(through(fracture.edge_at(break_x)), 5, palette.mortar)
   rim = stroke(through(lump.outline().points), 10, palette.mortar)
   between_slits = Area { x: -slit_distance, y: 0, width: 2 * slit_distance, height: strip_height }
   locked = moved(break_x, 0, [cropped(between_slits, [rim] + lump.picture(fracture))])
-  shin.lower_bone(fracture, break_x, end_x) + [seam, locked]
+  [tongue, seam, locked]
 }
 
 pub fn draw(injury: Injury, folds: Int) -> Text {

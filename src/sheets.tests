@@ -10,6 +10,7 @@ test "every piece, bone and scrap is printed, once each" {
   expect printed.count("class='foot'") == 1 and printed.count("class='lump'") == 1
   expect printed.count("class='bone'") == 2
   expect printed.count("class='scrap'") == min(weeks + 1, 8)
+  expect printed.count("class='pennants'") == 1
 }
 
 test "each week has its report, once" {

@@ -1,0 +1,158 @@
+#!/usr/bin/env python3
+"""Builds the leg from the saved sheets as a person would, and folds it.
+
+It knows nothing of the program's layout. It reads the printed lines, puts each tab through the next
+slit, and mirrors the paper at each crease. Lengths are in tenths of a millimeter.
+"""
+import os
+import re
+import subprocess
+from pathlib import Path
+from xml.etree import ElementTree
+
+PRINTER_MARGIN = 80
+
+
+def walk(element, x=0, y=0):
+    """Yields the element and all inside it, each with how far it has been moved."""
+    move = re.fullmatch(r"translate\((-?\d+) (-?\d+)\)", element.get("transform", ""))
+    if move:
+        x, y = x + int(move[1]), y + int(move[2])
+    yield element, x, y
+    for child in element:
+        yield from walk(child, x, y)
+
+
+def find(root, kind, x=0, y=0):
+    return [found for found in walk(root, x, y) if found[0].get("class") == kind]
+
+
+def lines(root, kind, x=0, y=0):
+    return [
+        [(int(a) + dx, int(b) + dy) for a, b in re.findall(r"[ML](-?\d+) (-?\d+)", path.get("d"))]
+        for path, dx, dy in find(root, kind, x, y)
+    ]
+
+
+def slits(piece, x):
+    return [cut for cut in lines(piece, "cut", x) if len(cut) == 2 and cut[0][0] == cut[1][0]]
+
+
+def windows(piece, kind, x):
+    """Yields where each cropped picture lies, and which part of its drawing it shows."""
+    for group, dx, _ in find(piece, kind, x):
+        left, width = int(group[0].get("x")), int(group[0].get("width"))
+        yield dx + left, dx + left + width, left, " ".join("".join(group.itertext()).split())
+
+
+def cut_out(folder):
+    pieces = {"strip": [], "foot": [], "lump": []}
+    for file in sorted(folder.iterdir()):
+        sheet = ElementTree.parse(file).getroot()
+        width, height = map(int, sheet.get("viewBox").split()[2:])
+        boxes = []
+        for kind, found in pieces.items():
+            for piece, x, y in find(sheet, kind):
+                xs, ys = zip(*(point for cut in lines(piece, "cut", x, y) for point in cut))
+                assert PRINTER_MARGIN <= min(xs) and max(xs) <= width - PRINTER_MARGIN
+                assert PRINTER_MARGIN <= min(ys) and max(ys) <= height - PRINTER_MARGIN
+                for left, right, top, bottom in boxes:
+                    assert right < min(xs) or max(xs) < left or bottom < min(ys) or max(ys) < top
+                boxes.append((min(xs), max(xs), min(ys), max(ys)))
+                found.append(piece)
+    (lump,) = pieces["lump"]
+    return pieces["strip"] + pieces["foot"], lump
+
+
+def assert_locks(neck, head, slit):
+    (_, top), (_, bottom) = slit
+    assert top < min(neck) and max(neck) < bottom, "the neck doesn't fit its slit"
+    assert min(head) < top - 20 and max(head) > bottom + 20, "the head would slip out"
+
+
+def join(pieces):
+    """Returns each piece with its place, and the stretches where a joint doubles the paper."""
+    placed, doubled = [(pieces[0], 0)], []
+    for piece in pieces[1:]:
+        outline = lines(placed[-1][0], "cut", placed[-1][1])[0]
+        shoulder = max(x for x, y in outline if y == 0)
+        neck = sorted(y for x, y in outline if x == shoulder)[1:-1]
+        slit = slits(piece, 0)[0]
+        assert_locks(neck, [y for x, y in outline if x > shoulder], slit)
+        place = shoulder - slit[0][0]
+        placed.append((piece, place))
+        doubled.append((min(lines(piece, "cut", place)[0])[0], max(outline)[0]))
+    return placed, doubled
+
+
+def lands(x, creases):
+    """Where the paper at x ends up, by walking along it and turning back at each crease."""
+    here, direction, walked = 0, 1, 0
+    for crease in creases:
+        if crease >= x:
+            break
+        here, direction, walked = here + direction * (crease - walked), -direction, crease
+    return here + direction * (x - walked)
+
+
+def check(weeks, seed, paper):
+    folder = Path(f"{weeks}-{seed}-{paper}")
+    options = ["--seed", str(seed), "--paper", paper, "--out", folder]
+    command = [os.environ["PROGRAM"], "Ann", "fell off a ladder", str(weeks), *options]
+    subprocess.run(command, check=True, stdout=subprocess.DEVNULL)
+    pieces, lump = cut_out(folder)
+    placed, doubled = join(pieces)
+
+    def everywhere(look, *arguments):
+        return [found for piece, x in placed for found in look(piece, *arguments, x)]
+
+    valleys = sorted({line[0][0] for line in everywhere(lines, "valley")})
+    mountains = sorted({line[0][0] for line in everywhere(lines, "mountain")})
+    assert len(valleys) == len(mountains) == weeks
+    creases = [crease for pair in zip(valleys, mountains) for crease in pair]
+    assert creases == sorted(creases), "valleys and mountains have to take turns"
+    assert not any(left <= crease <= right for left, right in doubled for crease in creases)
+
+    # Each fold covers exactly its own week's picture, and lands where two catches can hold it.
+    snips = [cut for cut in everywhere(lines, "cut") if len(cut) == 2 and cut[0][0] != cut[1][0]]
+    pictures = everywhere(windows, "week")
+    assert len(pictures) == weeks
+    for week, (left, right, _, words) in enumerate(pictures, 1):
+        assert (f"{weeks - week} to go." if week < weeks else "The last one.") in words
+        done = creases[: 2 * week]
+        assert right == mountains[week - 1] and lands(right, done) == lands(left, done)
+        assert sum(lands(snip[1][0], done) == lands(right, done) for snip in snips) == 2
+
+    # The lower bone isn't creased, so it moves with its root.
+    (tongue,) = [cut for cut in everywhere(lines, "cut") if len(cut) > 2 and cut[0] != cut[-1]]
+    assert tongue[0][0] == tongue[-1][0] == mountains[-1] and min(tongue)[0] > valleys[-1]
+    slide = mountains[-1] - lands(mountains[-1], creases)
+    upper_teeth, _ = everywhere(lines, "bone")
+    assert len(upper_teeth) > 5 and max(upper_teeth)[0] < pictures[0][0]
+    assert [(x - slide, y) for x, y in tongue[1 : 1 + len(upper_teeth)]] == upper_teeth
+
+    # The lump reaches from one bone's slit to the other's, with no slack.
+    upper_slit, lower_slit = slits(*placed[0])[0], slits(*placed[-2])[1]
+    half_span = (lower_slit[0][0] - slide - upper_slit[0][0]) / 2
+    (edge,) = lines(lump, "cut")
+    for side, slit in [(-1, upper_slit), (1, lower_slit)]:
+        neck = [y for x, y in edge if side * x == half_span]
+        assert_locks(neck, [y for x, y in edge if side * x > half_span], slit)
+
+    # The scraps end up side by side, and every one puts its ribbon in the same place.
+    scraps = everywhere(windows, "scrap")
+    origin = reached = scraps[0][0]
+    for left, right, part, words in scraps:
+        assert words == "Avoid ladders"
+        assert not any(left < end and start < right for start, end, _, _ in pictures)
+        assert lands(left, creases) == reached == origin + part
+        reached = lands(right, creases)
+    assert reached - origin == int(find(placed[0][0], "scrap")[0][0][0][0].get("width"))
+    ((left, _, part, words),) = everywhere(windows, "pennants")
+    assert left - slide == origin + part and words == "Avoid ladders"
+
+
+for weeks in [*range(1, 21), 52, 105]:
+    for seed, paper in [(weeks, "a4"), (-7 * weeks, "letter")]:
+        print(f"{weeks} weeks, seed {seed}, {paper}")
+        check(weeks, seed, paper)

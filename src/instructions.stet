@@ -92,6 +92,6 @@ pub fn finishing() -> List<Html> {
   step("5. The last week", locking(), """
     Fold the mountain on each side of the lower bone, but leave the bone itself flat. It slides
     over the gap until the teeth meet. Push one head of the lump down the slit in each bone. Read the
-    yellow lettering, and do as it says.
+    lettering, and do as it says.
     """)
 }

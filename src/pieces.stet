@@ -172,9 +172,10 @@ pub fn Strip.lines(self, leg: Layout, fracture: Fracture) -> List<Line> {
       lines.push(upright(:cut, lower_break_x(leg) + slit_distance - @from, lock_top, lock_bottom))
     }
 
-    // A mountain stays in sight, so its line skips the lettering. The last one stops at the bone.
-    lines.push(upright(:mountain, mountain, 0, if is_last { bone_top } else { scraps.top }))
-    lines.push(upright(:mountain, mountain, strip_height, scraps.bottom))
+    // A mountain stays in sight, so its line skips the lettering. The last skips only the bone.
+    (above, below) = if is_last { (bone_top, bone_bottom) } else { (scraps.top, scraps.bottom) }
+    lines.push(upright(:mountain, mountain, 0, above))
+    lines.push(upright(:mountain, mountain, strip_height, below))
   }
 
   // A week with no scrap before it lands on the same spot as the last, and shares its catches.

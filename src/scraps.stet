@@ -72,5 +72,5 @@ pub fn draw_pennants(advice: Str, leg: Layout, x: Int) -> Html {
   border = "h10V{bottom + 10}H{pennants_start - 10}V{bone_bottom}Z"
   surroundings = shape(through(pennant_edge(leg, 0)) + border, palette.muscle)
   area = Area { x: pennants_start, y: top, width: end - pennants_start, height: bottom - top }
-  moved(x, 0, ["<g class='pennants'>{cropped(area, ribbon(advice) + [surroundings])}</g>"])
+  moved(x, 0, ["<g class='pennants'>{cropped(area, ribbon(advice))}{surroundings}</g>"])
 }

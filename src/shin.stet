@@ -1,7 +1,7 @@
 // The layers of flesh, and the two halves of the shinbone.
 import markup
 import ./drawing { Point, rectangle, shape, stroke, through }
-import ./fracture { Fracture, bone_bottom, bone_top }
+import ./fracture { Fracture, bone_bottom, bone_top, tooth_reach }
 import ./layout { break_x, strip_height }
 import ./palette
 
@@ -41,13 +41,9 @@ pub fn upper_bone(fracture: Fracture) -> List<Html> {
     shape(head, palette.bone),
   ]
 
-  // A rim of clot makes the teeth stand out, even in gray. The lower bone covers it in the end.
-  parts.push(
-    shape(
-      through(fracture.edge_at(break_x + 18) + fracture.edge_at(break_x - 5).reversed()),
-      palette.clot,
-    )
-  )
+  // A patch of shadow makes the teeth stand out. In gray, a dark rim would be taken for a cut.
+  shadow = "{through(fracture.edge_at(break_x - 5))}H{break_x + tooth_reach + 25}V{bone_top}Z"
+  parts.push(shape(shadow, palette.deep_muscle))
   parts.append(shaft(fracture.edge_at(break_x), 1520))
   parts.push(marrow(1290, break_x - 240))
   parts

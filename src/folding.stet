@@ -55,6 +55,15 @@ pub proof fn a_fold_hides_its_own_week(leg: Layout, week: Int, x: Int) {
   the_rest_slides(leg, week - 1, after_pleat(leg, week, x))
 }
 
+// No fold is wasted: each brings the foot more than 9 cm nearer to the knee.
+pub proof fn every_fold_helps(leg: Layout, week: Int, x: Int) {
+  require 1 <= week <= leg.weeks, x >= leg.pleat(week).mountain
+  claim lands(leg, week, x) < lands(leg, week - 1, x) - 900
+
+  the_rest_slides(leg, week, x)
+  the_rest_slides(leg, week - 1, x)
+}
+
 // After the last fold, each part of each scrap is at its own place in the lettering.
 pub proof fn scraps_join(leg: Layout, week: Int, along: Int) {
   require 0 <= week <= leg.weeks,

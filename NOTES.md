@@ -18,3 +18,14 @@
    joint gets in the way of a fold.
 5. I can tell a cut from a fold, and one kind of fold from the other, on a black-and-white printer.
 6. The same command makes the same leg, so I can print a lost sheet again.
+
+## Other rules
+- A name, a cause or a thing to avoid may be any text but a blank. Long text shrinks to fit.
+- If the cause names nothing, as in "fell over", the advice is "Avoid gravity".
+- Week three's report is always the ceiling, unless it's the last week. No report repeats within two
+  years.
+- There are at most eight slices of lettering, so that none is too thin to fold. In a recovery of
+  more than seven weeks, some pleats therefore stack on the one before, and share its flaps.
+- A sheet's file name has the number of sheets in it. Sheets from an earlier leg of another length
+  are left in the folder.
+- A preview is built in memory, at about 45 KB for each unfolded week. Sheets are saved one by one.

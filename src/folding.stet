@@ -50,9 +50,7 @@ pub proof fn a_fold_hides_its_own_week(leg: Layout, week: Int, x: Int) {
   claim lands(leg, week, leg.pleat(week).mountain) == lands(leg, week - 1, leg.pleat(week).start)
   claim lands(leg, week, x) >= lands(leg, week, leg.pleat(week).mountain)
 
-  the_rest_slides(leg, week, leg.pleat(week).mountain)
   the_rest_slides(leg, week - 1, leg.pleat(week).start)
-  the_rest_slides(leg, week - 1, after_pleat(leg, week, x))
 }
 
 // No fold is wasted: each brings the foot more than 9 cm nearer to the knee.
@@ -61,7 +59,6 @@ pub proof fn every_fold_helps(leg: Layout, week: Int, x: Int) {
   claim lands(leg, week, x) < lands(leg, week - 1, x) - 900
 
   the_rest_slides(leg, week, x)
-  the_rest_slides(leg, week - 1, x)
 }
 
 // After the last fold, each part of each scrap is at its own place in the lettering.

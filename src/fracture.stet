@@ -78,7 +78,6 @@ pub proof fn teeth_wait_for_the_last_fold(leg: Layout, folds: Int) {
 
   folding.the_rest_slides(leg, folds, lower_break_x(leg))
   folding.the_past_stays(leg, 0, folds, break_x)
-  if folds > 0 { folding.weeks_are_apart(leg, folds, leg.weeks) }
 }
 
 // No fold runs through the teeth or the slits of either bone, and there's room to cut around them.

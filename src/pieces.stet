@@ -101,7 +101,6 @@ pub proof fn joints_are_never_folded(leg: Layout, number: Int, week: Int) {
 
   if week < strip.next_week <= leg.weeks { folding.weeks_are_apart(leg, week, strip.next_week) }
   if strip.next_week < week { folding.weeks_are_apart(leg, strip.next_week, week) }
-  if week < leg.weeks { folding.weeks_are_apart(leg, week, leg.weeks) }
 }
 
 fn line(kind: LineKind, pairs: [(Int, Int)]) -> Line { Line { kind, points: points(pairs) } }

@@ -26,6 +26,6 @@
   years.
 - There are at most eight slices of lettering, so that none is too thin to fold. In a recovery of
   more than seven weeks, some pleats therefore stack on the one before, and share its flaps.
-- A sheet's file name has the number of sheets in it. Sheets from an earlier leg of another length
-  are left in the folder.
+- A sheet's file name has the number of sheets in it. An earlier leg's sheets are left in the
+  folder if it had another number of them.
 - A preview is built in memory, at about 45 KB for each unfolded week. Sheets are saved one by one.

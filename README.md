@@ -36,7 +36,7 @@ It exits with 2 for a wrong command line, and with 1 if it can't save.
 These hold for the leg's measurements, for every length of recovery and every broken edge, on paper
 that has no thickness and is folded exactly, a week at a time from the knee.
 - After the last fold, every corner of the lower bone's edge lies on the matching corner of the
-  upper bone's. Until then the ends are at least 18 cm apart, and every fold brings them closer.
+  upper bone's. Until then their middles are at least 18 cm apart. Every fold shortens the gap.
 - No two weeks share any paper. Each fold lays the end of its week exactly on the start of it, so it
   hides that week and nothing before it, and what follows stays flat.
 - After the last fold, the slices of lettering lie in order, with no gap or overlap, and the

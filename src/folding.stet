@@ -53,6 +53,14 @@ pub proof fn a_fold_hides_its_own_week(leg: Layout, week: Int, x: Int) {
   the_rest_slides(leg, week - 1, leg.pleat(week).start)
 }
 
+// A folded week reaches toward the foot no farther than its valley, which its fold doesn't move.
+pub proof fn a_pleat_ends_at_its_valley(leg: Layout, week: Int, x: Int) {
+  require 1 <= week <= leg.weeks, leg.pleat(week).start <= x <= leg.pleat(week).mountain
+  claim lands(leg, week, x) <= leg.pleat(week).valley - leg.folded_length(week - 1)
+
+  the_rest_slides(leg, week - 1, after_pleat(leg, week, x))
+}
+
 // No fold is wasted: each brings the foot more than 9 cm nearer to the knee.
 pub proof fn every_fold_helps(leg: Layout, week: Int, x: Int) {
   require 1 <= week <= leg.weeks, x >= leg.pleat(week).mountain

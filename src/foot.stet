@@ -2,9 +2,10 @@
 import markup
 import random
 import ./drawing { Point, curve, ellipse, moved, points, rectangle, shape, stroke, through }
-import ./layout { strip_height }
+import ./folding { lands }
+import ./layout { Layout, strip_height }
 import ./palette
-import ./pieces { Line }
+import ./pieces { Line, foot_x }
 import ./shin
 
 pub const length = 1400
@@ -42,6 +43,38 @@ pub fn lines() -> List<Line> {
   lap = pieces.lap()
   outline = Line { kind: :cut, points: lap + front() + sock_edge() + back() + [lap[0]] }
   [outline, pieces.joint_slit()]
+}
+
+// Where a cut edge first comes in from the two sides of the strips, past its piece's joint.
+fn narrows_at(edge: [Point]) -> Int {
+  var nearest = length
+  for index in 1..edge.size {
+    (a, b) = (edge[index - 1], edge[index])
+    comes_in = max(a.y, b.y) > 0 and min(a.y, b.y) < strip_height
+    if comes_in and max(a.x, b.x) >= 0 { nearest = min(nearest, min(a.x, b.x)) }
+  }
+
+  nearest
+}
+
+// This is measured from the line that's printed, so the proof follows any change to the drawing.
+const full_width_length = narrows_at(lines()[0].points)
+
+// After any number of folds, all the paper of every folded week lies under what follows it, and
+// ends at least 4 mm before that becomes any narrower than the week.
+pub proof fn folded_weeks_are_covered(leg: Layout, folds: Int, week: Int, x: Int) {
+  require 1 <= week <= folds <= leg.weeks, leg.pleat(week).start <= x <= leg.pleat(week).mountain
+  claim lands(leg, folds, x) >= lands(leg, folds, leg.pleat(week).mountain)
+  claim lands(leg, folds, x) + 40 <= lands(leg, folds, foot_x(leg) + full_width_length)
+
+  folding.a_fold_hides_its_own_week(leg, week, x)
+  folding.a_pleat_ends_at_its_valley(leg, week, x)
+  if week < leg.weeks {
+    folding.the_past_stays(leg, week, folds, x)
+    folding.the_past_stays(leg, week, folds, leg.pleat(week).mountain)
+  }
+
+  folding.the_rest_slides(leg, folds, foot_x(leg) + full_width_length)
 }
 
 fn ankle() -> List<Html> {

@@ -7,10 +7,15 @@ slit, and mirrors the paper at each crease. Lengths are in tenths of a millimete
 import os
 import re
 import subprocess
+from functools import cache
 from pathlib import Path
 from xml.etree import ElementTree
 
 PRINTER_MARGIN = 80
+
+# The lines along the leg on which it's looked at, from above the toes to below the thigh. They
+# include one just inside each edge of the strips, and none runs through a corner.
+ROWS = [y + 0.5 for y in [*range(-900, 1100, 20), -1, 879]]
 
 
 def walk(element, x=0, y=0):
@@ -95,6 +100,64 @@ def lands(x, creases):
     return here + direction * (x - walked)
 
 
+def merged(spans):
+    whole = []
+    for left, right in sorted(spans):
+        if whole and left <= whole[-1][1]:
+            whole[-1] = (whole[-1][0], max(whole[-1][1], right))
+        elif left < right:
+            whole.append((left, right))
+    return whole
+
+
+def shared(these, those):
+    return merged((max(a, c), min(b, d)) for a, b in these for c, d in those)
+
+
+def across(outline, row):
+    """The stretches of this row that are inside the outline, to the nearest unit."""
+    edges = zip(outline, outline[1:] + outline[:1])
+    xs = sorted(
+        a + ((c - a) * int(2 * (row - b)) + (d - b)) // (2 * (d - b))
+        for (a, b), (c, d) in edges
+        if (b < row) != (d < row)
+    )
+    return list(zip(xs[::2], xs[1::2]))
+
+
+def cut_paper(placed):
+    """Where the joined pieces have paper, on each row. That includes their laps and tabs."""
+    outlines = [lines(piece, "cut", x)[0] for piece, x in placed]
+    return {row: merged(span for edge in outlines for span in across(edge, row)) for row in ROWS}
+
+
+def fold(paper, pleats):
+    """Folds these pleats, checks that they're out of sight, and returns the shape that's left.
+
+    A pleat is its start, its valley and its mountain. The corner flaps are left untucked.
+    """
+    creases = [crease for pleat in pleats for crease in pleat[1:]]
+    place = cache(lambda x: lands(x, creases))
+    halves = [half for pleat in pleats for half in (pleat[:2], pleat[1:])]
+    ends = [float("-inf"), *(x for pleat in pleats for x in pleat[::2]), float("inf")]
+    unfolded = merged(zip(ends[::2], ends[1::2]))
+
+    shape = {}
+    for row, spans in paper.items():
+        face = [(place(left), place(right)) for left, right in shared(spans, unfolded)]
+        xs = [x for span in face for x in span]
+        assert xs == sorted(xs), f"fold {len(pleats)} hides more than its week, at y = {row}"
+        shape[row] = merged(face)
+
+        for half in halves:
+            for left, right in shared(spans, [half]):
+                under = [tuple(sorted((place(left), place(right))))]
+                assert shared(under, shape[row]) == under, (
+                    f"after fold {len(pleats)}, folded paper shows at y = {row}"
+                )
+    return shape
+
+
 def check(weeks, seed, paper):
     folder = Path(f"{weeks}-{seed}-{paper}")
     options = ["--seed", str(seed), "--paper", paper, "--out", folder]
@@ -122,6 +185,12 @@ def check(weeks, seed, paper):
         done = creases[: 2 * week]
         assert right == mountains[week - 1] and lands(right, done) == lands(left, done)
         assert sum(lands(snip[1][0], done) == lands(right, done) for snip in snips) == 2
+
+    # Across the whole width of the leg, each fold puts its own week out of sight, and no other.
+    flat = cut_paper(placed)
+    pleats = list(zip((left for left, _, _, _ in pictures), valleys, mountains))
+    for folds in range(weeks + 1):
+        fold(flat, pleats[:folds])
 
     # The lower bone isn't creased, so it moves with its root.
     (tongue,) = [cut for cut in everywhere(lines, "cut") if len(cut) > 2 and cut[0] != cut[-1]]

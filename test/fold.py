@@ -7,7 +7,9 @@ slit, and mirrors the paper at each crease. Lengths are in tenths of a millimete
 import os
 import re
 import subprocess
-from functools import cache
+from bisect import bisect
+from functools import cache, reduce
+from math import cos, floor, sin, tau
 from pathlib import Path
 from xml.etree import ElementTree
 
@@ -15,14 +17,21 @@ PRINTER_MARGIN = 80
 
 # The lines along the leg on which it's looked at, from above the toes to below the thigh. They
 # include one just inside each edge of the strips, and none runs through a corner.
-ROWS = [y + 0.5 for y in [*range(-900, 1100, 20), -1, 879]]
+ROWS = sorted(y + 0.5 for y in [*range(-900, 1100, 20), -1, 879])
+
+
+def moved(element, x, y):
+    move = re.fullmatch(r"translate\((-?\d+) (-?\d+)\)", element.get("transform", ""))
+    return (x + int(move[1]), y + int(move[2])) if move else (x, y)
+
+
+def corners(path, x, y):
+    return [(int(a) + x, int(b) + y) for a, b in re.findall(r"[ML](-?\d+) (-?\d+)", path.get("d"))]
 
 
 def walk(element, x=0, y=0):
     """Yields the element and all inside it, each with how far it has been moved."""
-    move = re.fullmatch(r"translate\((-?\d+) (-?\d+)\)", element.get("transform", ""))
-    if move:
-        x, y = x + int(move[1]), y + int(move[2])
+    x, y = moved(element, x, y)
     yield element, x, y
     for child in element:
         yield from walk(child, x, y)
@@ -33,10 +42,7 @@ def find(root, kind, x=0, y=0):
 
 
 def lines(root, kind, x=0, y=0):
-    return [
-        [(int(a) + dx, int(b) + dy) for a, b in re.findall(r"[ML](-?\d+) (-?\d+)", path.get("d"))]
-        for path, dx, dy in find(root, kind, x, y)
-    ]
+    return [corners(*found) for found in find(root, kind, x, y)]
 
 
 def slits(piece, x):
@@ -114,21 +120,24 @@ def shared(these, those):
     return merged((max(a, c), min(b, d)) for a, b in these for c, d in those)
 
 
-def across(outline, row):
-    """The stretches of this row that are inside the outline, to the nearest unit."""
-    edges = zip(outline, outline[1:] + outline[:1])
-    xs = sorted(
-        a + ((c - a) * int(2 * (row - b)) + (d - b)) // (2 * (d - b))
-        for (a, b), (c, d) in edges
-        if (b < row) != (d < row)
-    )
-    return list(zip(xs[::2], xs[1::2]))
+@cache
+def across(*outline):
+    """The stretches of each row that are inside the outline, in whole units."""
+    crossings = {}
+    for (a, b), (c, d) in zip(outline, outline[1:] + outline[:1]):
+        for row in ROWS[bisect(ROWS, min(b, d)) : bisect(ROWS, max(b, d))]:
+            crossings.setdefault(row, []).append(a + floor((c - a) * (row - b) / (d - b)))
+    return {row: list(zip(sorted(xs)[::2], sorted(xs)[1::2])) for row, xs in crossings.items()}
 
 
-def cut_paper(placed):
-    """Where the joined pieces have paper, on each row. That includes their laps and tabs."""
-    outlines = [lines(piece, "cut", x)[0] for piece, x in placed]
-    return {row: merged(span for edge in outlines for span in across(edge, row)) for row in ROWS}
+def covered(parts):
+    """The stretches of each row that these parts cover. A part is what its outlines share."""
+    spans = {row: [] for row in ROWS}
+    for part in parts:
+        outlines = [across(*outline) for outline in part]
+        for row in outlines[0]:
+            spans[row] += reduce(shared, (outline.get(row, []) for outline in outlines))
+    return {row: merged(spans[row]) for row in ROWS}
 
 
 def fold(paper, pleats):
@@ -158,11 +167,55 @@ def fold(paper, pleats):
     return shape
 
 
+def box(x, y, width, height):
+    return [(x, y), (x + width, y), (x + width, y + height), (x, y + height)]
+
+
+def oval(x, y, x_radius, y_radius):
+    turns = [step * tau / 32 for step in range(32)]
+    return [(x + round(x_radius * cos(turn)), y + round(y_radius * sin(turn))) for turn in turns]
+
+
+def painted(element, x, y, clips):
+    """Yields each filled rectangle, ellipse and polygon, followed by the outlines that crop it."""
+    x, y = moved(element, x, y)
+    tag = element.tag.partition("}")[2]
+    if tag in ("rect", "svg"):
+        left, top, width, height = (int(element.get(key)) for key in ("x", "y", "width", "height"))
+        clips = [box(left + x, top + y, width, height), *clips]
+    if tag == "rect":
+        yield clips
+    elif tag == "ellipse":
+        cx, cy, rx, ry = (int(element.get(key)) for key in ("cx", "cy", "rx", "ry"))
+        yield [oval(cx + x, cy + y, rx, ry), *clips]
+    elif tag == "path" and element.get("fill") != "none":
+        if re.fullmatch(r"([ML]-?\d+ -?\d+)+Z?", element.get("d")):
+            yield [corners(element, x, y), *clips]
+    elif tag in ("g", "svg") and element.get("class") != "week":  # A week is drawn on its flesh.
+        paths = {f"url(#{child.get('id')})": child[0] for child in element if child.get("id")}
+        for child in element:
+            clip = child.get("clip-path")
+            yield from painted(child, x, y, [corners(paths[clip], x, y), *clips] if clip else clips)
+
+
+def pictured(file):
+    """The shape of the leg in a preview, on each row, as far as it's on the page."""
+    page = ElementTree.parse(file).getroot()
+    leg = page[-1]
+    x, y = moved(leg, 0, 0)
+    page_edge = box(-x, -y, *map(int, page.get("viewBox").split()[2:]))
+    return covered(painted(leg, -x, -y, [page_edge]))
+
+
+def run(*arguments):
+    command = [os.environ["PROGRAM"], *map(str, arguments)]
+    subprocess.run(command, check=True, stdout=subprocess.DEVNULL)
+
+
 def check(weeks, seed, paper):
     folder = Path(f"{weeks}-{seed}-{paper}")
-    options = ["--seed", str(seed), "--paper", paper, "--out", folder]
-    command = [os.environ["PROGRAM"], "Ann", "fell off a ladder", str(weeks), *options]
-    subprocess.run(command, check=True, stdout=subprocess.DEVNULL)
+    command = ["Ann", "fell off a ladder", weeks, "--seed", seed, "--paper", paper, "--out", folder]
+    run(*command)
     pieces, lump = cut_out(folder)
     placed, doubled = join(pieces)
 
@@ -187,10 +240,15 @@ def check(weeks, seed, paper):
         assert sum(lands(snip[1][0], done) == lands(right, done) for snip in snips) == 2
 
     # Across the whole width of the leg, each fold puts its own week out of sight, and no other.
-    flat = cut_paper(placed)
+    flat = covered(lines(piece, "cut", x)[:1] for piece, x in placed)
     pleats = list(zip((left for left, _, _, _ in pictures), valleys, mountains))
     for folds in range(weeks + 1):
-        fold(flat, pleats[:folds])
+        shape = fold(flat, pleats[:folds])
+
+        # The preview has that shape. A long leg's previews are large, so only some are read.
+        if weeks <= 8 or folds in (0, 1, weeks // 2, weeks - 1, weeks):
+            run(*command, "--preview", folds)
+            assert pictured(folder / f"preview-{folds}.svg") == shape, f"preview {folds} is wrong"
 
     # The lower bone isn't creased, so it moves with its root.
     (tongue,) = [cut for cut in everywhere(lines, "cut") if len(cut) > 2 and cut[0] != cut[-1]]

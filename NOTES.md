@@ -12,12 +12,14 @@
 ## What must always hold
 1. At the last fold, and no sooner, the teeth of the break meet exactly, for any seed and any length
    of recovery. The tab then reaches from one slit to the other.
-2. Each fold hides all of its own week, and nothing of any other.
+2. Each fold puts all of its own week out of sight, front and back, across the whole width of the
+   leg, and hides nothing of any other week. The lower bone and its pennants are meant to show.
 3. After the last fold the scraps of lettering join up in order, with nothing missing or repeated.
 4. I can build it with scissors alone: every piece fits on its sheet, every tab has a slit, and no
-   joint gets in the way of a fold.
+   joint gets in the way of a fold. I never have to trim anything or make an extra fold.
 5. I can tell a cut from a fold, and one kind of fold from the other, on a black-and-white printer.
 6. The same command makes the same leg, so I can print a lost sheet again.
+7. The preview has the outline that the paper has after the same folds.
 
 ## Other rules
 - A name, a cause or a thing to avoid may be any text but a blank. Long text shrinks to fit.

@@ -31,6 +31,7 @@ It exits with 2 for a wrong command line, and with 1 if it can't save.
 - The slivers left between the pleats carry most of the lettering.
 - The lower bone is a tongue, cut out of the last pleat. The last fold slides it over the slivers to
   the upper bone, and the pennants that hang from it fill the gaps in the lettering.
+- The last pleat is the deepest, so the shin keeps its full width past it, onto the foot's piece.
 
 ## What's proved
 These hold for the leg's measurements, for every length of recovery and every broken edge, on paper
@@ -39,6 +40,8 @@ that has no thickness and is folded exactly, a week at a time from the knee.
   upper bone's. Until then their middles are at least 18 cm apart. Every fold shortens the gap.
 - No two weeks share any paper. Each fold lays the end of its week exactly on the start of it, so it
   hides that week and nothing before it, and what follows stays flat.
+- After any number of folds, every folded pleat lies under what follows it, and ends at least 4 mm
+  before the foot's cut line narrows. That the strips keep their full width is only tested.
 - After the last fold, the slices of lettering lie in order, with no gap or overlap, and the
   pennants arrive at their places.
 - No strip is longer than 26 cm, and no crease runs through a joint or through the teeth.
@@ -47,9 +50,14 @@ that has no thickness and is folded exactly, a week at a time from the knee.
 - That the sheets are drawn to those measurements. test/fold.py reads the lines on the saved sheets,
   joins the pieces and folds them, for 1 to 20, 52 and 105 weeks. It checks the teeth, each week,
   the scraps, the flaps, the tabs and the lump, and that every piece is inside the printer's margins.
+- That no folded paper shows on those legs, and no other week is covered, after every fold. That's
+  checked along both edges and every 2 mm across the leg, with the corner flaps left untucked.
+- That the preview has the folded paper's outline: after every fold for up to 8 weeks, and at five
+  stages of each longer leg.
 - That cuts and the two folds have different patterns, and that nothing else is pure black or dashed.
 - That the same command makes the same sheets.
-- The guess at what to avoid, the reports, the workers, the fitting of text, and the preview.
+- The guess at what to avoid, the reports, the workers, the fitting of text, and the rest of the
+  preview.
 
 Nobody has yet cut one out of real paper. Folded weeks pile up by about 0.2 mm each, so after a year
 the lower bone slopes down about 1 cm to meet the upper one.

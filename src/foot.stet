@@ -1,4 +1,5 @@
-// The ankle and the foot, toes up, in a sock. x is measured from the foot's joint.
+// The end of the shin, the ankle and the foot, toes up, in a sock. They're drawn with the ankle's
+// start at x = 0, and what's public is measured from the foot's joint.
 import markup
 import random
 import ./drawing { Point, curve, ellipse, moved, points, rectangle, shape, stroke, through }
@@ -8,7 +9,12 @@ import ./palette
 import ./pieces { Line, foot_x }
 import ./shin
 
-pub const length = 1400
+// The last pleat folds away under the start of this piece, so the shin runs on this far past the
+// joint before it narrows. The last strip has no room for that on its sheet.
+const shin_length = 440
+
+const sole_x = 1400
+pub const length = shin_length + sole_x
 
 // How far the toes reach above the strip, and the heel below it.
 pub const rise = 880
@@ -16,9 +22,13 @@ pub const drop = 60
 
 const cuff_x = 430
 
-fn front() -> List<Point> { curve([(0, 0), (130, 0), (280, 50), (cuff_x, 60)]) }
+fn front() -> List<Point> {
+  points([(-shin_length, 0)]) + curve([(0, 0), (130, 0), (280, 50), (cuff_x, 60)])
+}
 
-fn back() -> List<Point> { curve([(cuff_x, 810), (280, 820), (130, 880), (0, 880)]) }
+fn back() -> List<Point> {
+  curve([(cuff_x, 810), (280, 820), (130, 880), (0, 880)]) + points([(-shin_length, 880)])
+}
 
 fn sock_edge() -> List<Point> {
   instep = curve([(590, 70), (760, 80), (880, -90), (900, -420), (860, -620), (900, -730)])
@@ -41,8 +51,8 @@ fn sock_edge() -> List<Point> {
 
 pub fn lines() -> List<Line> {
   lap = pieces.lap()
-  outline = Line { kind: :cut, points: lap + front() + sock_edge() + back() + [lap[0]] }
-  [outline, pieces.joint_slit()]
+  edge = (front() + sock_edge() + back()).map(point => Point { ..point, x: point.x + shin_length })
+  [Line { kind: :cut, points: lap + edge + [lap[0]] }, pieces.joint_slit()]
 }
 
 // Where a cut edge first comes in from the two sides of the strips, past its piece's joint.
@@ -84,7 +94,7 @@ fn ankle() -> List<Html> {
     shape(through(upper + lower), color)
   })
 
-  parts + shin.ankle_end(cuff_x)
+  parts + shin.ankle_end(-shin_length, cuff_x)
 }
 
 type Knit = stripes | spots | argyle
@@ -101,8 +111,8 @@ fn motif(knit: Knit, color: Str) -> List<Html> {
 fn sock(edit rng: random.Rng) -> Html {
   (strong, pale) = palette.cloths[rng.below(palette.cloths.size)]
   knit = Knit.all[rng.below(Knit.all.size)]
-  var parts: List<Html> = [rectangle(cuff_x, -rise, length, rise + strip_height + drop, pale)]
-  for x in 590..length by 150 {
+  var parts: List<Html> = [rectangle(cuff_x, -rise, sole_x, rise + strip_height + drop, pale)]
+  for x in 590..sole_x by 150 {
     for y in -rise..strip_height + drop by 150 { parts.push(moved(x, y, motif(knit, strong))) }
   }
 
@@ -123,4 +133,6 @@ fn sock(edit rng: random.Rng) -> Html {
   "<clipPath id='sock'><path d='{through(sock_edge())}'/></clipPath><g clip-path='url(#sock)'>{parts}</g>"
 }
 
-pub fn picture(edit rng: random.Rng) -> List<Html> { ankle() + [sock(edit rng)] }
+pub fn picture(edit rng: random.Rng) -> List<Html> {
+  [moved(shin_length, 0, ankle() + [sock(edit rng)])]
+}

@@ -64,9 +64,9 @@ fn last_sheet(injury: Injury) -> List<Html> {
   lump_parts = lump.picture(injury.fracture()) + [marks.draw(lump.outline())]
   [
     moved(lap_length, foot.rise, ["<g class='foot'>{foot_parts}</g>"]),
-    moved(2030, 800, ["<g class='lump'>{lump_parts}</g>"]),
-    label(1935, 1270, 36, "The lump."),
-    moved(1750, 330, instructions.finishing()),
+    moved(2290, 800, ["<g class='lump'>{lump_parts}</g>"]),
+    label(2195, 1270, 36, "The lump."),
+    moved(2010, 330, instructions.finishing()),
   ]
 }
 

@@ -56,14 +56,14 @@ pub fn lower_bone(fracture: Fracture, edge_x: Int, foot_x: Int) -> List<Html> {
   parts
 }
 
-// The bone's far end, which flares out and goes into the sock at `end_x`.
-pub fn ankle_end(end_x: Int) -> List<Html> {
-  flare =
-    "M0 {bone_top}C180 {bone_top} 260 190 {end_x} 180V630C280 630 220 {shade_top} 0 {shade_top}Z"
+// The bone's far end. It runs straight from `start_x`, flares out from 0, and goes into the sock at
+// `end_x`.
+pub fn ankle_end(start_x: Int, end_x: Int) -> List<Html> {
+  flare = "M{start_x} {bone_top}H0C180 {bone_top} 260 190 {end_x} 180V630C280 630 220 {shade_top} 0 {shade_top}H{start_x}Z"
   [
     drawing.moved(0, bone_bottom - shade_top, [shape(flare, palette.bone_shade)]),
     shape(flare, palette.bone),
-    rectangle(0, 360, 200, 70, palette.bone_shade),
+    rectangle(start_x, 360, 200 - start_x, 70, palette.bone_shade),
     marrow(200, 260),
   ]
 }

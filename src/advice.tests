@@ -5,6 +5,9 @@ test "finds the culprit" {
     ("ladder", "ladders"),
     ("ladders", "ladders"),
     ("skiing", "skiing"),
+    ("car accident", "car accidents"),
+    ("skiing accident", "skiing accidents"),
+    ("a skiing accident", "skiing accidents"),
     ("broke her leg skiing in Austria", "skiing"),
     ("playing football", "playing football"),
     ("slipped on black ice", "black ice"),

@@ -33,3 +33,13 @@ test "finds the culprit" {
 test "there is always something to avoid" (cause: Text) {
   expect not unicode.trim(thing_to_avoid(cause)).is_empty()
 }
+
+test "an accident is counted wherever a ladder would be" {
+  opening = each("", "had ", "broke her leg in ", "fell over, ")
+  article = each("", "a ", "another ", "the ", "my ")
+  kind = each("", "car ", "skiing ", "freak DIY ")
+  ending = each("", "s", ".", " at work", " of sorts", " with a goat")
+  with_ladder = thing_to_avoid("{opening}{article}{kind}ladder{ending}")
+  expect thing_to_avoid("{opening}{article}{kind}accident{ending}")
+    == with_ladder.replace("ladder", "accident")
+}

@@ -24,6 +24,7 @@
 ## Other rules
 - A name, a cause or a thing to avoid may be any text but a blank. Long text shrinks to fit.
 - If the cause names nothing, as in "fell over", the advice is "Avoid gravity".
+- A few common culprits, such as "ladder" and "accident", take their plural with or without an "a".
 - Week three's report is always the ceiling, unless it's the last week. No report repeats within two
   years.
 - There are at most eight slices of lettering, so that none is too thin to fold. In a recovery of

@@ -23,6 +23,9 @@ are cuts, dashes are valley folds, and dashes with dots are mountain folds.
 | `--out FOLDER` | Where to save. Files with the same names are replaced. |
 | `--preview FOLDS` | In place of the sheets, saves a picture of the assembled leg after that many folds. |
 
+The guess at what to avoid knows only simple English phrases, and can be wrong. Read it before you
+print, and use `--avoid` if need be.
+
 It exits with 2 for a wrong command line, and with 1 if it can't save.
 
 ## How the paper works

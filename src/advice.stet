@@ -23,7 +23,7 @@ const body_parts = word_list("leg shin shinbone tibia bone foot feet ankle knee 
 // Common culprits that take a plural even when they're given with no "a".
 const countable = word_list("""
   ladder stair step stool chair horse pony dog cat goat bike bicycle motorbike motorcycle scooter
-  skateboard ski sled trampoline roof tree curb kerb pothole car rug banana
+  skateboard ski sled trampoline roof tree curb kerb pothole car rug banana accident
   """)
 
 const odd_plurals: Map<Text, Text> = Map.of_pairs([

@@ -65,3 +65,21 @@ test "says so if it can't save" with scenarios {
     expect result.exit_code == 1 and result.stdout == "" and result.stderr.contains("taken")
   })
 }
+
+test "says what it saved and what the lettering will read" with scenarios {
+  (arguments, saved, culprit) = each(
+    ("Ann 'fell off a ladder' 6", "4 sheets in leg", "ladders"),
+    ("Ann 'fell off a ladder' 6 --preview 6", "leg/preview-6.svg", "ladders"),
+    ("Bo slipped 1 --avoid ice --paper letter", "3 sheets in leg", "ice"),
+    ("Cy 'hit by a bus' 52 --seed 7 --out year", "16 sheets in year", "buses"),
+    ("Ann 'car accident' 6", "4 sheets in leg", "car accidents"),
+    ("Di 'skiing accident' 12 --paper letter", "6 sheets in leg", "skiing accidents"),
+    ("Di 'a skiing accident' 7", "4 sheets in leg", "skiing accidents"),
+  )
+
+  hint = if arguments.contains("--avoid") { "" } else { " To change that, use --avoid." }
+  with_tool(() => {
+    expect run_command(arguments)
+      == CommandResult { stdout: "Saved {saved}.\nIt will read \"Avoid {culprit}\".{hint}\n" }
+  })
+}

@@ -11,6 +11,7 @@ from bisect import bisect
 from functools import cache, reduce
 from math import cos, floor, sin, tau
 from pathlib import Path
+from tempfile import mkdtemp
 from xml.etree import ElementTree
 
 PRINTER_MARGIN = 80
@@ -53,7 +54,7 @@ def windows(piece, kind, x):
     """Yields where each cropped picture lies, and which part of its drawing it shows."""
     for group, dx, _ in find(piece, kind, x):
         left, width = int(group[0].get("x")), int(group[0].get("width"))
-        yield dx + left, dx + left + width, left, " ".join("".join(group.itertext()).split())
+        yield dx + left, dx + left + width, left, " ".join(" ".join(group.itertext()).split())
 
 
 def cut_out(folder):
@@ -212,9 +213,10 @@ def run(*arguments):
     subprocess.run(command, check=True, stdout=subprocess.DEVNULL)
 
 
-def check(weeks, seed, paper):
-    folder = Path(f"{weeks}-{seed}-{paper}")
-    command = ["Ann", "fell off a ladder", weeks, "--seed", seed, "--paper", paper, "--out", folder]
+def check(advice, name, cause, weeks, *options):
+    print(name, cause, weeks, *options)
+    folder = Path(mkdtemp(dir="."))
+    command = [name, cause, weeks, *options, "--out", folder]
     run(*command)
     pieces, lump = cut_out(folder)
     placed, doubled = join(pieces)
@@ -270,16 +272,22 @@ def check(weeks, seed, paper):
     scraps = everywhere(windows, "scrap")
     origin = reached = scraps[0][0]
     for left, right, part, words in scraps:
-        assert words == "Avoid ladders"
+        assert words == advice
         assert not any(left < end and start < right for start, end, _, _ in pictures)
         assert lands(left, creases) == reached == origin + part
         reached = lands(right, creases)
     assert reached - origin == int(find(placed[0][0], "scrap")[0][0][0][0].get("width"))
     ((left, _, part, words),) = everywhere(windows, "pennants")
-    assert left - slide == origin + part and words == "Avoid ladders"
+    assert left - slide == origin + part and words == advice
 
 
 for weeks in [*range(1, 21), 52, 105]:
     for seed, paper in [(weeks, "a4"), (-7 * weeks, "letter")]:
-        print(f"{weeks} weeks, seed {seed}, {paper}")
-        check(weeks, seed, paper)
+        check("Avoid ladders", "Ann", "fell off a ladder", weeks, "--seed", seed, "--paper", paper)
+
+check("Avoid ladders", "Ann", "fell off a ladder", 6)
+check("Avoid ice", "Bo", "slipped", 1, "--avoid", "ice", "--paper", "letter")
+check("Avoid buses", "Cy", "hit by a bus", 52, "--seed", 7)
+check("Avoid car accidents", "Ann", "car accident", 6)
+check("Avoid skiing accidents", "Di", "skiing accident", 12, "--paper", "letter")
+check("Avoid skiing accidents", "Di", "a skiing accident", 7)

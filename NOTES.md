@@ -1,13 +1,10 @@
 # Notes
 
 ## Open questions
-- The spec's pleats show "tiny workers laying clot, soft callus and new bone". That could mean one
-  job for each stage of the recovery, or all three every week. Every pleat shows all three, and the
-  clot gives way to callus and then to bone as the weeks pass.
-- The spec doesn't say how "fell off a ladder" becomes "Avoid ladders". The command guesses, in
-  English only, and prints its guess. `--avoid` overrules it.
-- "Any length of recovery" is taken as any whole number of weeks from 1. It stops at a billion, only
-  so that no length can overflow.
+- Do the corner flaps count as "paper of a folded week"? They're snipped from the first 6 mm of a
+  pleat, and lie on top of the fold to hold it shut with no glue. They're plain skin on plain skin,
+  and don't change the outline, so they're taken as part of the leg and not of the week. Hiding them
+  too would take another kind of catch.
 
 ## What must always hold
 1. At the last fold, and no sooner, the teeth of the break meet exactly, for any seed and any length
@@ -22,6 +19,8 @@
 7. The preview has the outline that the paper has after the same folds.
 
 ## Other rules
+- A recovery is any whole number of weeks from 1 to a billion.
+- Every pleat shows all three jobs. The clot gives way to callus and then to bone as the weeks pass.
 - A name, a cause or a thing to avoid may be any text but a blank. Long text shrinks to fit.
 - If the cause names nothing, as in "fell over", the advice is "Avoid gravity".
 - A few common culprits, such as "ladder" and "accident", take their plural with or without an "a".

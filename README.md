@@ -43,8 +43,9 @@ that has no thickness and is folded exactly, a week at a time from the knee.
   upper bone's. Until then their middles are at least 18 cm apart. Every fold shortens the gap.
 - No two weeks share any paper. Each fold lays the end of its week exactly on the start of it, so it
   hides that week and nothing before it, and what follows stays flat.
-- After any number of folds, every folded pleat lies under what follows it, and ends at least 4 mm
-  before the foot's cut line narrows. That the strips keep their full width is only tested.
+- After any number of folds, every folded pleat, apart from the lower bone, lies under what follows
+  it, and ends at least 4 mm before the foot's cut line narrows. That the strips keep their full
+  width is only tested.
 - After the last fold, the slices of lettering lie in order, with no gap or overlap, and the
   pennants arrive at their places.
 - No strip is longer than 26 cm, and no crease runs through a joint or through the teeth.

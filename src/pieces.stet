@@ -100,6 +100,8 @@ pub proof fn joints_are_never_folded(leg: Layout, number: Int, week: Int) {
   claim pleat.mountain < strip.to - lap_length or pleat.valley > strip.to + tab_length
 
   if week < strip.next_week <= leg.weeks { folding.weeks_are_apart(leg, week, strip.next_week) }
+
+  // A later week's creases are beyond the week that the joint lies in.
   if strip.next_week < week { folding.weeks_are_apart(leg, strip.next_week, week) }
 }
 

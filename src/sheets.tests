@@ -1,3 +1,5 @@
+import ./read_back
+
 fn all_sheets(weeks: layout.Weeks) -> List<Text> {
   injury = Injury("Ann", "fell off a ladder", weeks, 1)
   List.filled_by(sheet_count(injury.leg), index => sheet(injury, :a4, index + 1))
@@ -30,4 +32,74 @@ test "black is used only for cuts and folds" {
   marks = ["cut", "valley", "mountain"].sum(kind => printed.count("class='{kind}'"))
   expect printed.count("'#000'") == marks
   expect printed.count("stroke-dasharray") == marks
+}
+
+// Any leg on either paper, and one of its sheets.
+data Sample { weeks: layout.Weeks, seed: Int, paper: Paper, pick: u32 }
+
+fn Sample.injury(self) -> Injury { Injury("Ann", "fell off a ladder", @weeks, @seed) }
+
+fn Sample.read(self, number: Int) -> read_back.Sheet {
+  read_back.read(sheet(@injury(), @paper, number))
+}
+
+// The picked sheet, and those that have the knee, the last week and the foot.
+fn Sample.sheet_numbers(self) -> List<Int> {
+  count = sheet_count(@injury().leg)
+  Set.of([1, 1 + Int(@pick) % count, count - 1, count]).keys()
+}
+
+test "a piece's lines are painted last and uncropped, each on a white track" (sample: Sample) {
+  for piece in sample.sheet_numbers().flat_map(number => sample.read(number).pieces) {
+    count = piece.elements.count(element => element.is_line())
+    expect count > 0
+    for pair in piece.elements.last_items(2 * count).chunks(2) {
+      (track, line) = (pair[0], pair[1])
+      expect line.is_line() and line.attribute("stroke") == "#000" and not line.is_cropped
+      expect track.attribute("stroke") == "#fff" and track.corners() == line.corners()
+    }
+  }
+}
+
+// What README.md says a line with this pattern is.
+fn documented_meaning(line: read_back.Element) -> Text {
+  pattern = line.attribute("stroke-dasharray")
+  if pattern == "none" { return "cut" }
+  lengths = pattern.words().map(word => word.to_int() else 0)
+  strokes = lengths.chunks(2).map(pair => pair[0])
+  if lengths.size % 2 == 1 or lengths.any(length => length <= 0) { return "nothing" }
+  match (strokes.any(length => length >= 15), strokes.any(length => length <= 5)) {
+    (true, false) => "valley fold"
+    (true, true) => "mountain fold"
+    (false, _) => "nothing"
+  }
+}
+
+test "every sheet's key calls each line what it is" (sample: Sample) {
+  for number in sample.sheet_numbers() {
+    page = sample.read(number)
+    var patterns = Map<Text, Text>()
+    for line in page.loose.filter(element => element.is_line()) {
+      // A sample's caption is the text that begins just past its end.
+      end = line.corners()[1]
+      captions = page.loose.filter(element => {
+        not element.text.is_blank()
+          and element.tag.starts_with("text ")
+          and 0 < element.anchor().x - end.x < 40
+          and (element.anchor().y - end.y).abs() < 20
+      })
+
+      expect captions.map(caption => caption.text) == [documented_meaning(line)]
+      patterns[captions[0].text] = line.attribute("stroke-dasharray")
+    }
+
+    expect patterns.size == 3
+
+    // test/fold.py shows that each line's class is the way that the paper has to go there.
+    for line in page.pieces.flat_map(piece => piece.elements.filter(element => element.is_line())) {
+      kind = line.attribute("class")
+      caption = if kind == "cut" { kind } else { "{kind} fold" }
+      expect patterns.get(caption) == line.attribute("stroke-dasharray")
+    }
+  }
 }

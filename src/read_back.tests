@@ -1,0 +1,82 @@
+// Reads a sheet back from its SVG text, for tests of legs that are too long to save. It knows
+// nothing of the layout.
+import ./drawing { Point }
+
+// `origin` is where the element's (0, 0) lies on the paper.
+pub data Element { tag: Text, text: Text, origin: Point, is_cropped: Bool }
+
+// Elements are in the order that they're painted in. Those in no piece are `loose`.
+pub data Piece { kind: Text, elements: List<Element> }
+pub data Sheet { width: Int, height: Int, pieces: List<Piece>, loose: List<Element> }
+
+fn numbers(text: Str) -> List<Int> {
+  text.replace("L", " ").words().map(word => word.to_int() else panic("{word} isn't a number"))
+}
+
+fn between(text: Str, opening: Str, closing: Str) -> Text {
+  (_, some(rest)) = text.cut_text(opening) else return ""
+  "{rest.cut_text(closing).0}"
+}
+
+pub fn Element.attribute(self, name: Str) -> Text { between(@tag, " {name}='", "'") }
+
+pub fn Element.is_line(self) -> Bool { ["cut", "valley", "mountain"].has(@attribute("class")) }
+
+// Where a line's corners lie on the paper.
+pub fn Element.corners(self) -> List<Point> {
+  pairs = numbers(@attribute("d").trim_prefix("M"))
+  List.filled_by(pairs.size / 2, index => {
+    Point { x: @origin.x + pairs[2 * index], y: @origin.y + pairs[2 * index + 1] }
+  })
+}
+
+// Where a text begins on the paper.
+pub fn Element.anchor(self) -> Point {
+  offset = numbers("{@attribute("x")} {@attribute("y")}")
+  Point { x: @origin.x + offset[0], y: @origin.y + offset[1] }
+}
+
+// A tag that hasn't been closed yet, with what it passes on to those inside it.
+data Group { origin: Point, is_cropped: Bool, is_in_piece: Bool }
+
+fn Group.inner(self, tag: Str) -> Group {
+  offset = numbers(between(tag, "translate(", ")")) + [0, 0]
+  Group {
+    origin: Point { x: @origin.x + offset[0], y: @origin.y + offset[1] },
+    is_cropped: @is_cropped or tag.starts_with("svg ") or tag.contains(" clip-path="),
+    is_in_piece: @is_in_piece or ["strip", "foot", "lump"].has(between(tag, " class='", "'")),
+  }
+}
+
+pub fn read(svg: Str) -> Sheet {
+  view = numbers(between(svg, "viewBox='", "'"))
+  var sheet = Sheet { width: view[2], height: view[3], pieces: [], loose: [] }
+  var open: List<Group> = [
+    Group { origin: Point { x: 0, y: 0 }, is_cropped: false, is_in_piece: false },
+  ]
+
+  for source in svg.split('<').list()[2..] {
+    (tag, some(text)) = source.cut('>') else panic("a tag has no end")
+    if tag.starts_with("/") {
+      _ = open.pop()
+      continue
+    }
+
+    outer = open[open.size - 1]
+    group = outer.inner(tag)
+    if not tag.ends_with("/") { open.push(group) }
+    if group.is_in_piece and not outer.is_in_piece {
+      sheet.pieces.push(Piece { kind: between(tag, " class='", "'"), elements: [] })
+    }
+
+    if ["g", "svg", "style", "title"].has(tag.cut(' ').0) { continue }
+    element = Element { tag, text, origin: group.origin, is_cropped: group.is_cropped }
+    if group.is_in_piece {
+      sheet.pieces[sheet.pieces.size - 1].elements.push(element)
+    } else {
+      sheet.loose.push(element)
+    }
+  }
+
+  sheet
+}

@@ -30,6 +30,11 @@ pub fn Element.corners(self) -> List<Point> {
   })
 }
 
+// The corners of each cut and fold. The piece's outline is the first.
+pub fn Piece.lines(self) -> List<List<Point>> {
+  @elements.filter(element => element.is_line()).map(line => line.corners())
+}
+
 // Where a text begins on the paper.
 pub fn Element.anchor(self) -> Point {
   offset = numbers("{@attribute("x")} {@attribute("y")}")

@@ -103,3 +103,37 @@ test "every sheet's key calls each line what it is" (sample: Sample) {
     }
   }
 }
+
+// The joint numbers that are printed between these two distances from the paper's left edge. They
+// run up the page, and reach 3 mm to the left of their baseline.
+fn joint_numbers(piece: read_back.Piece, from: Int, to: Int) -> List<Int> {
+  piece.elements
+    .filter(element => from + 30 <= element.origin.x < to)
+    .filter_map(element => (try element.text.strip_prefix("joint ")).to_int())
+}
+
+fn lap_numbers(piece: read_back.Piece) -> List<Int> {
+  (outline, slit) = (piece.lines()[0], piece.lines()[1])
+  joint_numbers(piece, outline.map(point => point.x).min() else 0, slit[0].x)
+}
+
+// A tab begins at the last corner that's level with the strip's top edge.
+fn tab_numbers(piece: read_back.Piece) -> List<Int> {
+  outline = piece.lines()[0]
+  top = piece.elements[0].origin.y
+  shoulder = outline.filter(point => point.y == top).map(point => point.x).max() else 0
+  joint_numbers(piece, shoulder, outline.map(point => point.x).max() else 0)
+}
+
+test "a tab has its slit's number, and the joints count up from 1" (sample: Sample) {
+  expect tab_numbers(sample.read(1).pieces[0]) == [1]
+  for number in sample.sheet_numbers().filter(number => number > 1) {
+    both = sample.read(number - 1).pieces + sample.read(number).pieces
+    chain = both.filter(piece => piece.kind != "lump")
+    for index in 1..chain.size {
+      (tab, piece) = (tab_numbers(chain[index - 1]), chain[index])
+      expect tab.size == 1 and lap_numbers(piece) == tab
+      expect tab_numbers(piece) == if piece.kind == "foot" { [] } else { [tab[0] + 1] }
+    }
+  }
+}

@@ -117,8 +117,10 @@ pub fn joint_slit() -> Line { upright(:cut, 0, joint_top, joint_bottom) }
 // The start of a piece, from bottom to top.
 pub fn lap() -> List<Point> { points([(-lap_length, strip_height), (-lap_length, 0)]) }
 
+const knee_edge = knee.silhouette()
+
 fn Strip.outline(self) -> Line {
-  start = if @number == 0 { knee.silhouette() } else { lap() }
+  start = if @number == 0 { knee_edge } else { lap() }
   right = @to - @from
   (top, bottom) = (joint_top + neck_clearance, joint_bottom - neck_clearance)
   end = points([
@@ -152,8 +154,19 @@ pub fn tongue(leg: Layout, fracture: Fracture, from: Int) -> List<Point> {
     + points([(root, bone_bottom)])
 }
 
+// The rectangle of paper that a strip needs, with its tab, and with its lap or the thigh.
+spec fn Strip.has_room_for(self, mark: Line) -> Bool {
+  (lap, overhang) = if @number == 0 { (0, knee.overhang) } else { (lap_length, 0) }
+  every point in mark.points {
+    -lap <= point.x <= @to - @from + tab_length and -overhang <= point.y <= strip_height + overhang
+  }
+}
+
 // Every cut and fold, measured from the strip's `from`.
 pub fn Strip.lines(self, leg: Layout, fracture: Fracture) -> List<Line> {
+  require 0 <= @number < strip_count(leg), self == Strip(leg, @number)
+  claim every mark in result { @has_room_for(mark) }
+
   var lines: List<Line> = [@outline()]
   lines.push(
     if @number == 0 {
@@ -164,6 +177,8 @@ pub fn Strip.lines(self, leg: Layout, fracture: Fracture) -> List<Line> {
   )
 
   for week in max(@first_week, 1)..@next_week {
+    invariant every mark in lines { @has_room_for(mark) }
+
     pleat = leg.pleat(week)
     lines.push(upright(:valley, pleat.valley - @from, 0, strip_height))
     mountain = pleat.mountain - @from
@@ -181,6 +196,8 @@ pub fn Strip.lines(self, leg: Layout, fracture: Fracture) -> List<Line> {
 
   // A week with no scrap before it lands on the same spot as the last, and shares its catches.
   for week in @first_week + 1..=min(@next_week, leg.weeks) {
+    invariant every mark in lines { @has_room_for(mark) }
+
     if leg.scrap_after(week - 1).width() > 0 {
       lines.append(catches(leg.pleat(week).start - @from))
     }

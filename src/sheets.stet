@@ -1,7 +1,8 @@
 // Puts the pieces on sheets of paper.
 import markup
-import ./drawing { document, moved }
+import ./drawing { Point, document, moved }
 import ./foot
+import ./fracture { Fracture }
 import ./injury { Injury }
 import ./instructions
 import ./knee
@@ -11,7 +12,7 @@ import ./lump
 import ./marks
 import ./palette
 import ./picture
-import ./pieces { Strip, lap_length, strip_count }
+import ./pieces { Line, Strip, lap_length, strip_count }
 
 // Both are used sideways.
 pub table Paper | width: Int | height: Int {
@@ -23,10 +24,90 @@ pub table Paper | width: Int | height: Int {
 const printed_width = 2600
 const printed_height = 1900
 
+// The baseline of the sheet's title and key.
+const footer_y = printed_height - 15
+
 const strip_spacing = strip_height + 60
 
 // The knee has the first sheet and the foot has the last. The other strips go two to a sheet.
 pub fn sheet_count(leg: Layout) -> Int { 2 + strip_count(leg) / 2 }
+
+// Where the printed part begins. Pieces are placed from there.
+fn Paper.corner(self) -> Point {
+  Point { x: (@width - printed_width) / 2, y: (@height - printed_height) / 2 }
+}
+
+data PlacedStrip { strip: Strip, at: Point }
+
+const foot_at = Point { x: lap_length, y: foot.rise }
+const lump_at = Point { x: 2290, y: 800 }
+
+fn strips_on(leg: Layout, number: Int) -> List<PlacedStrip> {
+  require 1 <= number <= sheet_count(leg)
+
+  if number == 1 {
+    return [PlacedStrip { strip: Strip(leg, 0), at: Point { x: 0, y: knee.overhang } }]
+  }
+
+  if number == sheet_count(leg) { return [] }
+  first = 2 * number - 3
+  List.filled_by(min(2, strip_count(leg) - first), row => {
+    PlacedStrip {
+      strip: Strip(leg, first + row),
+      at: Point { x: lap_length, y: row * strip_spacing },
+    }
+  })
+}
+
+// No strip is left out or printed twice.
+pub proof fn each_strip_has_one_place(leg: Layout, strip_number: Int, number: Int) {
+  require 0 <= strip_number < strip_count(leg), 1 <= number <= sheet_count(leg)
+
+  spec home = (strip_number + 3) / 2
+  claim 1 <= home <= sheet_count(leg)
+  claim strips_on(leg, number).count(placed => placed.strip == Strip(leg, strip_number))
+    == if number == home { 1 } else { 0 }
+}
+
+// A home printer can't reach the outer 8 mm of its paper, and the footer is up to 4 mm high.
+fn is_printable(paper: Paper, at: Point, line: Line) -> Bool {
+  line.points.all(point => {
+    80 <= paper.corner().x + at.x + point.x <= paper.width - 80
+      and 80 <= paper.corner().y + at.y + point.y <= paper.height - 80
+      and at.y + point.y <= footer_y - 40
+  })
+}
+
+const foot_and_lump_fit = Paper.all.all(paper => {
+  foot.lines().all(line => is_printable(paper, foot_at, line))
+    and is_printable(paper, lump_at, lump.outline())
+})
+
+// Every cut and fold of every piece is inside the printer's margins, and clear of the footer.
+pub proof fn pieces_fit(leg: Layout, fracture: Fracture, paper: Paper, number: Int, row: Int) {
+  require 1 <= number <= sheet_count(leg), 0 <= row < strips_on(leg, number).size
+
+  spec placed = strips_on(leg, number)[row]
+  claim every line in placed.strip.lines(leg, fracture) { is_printable(paper, placed.at, line) }
+  claim foot_and_lump_fit
+}
+
+// Cutting out one strip never cuts into the other on its sheet.
+pub proof fn strips_are_apart(leg: Layout, fracture: Fracture, number: Int) {
+  require 1 <= number <= sheet_count(leg)
+
+  spec strips = strips_on(leg, number)
+  claim strips.size <= 2
+  claim if strips is [upper, lower] {
+    every above in upper.strip.lines(leg, fracture) {
+      every below in lower.strip.lines(leg, fracture) {
+        every a in above.points {
+          every b in below.points { upper.at.y + a.y + 50 <= lower.at.y + b.y }
+        }
+      }
+    }
+  }
+}
 
 // A joint has the same number on its tab and on its lap, and both are hidden once it's made.
 fn joint_number(x: Int, number: Int) -> Html {
@@ -42,20 +123,6 @@ fn draw_strip(injury: Injury, strip: Strip) -> Html {
   "<g class='strip'>{parts}</g>"
 }
 
-fn first_sheet(injury: Injury) -> List<Html> {
-  [
-    moved(0, knee.overhang, [draw_strip(injury, Strip(injury.leg, 0))]),
-    moved(0, 1300, instructions.getting_started()),
-  ]
-}
-
-fn middle_sheet(injury: Injury, number: Int) -> List<Html> {
-  first = 2 * number - 3
-  List.filled_by(min(2, strip_count(injury.leg) - first), row => {
-    moved(lap_length, row * strip_spacing, [draw_strip(injury, Strip(injury.leg, first + row))])
-  })
-}
-
 fn last_sheet(injury: Injury) -> List<Html> {
   var rng = injury.dice(:sock)
   foot_parts = foot.picture(edit rng)
@@ -63,8 +130,8 @@ fn last_sheet(injury: Injury) -> List<Html> {
     + foot.lines().map(marks.draw)
   lump_parts = lump.picture(injury.fracture()) + [marks.draw(lump.outline())]
   [
-    moved(lap_length, foot.rise, ["<g class='foot'>{foot_parts}</g>"]),
-    moved(2290, 800, ["<g class='lump'>{lump_parts}</g>"]),
+    moved(foot_at.x, foot_at.y, ["<g class='foot'>{foot_parts}</g>"]),
+    moved(lump_at.x, lump_at.y, ["<g class='lump'>{lump_parts}</g>"]),
     label(2195, 1270, 36, "The lump."),
     moved(2010, 330, instructions.finishing()),
   ]
@@ -75,16 +142,14 @@ pub fn sheet(injury: Injury, paper: Paper, number: Int) -> Text {
   require 1 <= number <= sheet_count(injury.leg)
 
   title = "Fold Once a Week, sheet {number} of {sheet_count(injury.leg)}"
-  var parts = if number == 1 {
-    first_sheet(injury)
-  } else if number == sheet_count(injury.leg) {
-    last_sheet(injury)
-  } else {
-    middle_sheet(injury, number)
-  }
+  var parts = strips_on(injury.leg, number).map(placed => {
+    moved(placed.at.x, placed.at.y, [draw_strip(injury, placed.strip)])
+  })
 
-  parts.push(label(0, printed_height - 15, 28, title))
-  parts.push(moved(1330, printed_height - 15, marks.key()))
-  (left, top) = ((paper.width - printed_width) / 2, (paper.height - printed_height) / 2)
-  document(title, paper.width, paper.height, [moved(left, top, parts)])
+  if number == 1 { parts.push(moved(0, 1300, instructions.getting_started())) }
+  if number == sheet_count(injury.leg) { parts.append(last_sheet(injury)) }
+  parts.push(label(0, footer_y, 28, title))
+  parts.push(moved(1330, footer_y, marks.key()))
+  corner = paper.corner()
+  document(title, paper.width, paper.height, [moved(corner.x, corner.y, parts)])
 }

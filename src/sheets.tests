@@ -137,3 +137,25 @@ test "a tab has its slit's number, and the joints count up from 1" (sample: Samp
     }
   }
 }
+
+fn on_paper(lines: [Line], paper: Paper, at: Point) -> List<List<Point>> {
+  (left, top) = (paper.corner().x + at.x, paper.corner().y + at.y)
+  lines.map(line => line.points.map(point => Point { x: left + point.x, y: top + point.y }))
+}
+
+test "a sheet has the very lines that the proofs are about, in their places" (sample: Sample) {
+  (injury, paper) = (sample.injury(), sample.paper)
+  for number in sample.sheet_numbers() {
+    expected = if number == sheet_count(injury.leg) {
+      [on_paper(foot.lines(), paper, foot_at), on_paper([lump.outline()], paper, lump_at)]
+    } else {
+      strips_on(injury.leg, number).map(placed => {
+        on_paper(placed.strip.lines(injury.leg, injury.fracture()), paper, placed.at)
+      })
+    }
+
+    page = sample.read(number)
+    expect page.pieces.map(piece => piece.lines()) == expected
+    expect (page.width, page.height) == if paper == :a4 { (2970, 2100) } else { (2794, 2159) }
+  }
+}

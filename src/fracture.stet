@@ -46,7 +46,7 @@ pub fn lower_break_x(leg: Layout) -> Int { break_x + leg.folded_length(leg.weeks
 
 // The lower bone is a tongue that's cut out of the last pleat, and left joined at its mountain. It
 // isn't creased, so it goes wherever that root goes.
-spec fn tongue_lands(leg: Layout, folds: Int, x: Int) -> Int {
+pub spec fn tongue_lands(leg: Layout, folds: Int, x: Int) -> Int {
   root = leg.pleat(leg.weeks).mountain
   lands(leg, folds, root) + x - root
 }

@@ -2,9 +2,13 @@
 // its back bulges over the edge of the shin. It's measured like the leg, with the break at x = 0.
 import markup
 import ./drawing { Point, curve, ellipse, points, shape, stroke, through }
-import ./fracture { Fracture, slit_distance }
+import ./folding { lands }
+import ./fracture {
+  Fracture, bone_bottom, bone_top, lower_break_x, slit_distance, tongue_lands, tooth_reach,
+}
+import ./layout { Layout, break_x }
 import ./palette
-import ./pieces { Line, lock_bottom, lock_top, neck_clearance }
+import ./pieces { Line, Strip, lock_bottom, lock_slit, lock_top, neck_clearance, strip_count }
 
 const neck_top = lock_top + neck_clearance
 const neck_bottom = lock_bottom - neck_clearance
@@ -29,6 +33,46 @@ pub fn outline() -> Line {
     kind: :cut,
     points: half() + half().reversed().map(point => Point { ..point, x: -point.x }),
   }
+}
+
+// Whether a slit at x would hold the tab. Its neck has to fill the slit to within half a millimeter
+// of each end, and the head beyond has to be more than 2 mm wider on each side.
+fn locks_at(edge: [Point], x: Int) -> Bool {
+  slit = lock_slit(x).points
+  (top, bottom) = (slit[0].y, slit[1].y)
+  neck = edge.filter(point => point.x == x)
+  head = edge.filter(point => point.x * x.sign() > x.abs())
+  neck.all(point => top < point.y < bottom)
+    and neck.any(point => point.y <= top + 5)
+    and neck.any(point => point.y >= bottom - 5)
+    and head.any(point => point.y < top - 20)
+    and head.any(point => point.y > bottom + 20)
+}
+
+// The farthest apart that two slits can be and still hold the tab.
+fn find_necks(edge: [Point]) -> (Int?, Int?) {
+  places = edge.map(point => point.x).filter(x => locks_at(edge, x))
+  (places.min(), places.max())
+}
+
+// These are measured from the line that's printed, so the proof follows any change to the drawing.
+const necks = find_necks(outline().points)
+
+// Each bone has a slit, and after the last fold the two lie exactly at the tab's two necks.
+pub proof fn reaches_both_slits(leg: Layout, edge: Fracture) {
+  spec last = Strip(leg, strip_count(leg) - 1)
+  spec (upper_x, lower_x) = (break_x - slit_distance, lower_break_x(leg) + slit_distance)
+  claim Strip(leg, 0).lines(leg, edge).has(lock_slit(upper_x))
+  claim last.lines(leg, edge).has(lock_slit(lower_x - last.from))
+  claim necks.0 is some(left) and lands(leg, leg.weeks, upper_x) == break_x + left
+  claim necks.1 is some(right) and tongue_lands(leg, leg.weeks, lower_x) == break_x + right
+
+  // At least 4 mm of bone is left between a slit and the teeth, or either side of the bone.
+  claim slit_distance >= tooth_reach + 40
+  claim every end in lock_slit(0).points { bone_top + 40 <= end.y <= bone_bottom - 40 }
+
+  folding.the_past_stays(leg, 0, leg.weeks, upper_x)
+  fracture.tongue_arrives(leg, slit_distance)
 }
 
 // The old break shows through it as a faint seam.

@@ -114,6 +114,9 @@ fn upright(kind: LineKind, x: Int, top: Int, bottom: Int) -> Line {
 // The slit at the start of a piece, which takes the tab of the piece before.
 pub fn joint_slit() -> Line { upright(:cut, 0, joint_top, joint_bottom) }
 
+// A slit in a bone, which takes one head of the locking tab.
+pub fn lock_slit(x: Int) -> Line { upright(:cut, x, lock_top, lock_bottom) }
+
 // The start of a piece, from bottom to top.
 pub fn lap() -> List<Point> { points([(-lap_length, strip_height), (-lap_length, 0)]) }
 
@@ -166,15 +169,13 @@ spec fn Strip.has_room_for(self, mark: Line) -> Bool {
 pub fn Strip.lines(self, leg: Layout, fracture: Fracture) -> List<Line> {
   require 0 <= @number < strip_count(leg), self == Strip(leg, @number)
   claim every mark in result { @has_room_for(mark) }
+  claim result.has(if @number == 0 { lock_slit(break_x - slit_distance) } else { joint_slit() })
+  claim if @first_week == leg.weeks {
+    result.has(lock_slit(lower_break_x(leg) + slit_distance - @from))
+  }
 
   var lines: List<Line> = [@outline()]
-  lines.push(
-    if @number == 0 {
-      upright(:cut, break_x - slit_distance, lock_top, lock_bottom)
-    } else {
-      joint_slit()
-    }
-  )
+  lines.push(if @number == 0 { lock_slit(break_x - slit_distance) } else { joint_slit() })
 
   for week in max(@first_week, 1)..@next_week {
     invariant every mark in lines { @has_room_for(mark) }
@@ -185,7 +186,7 @@ pub fn Strip.lines(self, leg: Layout, fracture: Fracture) -> List<Line> {
     is_last = week == leg.weeks
     if is_last {
       lines.push(Line { kind: :cut, points: tongue(leg, fracture, @from) })
-      lines.push(upright(:cut, lower_break_x(leg) + slit_distance - @from, lock_top, lock_bottom))
+      lines.push(lock_slit(lower_break_x(leg) + slit_distance - @from))
     }
 
     // A mountain stays in sight, so its line skips the lettering. The last skips only the bone.

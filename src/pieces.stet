@@ -141,7 +141,7 @@ fn Strip.outline(self) -> Line {
 }
 
 // Two slanted snips, like photo corners, which hold down the folds that land at x.
-fn catches(x: Int) -> List<Line> {
+pub fn catches(x: Int) -> List<Line> {
   [
     line(:cut, [(x + catch_size, 0), (x, catch_size)]),
     line(:cut, [(x + catch_size, strip_height), (x, strip_height - catch_size)]),
@@ -165,18 +165,19 @@ spec fn Strip.has_room_for(self, mark: Line) -> Bool {
   }
 }
 
-// Every cut and fold, measured from the strip's `from`.
-pub fn Strip.lines(self, leg: Layout, fracture: Fracture) -> List<Line> {
-  require 0 <= @number < strip_count(leg), self == Strip(leg, @number)
+fn Strip.is_part_of(self, leg: Layout) -> Bool {
+  0 <= @number < strip_count(leg) and self == Strip(leg, @number)
+}
+
+// The creases, and the cuts for the lower bone.
+fn Strip.pleat_lines(self, leg: Layout, fracture: Fracture) -> List<Line> {
+  require @is_part_of(leg)
   claim every mark in result { @has_room_for(mark) }
-  claim result.has(if @number == 0 { lock_slit(break_x - slit_distance) } else { joint_slit() })
   claim if @first_week == leg.weeks {
     result.has(lock_slit(lower_break_x(leg) + slit_distance - @from))
   }
 
-  var lines: List<Line> = [@outline()]
-  lines.push(if @number == 0 { lock_slit(break_x - slit_distance) } else { joint_slit() })
-
+  var lines = List<Line>()
   for week in max(@first_week, 1)..@next_week {
     invariant every mark in lines { @has_room_for(mark) }
 
@@ -195,8 +196,31 @@ pub fn Strip.lines(self, leg: Layout, fracture: Fracture) -> List<Line> {
     lines.push(upright(:mountain, mountain, strip_height, below))
   }
 
-  // A week with no scrap before it lands on the same spot as the last, and shares its catches.
-  for week in @first_week + 1..=min(@next_week, leg.weeks) {
+  lines
+}
+
+// A week with no scrap before it lands on the same spot as the last, and shares its catches.
+pub spec fn has_own_catches(leg: Layout, week: Int) -> Bool {
+  1 <= week <= leg.weeks and leg.scrap_after(week - 1).width() > 0
+}
+
+// The start of a week is on the strip before its joint, if it has one.
+pub spec fn Strip.has_its_catches(self, leg: Layout, lines: [Line]) -> Bool {
+  if not @is_part_of(leg) { return false }
+  every week in @first_week + 1..@next_week + 1 {
+    if has_own_catches(leg, week) {
+      every snip in catches(leg.pleat(week).start - @from) { lines.has(snip) }
+    }
+  }
+}
+
+fn Strip.snips(self, leg: Layout) -> List<Line> {
+  require @is_part_of(leg)
+  claim every mark in result { @has_room_for(mark) }
+  claim @has_its_catches(leg, result)
+
+  var lines = List<Line>()
+  for week in @first_week + 1..min(@next_week, leg.weeks) + 1 {
     invariant every mark in lines { @has_room_for(mark) }
 
     if leg.scrap_after(week - 1).width() > 0 {
@@ -205,4 +229,20 @@ pub fn Strip.lines(self, leg: Layout, fracture: Fracture) -> List<Line> {
   }
 
   lines
+}
+
+// Every cut and fold, measured from the strip's `from`.
+pub fn Strip.lines(self, leg: Layout, fracture: Fracture) -> List<Line> {
+  require @is_part_of(leg)
+  claim every mark in result { @has_room_for(mark) }
+  claim result.has(if @number == 0 { lock_slit(break_x - slit_distance) } else { joint_slit() })
+  claim if @first_week == leg.weeks {
+    result.has(lock_slit(lower_break_x(leg) + slit_distance - @from))
+  }
+
+  claim @has_its_catches(leg, result)
+
+  slit = if @number == 0 { lock_slit(break_x - slit_distance) } else { joint_slit() }
+  edges: List<Line> = [@outline(), slit]
+  edges + @pleat_lines(leg, fracture) + @snips(leg)
 }

@@ -1,0 +1,101 @@
+"""Reads the saved sheets, cuts their pieces out and joins them, for the scripts beside it.
+
+It knows nothing of the program's layout. Lengths are in tenths of a millimeter.
+"""
+import os
+import re
+import subprocess
+from xml.etree import ElementTree
+
+PRINTER_MARGIN = 80
+
+
+def run(*arguments):
+    command = [os.environ["PROGRAM"], *map(str, arguments)]
+    subprocess.run(command, check=True, stdout=subprocess.DEVNULL)
+
+
+def moved(element, x, y):
+    move = re.fullmatch(r"translate\((-?\d+) (-?\d+)\)", element.get("transform", ""))
+    return (x + int(move[1]), y + int(move[2])) if move else (x, y)
+
+
+def corners(path, x, y):
+    return [(int(a) + x, int(b) + y) for a, b in re.findall(r"[ML](-?\d+) (-?\d+)", path.get("d"))]
+
+
+def walk(element, x=0, y=0):
+    """Yields the element and all inside it, each with how far it has been moved."""
+    x, y = moved(element, x, y)
+    yield element, x, y
+    for child in element:
+        yield from walk(child, x, y)
+
+
+def find(root, kind, x=0, y=0):
+    return [found for found in walk(root, x, y) if found[0].get("class") == kind]
+
+
+def lines(root, kind, x=0, y=0):
+    return [corners(*found) for found in find(root, kind, x, y)]
+
+
+def slits(piece, x):
+    return [cut for cut in lines(piece, "cut", x) if len(cut) == 2 and cut[0][0] == cut[1][0]]
+
+
+def windows(piece, kind, x):
+    """Yields where each cropped picture lies, and which part of its drawing it shows."""
+    for group, dx, _ in find(piece, kind, x):
+        left, width = int(group[0].get("x")), int(group[0].get("width"))
+        yield dx + left, dx + left + width, left, " ".join(" ".join(group.itertext()).split())
+
+
+def cut_out(folder):
+    pieces = {"strip": [], "foot": [], "lump": []}
+    for file in sorted(folder.iterdir()):
+        sheet = ElementTree.parse(file).getroot()
+        width, height = map(int, sheet.get("viewBox").split()[2:])
+        boxes = []
+        for kind, found in pieces.items():
+            for piece, x, y in find(sheet, kind):
+                xs, ys = zip(*(point for cut in lines(piece, "cut", x, y) for point in cut))
+                assert PRINTER_MARGIN <= min(xs) and max(xs) <= width - PRINTER_MARGIN
+                assert PRINTER_MARGIN <= min(ys) and max(ys) <= height - PRINTER_MARGIN
+                for left, right, top, bottom in boxes:
+                    assert right < min(xs) or max(xs) < left or bottom < min(ys) or max(ys) < top
+                boxes.append((min(xs), max(xs), min(ys), max(ys)))
+                found.append(piece)
+    (lump,) = pieces["lump"]
+    return pieces["strip"] + pieces["foot"], lump
+
+
+def assert_locks(neck, head, slit):
+    (_, top), (_, bottom) = slit
+    assert top < min(neck) and max(neck) < bottom, "the neck doesn't fit its slit"
+    assert min(head) < top - 20 and max(head) > bottom + 20, "the head would slip out"
+
+
+def join(pieces):
+    """Returns each piece with its place, and the stretches where a joint doubles the paper."""
+    placed, doubled = [(pieces[0], 0)], []
+    for piece in pieces[1:]:
+        outline = lines(placed[-1][0], "cut", placed[-1][1])[0]
+        shoulder = max(x for x, y in outline if y == 0)
+        neck = sorted(y for x, y in outline if x == shoulder)[1:-1]
+        slit = slits(piece, 0)[0]
+        assert_locks(neck, [y for x, y in outline if x > shoulder], slit)
+        place = shoulder - slit[0][0]
+        placed.append((piece, place))
+        doubled.append((min(lines(piece, "cut", place)[0])[0], max(outline)[0]))
+    return placed, doubled
+
+
+def lands(x, creases):
+    """Where the paper at x ends up, by walking along it and turning back at each crease."""
+    here, direction, walked = 0, 1, 0
+    for crease in creases:
+        if crease >= x:
+            break
+        here, direction, walked = here + direction * (crease - walked), -direction, crease
+    return here + direction * (x - walked)

@@ -1,0 +1,120 @@
+#!/usr/bin/env python3
+"""Has Chromium draw the saved sheets, ten pixels to the millimeter, and looks at the pixels."""
+import json
+import os
+import re
+import shutil
+import subprocess
+import sys
+from base64 import b64encode
+from itertools import groupby
+from math import dist
+from pathlib import Path
+from tempfile import mkdtemp
+from xml.etree import ElementTree
+
+from paper import lines, run
+
+CHROMIUM = shutil.which("chromium") or shutil.which("chromium-browser")
+
+# It replaces the page with the color at each point of each sheet.
+SAMPLER = """
+onload = () => document.body.textContent = JSON.stringify([...document.images].map((image, n) => {
+  const [width, height, points] = wanted[n];
+  const context = new OffscreenCanvas(width, height).getContext("2d", { willReadFrequently: true });
+  context.drawImage(image, 0, 0, width, height);
+  const pixels = context.getImageData(0, 0, width, height).data;
+  return points.map(([x, y]) => [0, 1, 2].map(part => pixels[4 * (y * width + x) + part]));
+}));
+"""
+
+
+def colors(sheets, points):
+    """Returns the color at each point, which is a sheet's file, an x and a y."""
+    wanted = {file: [] for file in sheets}
+    for file, x, y in set(points):
+        wanted[file].append((x, y))
+    sizes = {file: map(int, sheet.get("viewBox").split()[2:]) for file, sheet in sheets.items()}
+    asked = json.dumps([[*sizes[file], wanted[file]] for file in sheets])
+    images = "".join(
+        f"<img src='data:image/svg+xml;base64,{b64encode(file.read_bytes()).decode()}'>"
+        for file in sheets
+    )
+    page = Path("page.html").resolve()
+    page.write_text(f"<script>const wanted = {asked};{SAMPLER}</script><body>{images}</body>")
+
+    # Chromium's sandbox can't start as root, and the page holds only this program's own sheets.
+    flags = ["--headless", "--no-sandbox", "--user-data-dir=profile", "--dump-dom"]
+    shown = subprocess.run(
+        [CHROMIUM, *flags, page.as_uri()], check=True, capture_output=True, text=True, timeout=300
+    )
+    seen = json.loads(re.search(r"<body>(.*)</body>", shown.stdout)[1])
+    return {
+        (file, *point): tuple(color)
+        for file, found in zip(sheets, seen, strict=True)
+        for point, color in zip(wanted[file], found, strict=True)
+    }
+
+
+def along(file, line):
+    """The points down the middle of a line, a pixel apart."""
+    for (a, b), (c, d) in zip(line, line[1:]):
+        steps = round(dist((a, b), (c, d)))
+        for step in range(steps):
+            yield file, a + (c - a) * step // steps, b + (d - b) * step // steps
+
+
+def shade(color):
+    """How a color prints in black and white. Even the pictures' darkest ink is only gray."""
+    level = 0.3 * color[0] + 0.59 * color[1] + 0.11 * color[2]
+    return "black" if level < 32 else "white" if level > 240 else "gray"
+
+
+def looks_like(shades):
+    """What README.md calls a line that has these shades along it."""
+    runs = [(name, len(list(group))) for name, group in groupby(shades)]
+
+    # Where two lines meet, the white track of one may nick the other.
+    nicks = [length for name, length in runs if name != "black"]
+    if sum(nicks) <= len(shades) // 20 and max(nicks, default=0) <= 9:
+        return "cut"
+    if any(length > {"black": 40, "white": 20, "gray": 2}[name] for name, length in runs):
+        return "nothing"
+    strokes = [length for name, length in runs[1:-1] if name == "black"]
+    if len(strokes) >= 2 and min(strokes) >= 15:
+        return "valley fold"
+    has_dash = any(name == "black" and length >= 15 for name, length in runs)
+    has_dots = sum(length <= 6 for length in strokes) >= 2
+    return "mountain fold" if has_dash and has_dots else "nothing"
+
+
+def marked(file, sheet):
+    """Yields the points of each line, with what it has to look like."""
+    for kind, name in [("cut", "cut"), ("valley", "valley fold"), ("mountain", "mountain fold")]:
+        for line in lines(sheet, kind):
+            yield list(along(file, line)), name
+
+
+def check(name, cause, weeks, *options):
+    print(weeks, *options)
+    folder = Path(mkdtemp(dir="."))
+    run(name, cause, weeks, *options, "--out", folder)
+    sheets = {file: ElementTree.parse(file).getroot() for file in sorted(folder.iterdir())}
+    marks = [mark for file, sheet in sheets.items() for mark in marked(file, sheet)]
+    assert {meaning for _, meaning in marks} == {"cut", "valley fold", "mountain fold"}
+    seen = colors(sheets, [point for points, _ in marks for point in points])
+
+    for points, meaning in marks:
+        look = looks_like([shade(seen[point]) for point in points])
+        assert look == meaning, f"the {meaning} from {points[0]} looks like {look}"
+
+
+if not CHROMIUM:
+    Path(os.environ["SKIP_FILE"]).write_text("Chromium isn't installed")
+    sys.exit()
+
+check("Bo", "slipped", 1, "--paper", "letter")
+check("Ann", "fell off a ladder", 2)
+check("Ann", "fell off a ladder", 6)
+check("W" * 300, "fell over " * 300, 9, "--avoid", "█" * 40, "--paper", "letter")
+check("Cy", "hit by a bus", 105)

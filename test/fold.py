@@ -13,7 +13,8 @@ from tempfile import mkdtemp
 from xml.etree import ElementTree
 
 from paper import (
-    assert_locks, corners, cut_out, find, join, lands, lines, moved, run, slits, windows,
+    assert_locks, corners, cut_out, find, join, lands, layers, lines, moved, read_sheets, run,
+    slits, snips, windows,
 )
 
 # The lines along the leg on which it's looked at, from above the toes to below the thigh. They
@@ -58,7 +59,7 @@ def covered(parts):
 def fold(paper, pleats):
     """Folds these pleats, checks that they're out of sight, and returns the shape that's left.
 
-    A pleat is its start, its valley and its mountain. The corner flaps are left untucked.
+    A pleat is its start, its valley and its mountain. The corner flaps are left to `tuck`.
     """
     creases = [crease for pleat in pleats for crease in pleat[1:]]
     place = cache(lambda x: lands(x, creases))
@@ -80,6 +81,26 @@ def fold(paper, pleats):
                     f"after fold {len(pleats)}, folded paper shows at y = {row}"
                 )
     return shape
+
+
+def tuck(catches, creases, paper, shape):
+    """Lifts each flap of a folded week to the top of its pile, and checks what it lies on."""
+    for (tip, edge), (hinge, inner) in catches:
+        if not creases or hinge >= creases[-1]:
+            continue
+        left, right = lands(hinge, creases), lands(tip, creases)
+        assert right - left == tip - hinge >= 50, "a flap is too small, or creased"
+
+        # It holds down one flat sheet, from a mountain on, and no other flap is cut in that.
+        piles = [layers(x, creases) for x in (left + 1, right - 1)]
+        start, end = piles[0][-1] - 1, piles[1][-1] + 1
+        assert start in creases[1::2] and end - start == tip - hinge, "a flap holds nothing down"
+        assert not any(start <= other <= end for _, (other, _) in catches)
+
+        # Paper fills the hole that it leaves, and it doesn't stick out, so the outline is the same.
+        for row in ROWS[bisect(ROWS, min(edge, inner)) : bisect(ROWS, max(edge, inner))]:
+            assert shared([(start, end)], paper[row]) == [(start, end)]
+            assert shared([(left, right)], shape[row]) == [(left, right)]
 
 
 def box(x, y, width, height):
@@ -127,7 +148,7 @@ def check(advice, name, cause, weeks, *options):
     folder = Path(mkdtemp(dir="."))
     command = [name, cause, weeks, *options, "--out", folder]
     run(*command)
-    pieces, lump = cut_out(folder)
+    pieces, lump = cut_out(read_sheets(folder))
     placed, doubled = join(pieces)
 
     def everywhere(look, *arguments):
@@ -141,20 +162,21 @@ def check(advice, name, cause, weeks, *options):
     assert not any(left <= crease <= right for left, right in doubled for crease in creases)
 
     # Each fold covers exactly its own week's picture, and lands where two catches can hold it.
-    snips = [cut for cut in everywhere(lines, "cut") if len(cut) == 2 and cut[0][0] != cut[1][0]]
+    catches = everywhere(snips)
     pictures = everywhere(windows, "week")
     assert len(pictures) == weeks
     for week, (left, right, _, words) in enumerate(pictures, 1):
         assert (f"{weeks - week} to go." if week < weeks else "The last one.") in words
         done = creases[: 2 * week]
         assert right == mountains[week - 1] and lands(right, done) == lands(left, done)
-        assert sum(lands(snip[1][0], done) == lands(right, done) for snip in snips) == 2
+        assert sum(lands(snip[1][0], done) == lands(right, done) for snip in catches) == 2
 
     # Across the whole width of the leg, each fold puts its own week out of sight, and no other.
     flat = covered(lines(piece, "cut", x)[:1] for piece, x in placed)
     pleats = list(zip((left for left, _, _, _ in pictures), valleys, mountains))
     for folds in range(weeks + 1):
         shape = fold(flat, pleats[:folds])
+        tuck(catches, creases[: 2 * folds], flat, shape)
 
         # The preview has that shape. A long leg's previews are large, so only some are read.
         if weeks <= 8 or folds in (0, 1, weeks // 2, weeks - 1, weeks):

@@ -11,11 +11,11 @@ from itertools import groupby
 from math import dist
 from pathlib import Path
 from tempfile import mkdtemp
-from xml.etree import ElementTree
 
-from paper import lines, run
+from paper import cut_out, find, join, lands, layers, lines, read_sheets, run, snips
 
 CHROMIUM = shutil.which("chromium") or shutil.which("chromium-browser")
+SKIN = (0xEE, 0xB2, 0x87)
 
 # It replaces the page with the color at each point of each sheet.
 SAMPLER = """
@@ -95,18 +95,60 @@ def marked(file, sheet):
             yield list(along(file, line)), name
 
 
+def inside_flap(snip):
+    """Yields how far past its hinge each point of a flap is, and its y. None is on a line's track."""
+    (tip, edge), (hinge, inner) = snip
+    size, depth = tip - hinge, abs(inner - edge)
+    for past in range(6, size, 2):
+        for down in range(6, depth * (size - past - 9) // size, 2):
+            yield past, edge + (down if inner > edge else -down)
+
+
+def at_flaps(sheets):
+    """Tucks each fold in turn. Yields the points that the flaps then show, cover or uncover."""
+    placed, _ = join(cut_out(sheets)[0])
+    printed_at = {
+        piece: (file, x, y)
+        for file, sheet in sheets.items()
+        for piece, x, y in find(sheet, "strip") + find(sheet, "foot")
+    }
+    folded = [lines(piece, kind, x) for piece, x in placed for kind in ("valley", "mountain")]
+    creases = sorted({line[0][0] for found in folded for line in found})
+
+    for snip in [snip for piece, x in placed for snip in snips(piece, x)]:
+        hinge, stretches = snip[1][0], set()
+        for done in (creases[:count] for count in range(2, len(creases) + 1, 2)):
+            if hinge < done[-1]:
+                # The flap goes on top of the pile, and its hole shows the layer that was next.
+                pile = layers(lands(hinge, done) + 1, done)
+                above = pile[pile.index(hinge + 1) + 1]
+                stretches |= {(hinge, 1), (pile[-1] - 1, 1), (above + 1, -1)}
+        assert stretches, "a flap is never used"
+
+        for start, direction in stretches:
+            piece, place = [found for found in placed if found[1] < start + direction][-1]
+            file, left, top = printed_at[piece]
+            for past, y in inside_flap(snip):
+                yield file, left + start + direction * past - place, top + y
+
+
 def check(name, cause, weeks, *options):
     print(weeks, *options)
     folder = Path(mkdtemp(dir="."))
     run(name, cause, weeks, *options, "--out", folder)
-    sheets = {file: ElementTree.parse(file).getroot() for file in sorted(folder.iterdir())}
+    sheets = read_sheets(folder)
     marks = [mark for file, sheet in sheets.items() for mark in marked(file, sheet)]
     assert {meaning for _, meaning in marks} == {"cut", "valley fold", "mountain fold"}
-    seen = colors(sheets, [point for points, _ in marks for point in points])
+    tucked = list(at_flaps(sheets))
+    assert len(tucked) > 400 * weeks
+    seen = colors(sheets, [point for points, _ in marks for point in points] + tucked)
 
     for points, meaning in marks:
         look = looks_like([shade(seen[point]) for point in points])
         assert look == meaning, f"the {meaning} from {points[0]} looks like {look}"
+
+    for point in tucked:
+        assert seen[point] == SKIN, f"a flap shows, covers or uncovers more than skin, at {point}"
 
 
 if not CHROMIUM:

@@ -44,6 +44,11 @@ def slits(piece, x):
     return [cut for cut in lines(piece, "cut", x) if len(cut) == 2 and cut[0][0] == cut[1][0]]
 
 
+def snips(piece, x):
+    """Each runs from the edge of the strip to the inner end of its flap's hinge."""
+    return [cut for cut in lines(piece, "cut", x) if len(cut) == 2 and cut[0][0] != cut[1][0]]
+
+
 def windows(piece, kind, x):
     """Yields where each cropped picture lies, and which part of its drawing it shows."""
     for group, dx, _ in find(piece, kind, x):
@@ -51,10 +56,13 @@ def windows(piece, kind, x):
         yield dx + left, dx + left + width, left, " ".join(" ".join(group.itertext()).split())
 
 
-def cut_out(folder):
+def read_sheets(folder):
+    return {file: ElementTree.parse(file).getroot() for file in sorted(folder.iterdir())}
+
+
+def cut_out(sheets):
     pieces = {"strip": [], "foot": [], "lump": []}
-    for file in sorted(folder.iterdir()):
-        sheet = ElementTree.parse(file).getroot()
+    for sheet in sheets.values():
         width, height = map(int, sheet.get("viewBox").split()[2:])
         boxes = []
         for kind, found in pieces.items():
@@ -99,3 +107,13 @@ def lands(x, creases):
             break
         here, direction, walked = here + direction * (crease - walked), -direction, crease
     return here + direction * (x - walked)
+
+
+def layers(x, creases):
+    """The places along the flat leg that end up at x, from the bottom of the pile to the top."""
+    found, here, direction, walked = [], 0, 1, 0
+    for crease in [*creases, float("inf")]:
+        if 0 <= (x - here) * direction <= crease - walked:
+            found.append(walked + (x - here) * direction)
+        here, direction, walked = here + direction * (crease - walked), -direction, crease
+    return found

@@ -65,6 +65,12 @@ fn run(options: Options) {
 }
 
 fn main() -> u8 {
+  // Only the command line decides what's saved, so a lost sheet can be printed again.
+  claim never uses Clock
+  claim never uses Random
+  claim never uses settings except [cli.read]
+  claim never uses files except [io.make_folders, io.save]
+
   options = cli.read<Options>(command) catch e { return cli.report(e) }
   run(options) catch e { return io.report(1, "fold-once-a-week: {e}") }
   0

@@ -83,3 +83,21 @@ test "says what it saved and what the lettering will read" with scenarios {
       == CommandResult { stdout: "Saved {saved}.\nIt will read \"Avoid {culprit}\".{hint}\n" }
   })
 }
+
+// The six sheets of a twelve-week leg, and then its preview after the last fold.
+fn saved_leg(arguments: Str, folder: Str) -> List<Text> {
+  expect run_command("{arguments} -o {folder}").exit_code == 0
+  expect run_command("{arguments} -o {folder} --preview 12").exit_code == 0
+  names = List.filled_by(6, index => "sheet-{index + 1}-of-6") + ["preview-12"]
+  names.map(name => read_file("{folder}/{name}.svg") else panic("{name} wasn't saved"))
+}
+
+test "every sheet comes out the same a month later, even over another leg" with scenarios {
+  arguments = "Ann 'fell off a ladder' 12 {each("", "--seed -5", "--paper letter --avoid Kevin")}"
+  with_tool(() => {
+    first = saved_leg(arguments, "a")
+    scenarios.move_clock(30 * scenarios.day)
+    expect saved_leg("Bob skiing 12", "b") != first
+    expect saved_leg(arguments, "b") == first
+  })
+}

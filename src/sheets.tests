@@ -159,3 +159,15 @@ test "a sheet has the very lines that the proofs are about, in their places" (sa
     expect (page.width, page.height) == if paper == :a4 { (2970, 2100) } else { (2794, 2159) }
   }
 }
+
+test "a lost sheet can be printed again on the other paper" (sample: Sample) {
+  for number in sample.sheet_numbers() {
+    // What's printed follows the move to the corner of the printed part.
+    printed = Paper.all.map(paper => {
+      (_, rest) = sheet(sample.injury(), paper, number).cut_text(")'>")
+      "{rest else panic("the sheet is blank")}"
+    })
+
+    expect printed[0] == printed[1]
+  }
+}

@@ -11,3 +11,12 @@ test "$(ls leg | wc -l)" = 4
 "$PROGRAM" Ann "fell off a ladder" 5200 --out long > /dev/null
 test -s long/sheet-0001-of-1303.svg
 test -s long/sheet-1303-of-1303.svg
+
+# The same leg again, from another folder, with another time zone, language and user.
+mkdir elsewhere
+(
+  cd elsewhere
+  TZ=Asia/Tokyo LC_ALL=tr_TR.UTF-8 USER=other HOME=$PWD \
+    "$PROGRAM" Ann "fell off a ladder" 5200 > /dev/null
+)
+diff -rq long elsewhere/leg

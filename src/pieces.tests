@@ -39,3 +39,27 @@ test "every line stays on its strip" (weeks: layout.Weeks, pick: u32) {
     expect mark.points.all(point => -overhang <= point.y <= strip_height + overhang)
   }
 }
+
+test "on any leg, a crease is marked from both edges, and never across the lower bone" (
+  weeks: layout.Weeks,
+  pick: u32,
+) {
+  leg = Layout { weeks }
+  for week in [1, 1 + Int(pick) % weeks, weeks] {
+    strip = Strip(leg, if week == weeks { strip_count(leg) - 1 } else { (week + 1) / 2 })
+    (valley, mountain) =
+      (leg.pleat(week).valley - strip.from, leg.pleat(week).mountain - strip.from)
+    creases = lines_of(leg, strip.number).filter(mark => mark.kind != :cut)
+    expect creases.size == 3 * (strip.next_week - strip.first_week)
+    expect creases.has(upright(:valley, valley, 0, 880))
+
+    (above, below) = if week == weeks {
+      (bone_top, bone_bottom)
+    } else {
+      (scraps.top, scraps.bottom)
+    }
+
+    expect creases.has(upright(:mountain, mountain, 0, above))
+    expect creases.has(upright(:mountain, mountain, 880, below))
+  }
+}

@@ -22,9 +22,9 @@ pub fn Element.attribute(self, name: Str) -> Text { between(@tag, " {name}='", "
 
 pub fn Element.is_line(self) -> Bool { ["cut", "valley", "mountain"].has(@attribute("class")) }
 
-// Where a line's corners lie on the paper.
+// Where a path's corners lie on the paper, up to its first horizontal run.
 pub fn Element.corners(self) -> List<Point> {
-  pairs = numbers(@attribute("d").trim_prefix("M"))
+  pairs = numbers(@attribute("d").trim_prefix("M").cut('H').0)
   List.filled_by(pairs.size / 2, index => {
     Point { x: @origin.x + pairs[2 * index], y: @origin.y + pairs[2 * index + 1] }
   })

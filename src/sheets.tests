@@ -171,3 +171,28 @@ test "a lost sheet can be printed again on the other paper" (sample: Sample) {
     expect printed[0] == printed[1]
   }
 }
+
+// Measures from the piece's own origin, which is that of its lines, and then slides by `shift`.
+fn on_piece(piece: read_back.Piece, corners: [Point], shift: Int) -> List<Point> {
+  origin = piece.elements[piece.elements.size - 1].origin
+  corners.map(point => Point { x: point.x - origin.x + shift, y: point.y - origin.y })
+}
+
+fn painted_teeth(piece: read_back.Piece) -> List<Point> {
+  bones = piece.elements.filter(element => element.attribute("class") == "bone")
+  bones.flat_map(bone => bone.corners())
+}
+
+test "the lower teeth are cut where the folds carry them to the upper ones" (sample: Sample) {
+  leg = sample.injury().leg
+  knee_piece = sample.read(1).pieces[0]
+  upper = on_piece(knee_piece, painted_teeth(knee_piece), 0)
+  expect upper.size == 9
+
+  strips = sample.read(sheet_count(leg) - 1).pieces
+  last = strips[strips.size - 1]
+  shift = Strip(leg, strip_count(leg) - 1).from - leg.folded_length(leg.weeks)
+  expect on_piece(last, painted_teeth(last), shift) == upper
+  expect last.lines().count(cut => cut.size > 10 and on_piece(last, cut[1..10], shift) == upper)
+    == 1
+}

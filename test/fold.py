@@ -208,8 +208,25 @@ def check(advice, name, cause, weeks, *options):
         assert lands(left, creases) == reached == origin + part
         reached = lands(right, creases)
     assert reached - origin == int(find(placed[0][0], "scrap")[0][0][0][0].get("width"))
-    ((left, _, part, words),) = everywhere(windows, "pennants")
+    ((left, right, part, words),) = everywhere(windows, "pennants")
     assert left - slide == origin + part and words == advice
+
+    # Every slice is level with the rest, and has the same ribbon, letter for letter.
+    ((pennants, x, level),) = everywhere(find, "pennants")
+    ribbon = [ElementTree.tostring(part) for part in pennants[0]]
+    zigzag = [(x - slide, y) for x, y in tongue[1 + len(upper_teeth) : -1]]
+    for scrap, _, y in everywhere(find, "scrap"):
+        *drawing, gaps = scrap[0]
+        assert y == level and [ElementTree.tostring(part) for part in drawing] == ribbon
+        top, height = (int(scrap[0].get(key)) for key in ("y", "height"))
+        assert top == int(drawing[1].get("y")) and top + height == max(y for _, y in zigzag)
+
+        # The pennants are cut to the very gaps that are left for them.
+        assert corners(gaps, origin, y) == zigzag
+
+    # They have their lettering all the way across, and only what's around them is painted out.
+    assert (left - slide, right - slide) == (zigzag[0][0], zigzag[-1][0])
+    assert corners(pennants[1], x - slide, level) == zigzag
 
 
 for weeks in [*range(1, 21), 52, 105]:

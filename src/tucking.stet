@@ -46,14 +46,13 @@ pub proof fn every_fold_is_held(leg: Layout, week: Int) {
   claim lands(leg, week, leg.pleat(week).mountain)
     == lands(leg, week, leg.pleat(holder(leg, week)).start)
 
+  // The mountain lands on its week's start. With no scrap there, that's the mountain before.
   folding.a_fold_hides_its_own_week(leg, week, leg.pleat(week).mountain)
   folding.no_lettering_is_lost(leg, week)
   if holder(leg, week) < week {
     every_fold_is_held(leg, week - 1)
     folding.weeks_are_apart(leg, holder(leg, week), week)
   }
-
-  folding.the_past_stays(leg, week - 1, week, leg.pleat(holder(leg, week)).start)
 }
 
 // What a tucked flap lies on is the 6 mm that follow the fold, face up and with no crease. That
@@ -69,5 +68,4 @@ pub proof fn flaps_lie_on_flat_paper(leg: Layout, week: Int, along: Int) {
 
   every_fold_is_held(leg, week)
   folding.the_rest_slides(leg, week, leg.pleat(week).mountain)
-  folding.the_rest_slides(leg, week, leg.pleat(week).mountain + along)
 }

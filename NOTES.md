@@ -1,10 +1,11 @@
 # Notes
 
 ## Open questions
-- Do the corner flaps count as "paper of a folded week"? They're snipped from the first 6 mm of a
-  pleat, and lie on top of the fold to hold it shut with no glue. They're plain skin on plain skin,
-  and don't change the outline, so they're taken as part of the leg and not of the week. Hiding them
-  too would take another kind of catch.
+- Do the corner flaps break rule 2? They're snipped from the first 6 mm of a pleat, and lie on top of
+  the fold to hold it shut with no glue. Where the next week has no flaps of its own, they cover its
+  first two corners, and from behind, their holes can show two corners of the folded week. All of
+  that is plain skin, and the outline doesn't change, so it's taken as part of the leg and not of a
+  week. Avoiding it would take another kind of catch.
 
 ## What must always hold
 1. At the last fold, and no sooner, the teeth of the break meet exactly, for any seed and any length
@@ -28,6 +29,7 @@
   years.
 - There are at most eight slices of lettering, so that none is too thin to fold. In a recovery of
   more than seven weeks, some pleats therefore stack on the one before, and share its flaps.
+- A command's break stays the same in later versions, so a reprinted bone fits the other one.
 - A sheet's file name has the number of sheets in it. An earlier leg's sheets are left in the
   folder if it had another number of them.
 - A preview is built in memory, at about 45 KB for each unfolded week. Sheets are saved one by one.

@@ -49,17 +49,45 @@ that has no thickness and is folded exactly, a week at a time from the knee.
 - After the last fold, the slices of lettering lie in order, with no gap or overlap, and the
   pennants arrive at their places.
 - No strip is longer than 26 cm, and no crease runs through a joint or through the teeth.
+- Each bone has a slit, at least 4 mm from its teeth and its sides. After the last fold the two slits
+  lie exactly at the lump's necks, which fit them, and whose heads are too wide to come back.
+- Every week's mountain lands on the hinges of two 6 mm flaps, whose snips are among the strips'
+  cuts and reach no deeper than the skin. A tucked flap lies on the flat paper that follows the fold,
+  which also fills its hole. That nothing but skin is drawn there is only tested.
+- Every strip has a place on exactly one sheet, at least 5 mm from the other strip there. On either
+  paper, every cut and fold of every piece is at least 8 mm from the edge, and above the footer.
+
+The proofs stop at lists of lines and their places, and assume that the code which lists them
+doesn't panic. Turning those into SVG, and all of the pictures, are only tested.
+
+The compiler checks that nothing but the command line decides what's saved. The program reads no
+clock, no random source, no file and no other setting, and only src/main.stet has input or output.
 
 ## What's only tested
-- That the sheets are drawn to those measurements. test/fold.py reads the lines on the saved sheets,
-  joins the pieces and folds them, for 1 to 20, 52 and 105 weeks. It checks the teeth, each week,
-  the scraps, the flaps, the tabs and the lump, and that every piece is inside the printer's margins.
-- That no folded paper shows on those legs, and no other week is covered, after every fold. That's
-  checked along both edges and every 2 mm across the leg, with the corner flaps left untucked.
-- That the preview has the folded paper's outline: after every fold for up to 8 weeks, and at five
-  stages of each longer leg.
-- That cuts and the two folds have different patterns, and that nothing else is pure black or dashed.
-- That the same command makes the same sheets.
+These read sheets back from their SVG, for generated seeds and lengths of up to a billion weeks. They
+take each leg's first sheet, its last two, and one more.
+- The sheets have the very lines that the proofs are about, in their places, and the lower teeth are
+  cut to match the painted upper ones.
+- A piece's lines are painted after its picture, and the key calls each pattern what this page does.
+- Each tab has the number of its slit, and the joints count up from 1.
+- A sheet is the same on either paper, apart from its margins.
+
+test/fold.py joins and folds whole saved legs from their printed lines, for 1 to 20, 52 and 105 weeks.
+- It checks the teeth, each week, the scraps, the pennants and their gaps, the tabs and the lump, and
+  that no two pieces overlap on a sheet.
+- No folded paper shows but the flaps, and no other week is covered but by them, after every fold.
+  That's checked along both edges and every 2 mm across the leg. Tucking doesn't change the outline.
+- The preview has the folded paper's outline: after every fold for up to 8 weeks, and at five stages
+  of each longer leg.
+
+test/look.py has Chromium draw five legs, of 1 to 105 weeks. It's skipped if there's no Chromium.
+- Every line can be seen from end to end, and in gray it looks like its own kind and no other.
+- All that a tucked flap shows, covers, or uncovers from behind is plain skin.
+
+Other tests cover:
+- That nothing but a cut or a fold is pure black or dashed.
+- That the same command saves the same bytes, on every sheet of four legs, and that one command's
+  break is the one that it has always had.
 - The guess at what to avoid, the reports, the workers, the fitting of text, and the rest of the
   preview.
 

@@ -1,11 +1,11 @@
 # Notes
 
 ## Open questions
-- Do the corner flaps break rule 2? They're snipped from the first 6 mm of a pleat, and lie on top of
-  the fold to hold it shut with no glue. Where the next week has no flaps of its own, they cover its
-  first two corners, and from behind, their holes can show two corners of the folded week. All of
-  that is plain skin, and the outline doesn't change, so it's taken as part of the leg and not of a
-  week. Avoiding it would take another kind of catch.
+- Do the corner flaps break rule 2? They're snipped from the first 6 mm of a pleat, and lie on top
+  of the fold to hold it shut with no glue. Where the next week has no flaps of its own, they cover
+  its first two corners, and from behind, their holes can show two corners of the folded week. All
+  of that is plain skin, and the outline doesn't change, so it's taken as part of the leg and not of
+  a week. Avoiding it would take another kind of catch.
 
 ## What must always hold
 1. At the last fold, and no sooner, the teeth of the break meet exactly, for any seed and any length

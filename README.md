@@ -49,11 +49,11 @@ that has no thickness and is folded exactly, a week at a time from the knee.
 - After the last fold, the slices of lettering lie in order, with no gap or overlap, and the
   pennants arrive at their places.
 - No strip is longer than 26 cm, and no crease runs through a joint or through the teeth.
-- Each bone has a slit, at least 4 mm from its teeth and its sides. After the last fold the two slits
-  lie exactly at the lump's necks, which fit them, and whose heads are too wide to come back.
+- Each bone has a slit, at least 4 mm from its teeth and its sides. After the last fold the two
+  slits lie exactly at the lump's necks, which fit them, and whose heads are too wide to come back.
 - Every week's mountain lands on the hinges of two 6 mm flaps, whose snips are among the strips'
-  cuts and reach no deeper than the skin. A tucked flap lies on the flat paper that follows the fold,
-  which also fills its hole. That nothing but skin is drawn there is only tested.
+  cuts and reach no deeper than the skin. A tucked flap lies on the flat paper that follows the
+  fold, which also fills its hole. That nothing but skin is drawn there is only tested.
 - Every strip has a place on exactly one sheet, at least 5 mm from the other strip there. On either
   paper, every cut and fold of every piece is at least 8 mm from the edge, and above the footer.
 
@@ -64,17 +64,18 @@ The compiler checks that nothing but the command line decides what's saved. The 
 clock, no random source, no file and no other setting, and only src/main.stet has input or output.
 
 ## What's only tested
-These read sheets back from their SVG, for generated seeds and lengths of up to a billion weeks. They
-take each leg's first sheet, its last two, and one more.
+These read sheets back from their SVG, for generated seeds and lengths of up to a billion weeks.
+They take each leg's first sheet, its last two, and one more.
 - The sheets have the very lines that the proofs are about, in their places, and the lower teeth are
   cut to match the painted upper ones.
 - A piece's lines are painted after its picture, and the key calls each pattern what this page does.
 - Each tab has the number of its slit, and the joints count up from 1.
 - A sheet is the same on either paper, apart from its margins.
 
-test/fold.py joins and folds whole saved legs from their printed lines, for 1 to 20, 52 and 105 weeks.
-- It checks the teeth, each week, the scraps, the pennants and their gaps, the tabs and the lump, and
-  that no two pieces overlap on a sheet.
+test/fold.py joins and folds whole saved legs from their printed lines, for 1 to 20, 52 and 105
+weeks.
+- It checks the teeth, each week, the scraps, the pennants and their gaps, the tabs and the lump,
+  and that no two pieces overlap on a sheet.
 - No folded paper shows but the flaps, and no other week is covered but by them, after every fold.
   That's checked along both edges and every 2 mm across the leg. Tucking doesn't change the outline.
 - The preview has the folded paper's outline: after every fold for up to 8 weeks, and at five stages

@@ -96,7 +96,7 @@ def marked(file, sheet):
 
 
 def inside_flap(snip):
-    """Yields how far past its hinge each point of a flap is, and its y. None is on a line's track."""
+    """Yields each point of a flap that's clear of the lines, measured from its hinge."""
     (tip, edge), (hinge, inner) = snip
     size, depth = tip - hinge, abs(inner - edge)
     for past in range(6, size, 2):

@@ -28,6 +28,33 @@ onload = () => document.body.textContent = JSON.stringify([...document.images].m
 }));
 """
 
+# It replaces the page with each row of text that begins on a card and runs off its right side.
+OVERRUNS = """
+onload = () => document.body.textContent = JSON.stringify(
+  [...document.querySelectorAll(".strip rect[fill='#fff'][rx='12']")].flatMap(card => {
+    const { left, right, top, bottom } = card.getBoundingClientRect();
+    const texts = [...card.parentNode.querySelectorAll(":scope > text, :scope > text > *")];
+    return texts.filter(text => !text.children.length).filter(text => {
+      const box = text.getBoundingClientRect();
+      return left < box.left && box.left < right && top < box.bottom && box.top < bottom
+        && box.right > right;
+    }).map(text => text.textContent);
+  }));
+"""
+
+
+def ask_chromium(script, body):
+    """Runs the script on a page with this body, and returns the JSON that it leaves there."""
+    page = Path("page.html").resolve()
+    page.write_text(f"<meta charset='utf-8'><script>{script}</script><body>{body}</body>", "utf-8")
+
+    # Chromium's sandbox can't start as root, and the page holds only this program's own sheets.
+    flags = ["--headless", "--no-sandbox", "--user-data-dir=profile", "--dump-dom"]
+    shown = subprocess.run(
+        [CHROMIUM, *flags, page.as_uri()], check=True, capture_output=True, timeout=300
+    )
+    return json.loads(re.search(r"<body>(.*)</body>", shown.stdout.decode())[1])
+
 
 def colors(sheets, points):
     """Returns the color at each point, which is a sheet's file, an x and a y."""
@@ -40,15 +67,7 @@ def colors(sheets, points):
         f"<img src='data:image/svg+xml;base64,{b64encode(file.read_bytes()).decode()}'>"
         for file in sheets
     )
-    page = Path("page.html").resolve()
-    page.write_text(f"<script>const wanted = {asked};{SAMPLER}</script><body>{images}</body>")
-
-    # Chromium's sandbox can't start as root, and the page holds only this program's own sheets.
-    flags = ["--headless", "--no-sandbox", "--user-data-dir=profile", "--dump-dom"]
-    shown = subprocess.run(
-        [CHROMIUM, *flags, page.as_uri()], check=True, capture_output=True, text=True, timeout=300
-    )
-    seen = json.loads(re.search(r"<body>(.*)</body>", shown.stdout)[1])
+    seen = ask_chromium(f"const wanted = {asked};{SAMPLER}", images)
     return {
         (file, *point): tuple(color)
         for file, found in zip(sheets, seen, strict=True)
@@ -151,6 +170,14 @@ def check(name, cause, weeks, *options):
         assert seen[point] == SKIN, f"a flap shows, covers or uncovers more than skin, at {point}"
 
 
+def check_cards(name, cause, weeks):
+    folder = Path(mkdtemp(dir="."))
+    run(name, cause, weeks, "--out", folder)
+    sheets = "".join(file.read_text("utf-8") for file in sorted(folder.iterdir()))
+    overruns = ask_chromium(OVERRUNS, sheets)
+    assert overruns == [], f"these run off their cards: {overruns}"
+
+
 if not CHROMIUM:
     Path(os.environ["SKIP_FILE"]).write_text("Chromium isn't installed")
     sys.exit()
@@ -160,3 +187,7 @@ check("Ann", "fell off a ladder", 2)
 check("Ann", "fell off a ladder", 6)
 check("W" * 300, "fell over " * 300, 9, "--avoid", "█" * 40, "--paper", "letter")
 check("Cy", "hit by a bus", 105)
+
+# The typewriter font has none of these, and the fonts that stand in are wider. In 62 weeks, every
+# report that names the culprit comes up.
+check_cards("ᐊᓂ ᖃᐅᒪᔪᖅ ᐅᖃᖅᑐᖅ", "⛷" * 12, 62)

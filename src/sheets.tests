@@ -196,3 +196,40 @@ test "the lower teeth are cut where the folds carry them to the upper ones" (sam
   expect last.lines().count(cut => cut.size > 10 and on_piece(last, cut[1..10], shift) == upper)
     == 1
 }
+
+fn number_in(element: read_back.Element, name: Str) -> F64 {
+  element.attribute(name).to_float() else panic("<{element.tag}> has no {name}")
+}
+
+// The left and right of the card or ribbon that a text is written on, which is the last rectangle
+// under its first letter.
+fn background(text: read_back.Element, earlier: [read_back.Element]) -> (F64, F64) {
+  (x, y) = (number_in(text, "x"), number_in(text, "y"))
+  card = earlier.last_where(element => {
+    element.tag.starts_with("rect ")
+      and element.origin == text.origin
+      and 0.0 <= x - number_in(element, "x") <= number_in(element, "width")
+      and 0.0 <= y - number_in(element, "y") <= number_in(element, "height")
+  }) else panic("{text.text} is on no card")
+
+  (number_in(card, "x"), number_in(card, "x") + number_in(card, "width"))
+}
+
+// Beyond ASCII there's no telling which font a viewer will use, or how wide its letters are. So
+// such a text has to state its own length.
+test "any text stays on its card or ribbon, in whatever font it's shown" (words: Text, pick: u8) {
+  // In 62 weeks, every report that names the culprit comes up.
+  text = "ᐊᓂ{words}"
+  injury = Injury(text, text, 62, Int(pick), text)
+  for number in [1, 1 + Int(pick) % sheet_count(injury.leg)] {
+    for piece in read_back.read(sheet(injury, :a4, number)).pieces {
+      for index, element in piece.elements {
+        if element.text.is_ascii() { continue }
+        (left, right) = background(element, piece.elements[..index])
+        x = number_in(element, "x")
+        expect left < x and x + number_in(element, "textLength") < right
+        expect element.attribute("lengthAdjust") == "spacingAndGlyphs"
+      }
+    }
+  }
+}

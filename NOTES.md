@@ -23,6 +23,7 @@
 - A recovery is any whole number of weeks from 1 to a billion.
 - Every pleat shows all three jobs. The clot gives way to callus and then to bone as the weeks pass.
 - A name, a cause or a thing to avoid may be any text but a blank. Long text shrinks to fit.
+  Letters that the typewriter font lacks are squeezed or stretched to its spacing.
 - If the cause names nothing, as in "fell over", the advice is "Avoid gravity".
 - A few common culprits, such as "ladder" and "accident", take their plural with or without an "a".
 - Week three's report is always the ceiling, unless it's the last week. No report repeats within two

@@ -84,6 +84,7 @@ weeks.
 test/look.py has Chromium draw five legs, of 1 to 105 weeks. It's skipped if there's no Chromium.
 - Every line can be seen from end to end, and in gray it looks like its own kind and no other.
 - All that a tucked flap shows, covers, or uncovers from behind is plain skin.
+- On a sixth leg, text in letters that the typewriter font lacks stays on its cards.
 
 Other tests cover:
 - That nothing but a cut or a fold is pure black or dashed.

@@ -1,5 +1,6 @@
 // Typewriter text. Every letter is 0.6 of the font's size wide, so text can be fitted to its space
-// without measuring a font.
+// without measuring a font. Letters that the typewriter lacks come from fonts of other widths, so
+// each fitted row tells the viewer how long to make it.
 import markup
 import unicode
 import unicode/wrapping
@@ -20,9 +21,9 @@ data Block { size: F64, rows: List<Text> }
 
 fn columns(text: Str) -> F64 { F64(unicode.display_width(text)) }
 
-fn Block.width(self) -> F64 {
-  (@rows.map(row => columns(row)).max() else 0.0) * letter_width * @size
-}
+fn Block.row_width(self, row: Str) -> F64 { columns(row) * letter_width * @size }
+
+fn Block.width(self) -> F64 { @rows.map(row => @row_width(row)).max() else 0.0 }
 
 fn Block.height(self) -> F64 { F64(@rows.size) * row_height * @size }
 
@@ -62,30 +63,29 @@ fn fit(text: Str, area: Area, largest: Int) -> Block {
   }
 }
 
-// Flush left in the area, at the largest size that fits.
-pub fn paragraph(text: Str, area: Area, largest: Int, color: Str = palette.ink) -> Html {
-  block = fit(text, area, largest)
-  var rows = List<Html>()
-  for index, row in block.rows {
-    rows.push("<tspan x='{area.x}' y='{block.baseline(area, index).to_fixed(1)}'>{row}</tspan> ")
-  }
+// The row runs from x for exactly this width, whatever the font.
+fn Block.draw_row(self, area: Area, row: Int, x: F64, width: F64) -> Html {
+  """
+    <text x='{x.to_fixed(1)}' y='{@baseline(area, row).to_fixed(1)}' font-size='{@size.to_fixed(2)}'
+      textLength='{width.to_fixed(1)}' lengthAdjust='spacingAndGlyphs' fill='{palette.ink}'>{@rows[row]}</text>
 
-  "<text font-size='{block.size.to_fixed(2)}' fill='{color}'>{rows}</text>"
+    """
 }
 
-// Centered, and stretched until its widest row reaches both sides of the area, whatever the font.
+// Flush left in the area, at the largest size that fits.
+pub fn paragraph(text: Str, area: Area, largest: Int) -> Html {
+  block = fit(text, area, largest)
+  Html.join(List.filled_by(block.rows.size, row => {
+    block.draw_row(area, row, F64(area.x), block.row_width(block.rows[row]))
+  }))
+}
+
+// Centered, and stretched until its widest row reaches both sides of the area.
 pub fn headline(text: Str, area: Area, largest: Int) -> List<Html> {
   block = fit(text, area, largest)
   widest = block.width()
-  var rows = List<Html>()
-  for index, row in block.rows {
-    width = F64(area.width) * columns(row) * letter_width * block.size / widest
-    x = F64(area.x) + (F64(area.width) - width) / 2.0
-    rows.push("""
-      <text x='{x.to_fixed(1)}' y='{block.baseline(area, index).to_fixed(1)}' font-size='{block.size.to_fixed(2)}'
-        textLength='{width.to_fixed(1)}' lengthAdjust='spacingAndGlyphs' fill='{palette.ink}'>{row}</text>
-      """)
-  }
-
-  rows
+  List.filled_by(block.rows.size, row => {
+    width = F64(area.width) * block.row_width(block.rows[row]) / widest
+    block.draw_row(area, row, F64(area.x) + (F64(area.width) - width) / 2.0, width)
+  })
 }

@@ -35,9 +35,9 @@ pub fn Piece.lines(self) -> List<List<Point>> {
   @elements.filter(element => element.is_line()).map(line => line.corners())
 }
 
-// Where a text begins on the paper.
+// Where a text begins on the paper, in whole units.
 pub fn Element.anchor(self) -> Point {
-  offset = numbers("{@attribute("x")} {@attribute("y")}")
+  offset = numbers("{@attribute("x").cut('.').0} {@attribute("y").cut('.').0}")
   Point { x: @origin.x + offset[0], y: @origin.y + offset[1] }
 }
 

@@ -33,8 +33,7 @@ OVERRUNS = """
 onload = () => document.body.textContent = JSON.stringify(
   [...document.querySelectorAll(".strip rect[fill='#fff'][rx='12']")].flatMap(card => {
     const { left, right, top, bottom } = card.getBoundingClientRect();
-    const texts = [...card.parentNode.querySelectorAll(":scope > text, :scope > text > *")];
-    return texts.filter(text => !text.children.length).filter(text => {
+    return [...card.parentNode.querySelectorAll(":scope > text")].filter(text => {
       const box = text.getBoundingClientRect();
       return left < box.left && box.left < right && top < box.bottom && box.top < bottom
         && box.right > right;

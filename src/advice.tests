@@ -43,3 +43,16 @@ test "an accident is counted wherever a ladder would be" {
   expect thing_to_avoid("{opening}{article}{kind}accident{ending}")
     == with_ladder.replace("ladder", "accident")
 }
+
+test "the plural goes on the word, and not on the punctuation after it" {
+  (cause, expected) = each(
+    ("fell off a ladder 😭", "ladders 😭"),
+    ("fell off a ladder - again", "ladders"),
+    ("fell off a ladder—again", "ladders"),
+    ("fell off a ladder…", "ladders"),
+    ("fell off a “ladder”", "ladders"),
+    ("fell off a 'ladder'", "'ladders'"),
+  )
+
+  expect thing_to_avoid(cause) == expected
+}

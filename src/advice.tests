@@ -56,3 +56,28 @@ test "the plural goes on the word, and not on the punctuation after it" {
 
   expect thing_to_avoid(cause) == expected
 }
+
+fn bare_words(text: Str) -> List<Text> {
+  unicode
+    .split_where(text, c => not unicode.is_letter(c))
+    .filter(word => not word.is_empty())
+    .map(word => "{word}")
+}
+
+test "no punctuation or symbol after a cause changes the words of its advice" {
+  cause = each("fell off a ladder", "ladder", "hit by a bus", "chased by a goose", "a bag of ice")
+  space = each("", " ")
+  expected = bare_words(thing_to_avoid(cause))
+  for code in u32(0)..0x20000 {
+    if Char.of(code) is some(mark) and unicode.is_punctuation_or_symbol(mark) {
+      expect (mark, bare_words(thing_to_avoid("{cause}{space}{mark}"))) == (mark, expected)
+    }
+  }
+}
+
+test "no quotes or brackets around a thing change the words of its advice" {
+  (open, close) = each(("\"", "\""), ("'", "'"), ("“", "”"), ("‘", "’"), ("[", "]"), ("*", "*"))
+  (opening, thing) = (each("", "hit by a "), each("ladder", "bus", "goose", "parked pony"))
+  expect bare_words(thing_to_avoid("{opening}{open}{thing}{close}"))
+    == bare_words(thing_to_avoid("{opening}{thing}"))
+}

@@ -26,6 +26,9 @@ const countable = word_list("""
   skateboard ski sled trampoline roof tree curb kerb pothole car rug banana accident
   """)
 
+// These end a phrase as a comma does. With no spaces, a short dash is part of a word.
+const pauses: List<Text> = ["—", "…", " – ", " - "]
+
 const odd_plurals: Map<Text, Text> = Map.of_pairs([
   ("child", "children"),
   ("person", "people"),
@@ -48,6 +51,13 @@ const odd_plurals: Map<Text, Text> = Map.of_pairs([
 ])
 
 fn is_among(word: Str, list: [Text]) -> Bool { list.has(unicode.lower(word)) }
+
+// Without the punctuation or emoji around it, which may leave nothing.
+fn bare(word: Str) -> Str {
+  unicode.trim_where(word, c => {
+    unicode.is_punctuation_or_symbol(c) or unicode.is_default_ignorable(c)
+  })
+}
 
 fn plural(noun: Str) -> Text {
   lower = unicode.lower(noun)
@@ -73,8 +83,11 @@ fn Phrase.is_ended_by(self, word: Str) -> Bool {
 }
 
 fn phrases(cause: Str) -> List<Phrase> {
+  var text = "{cause}"
+  for pause in pauses { text = text.replace(pause, ", ") }
+
   var found: List<Phrase> = [Phrase {}]
-  for written in unicode.words(cause) {
+  for written in unicode.words(text) {
     word = written.trim_chars(ascii_set(".,;:!?()\""))
     edit current = found[found.size - 1]
     is_article = is_among(word, indefinite) or is_among(word, definite)
@@ -97,8 +110,14 @@ fn Phrase.as_advice(self) -> Text {
   if definite.has(@article) { return "the {@words.join(" ")}" }
 
   var words = copy @words
-  edit noun = words[(@words.find("of") else @words.size) - 1]
-  if indefinite.has(@article) or is_among(noun, countable) { noun = plural(noun) }
+  before_of = @words[..@words.find("of") else @words.size]
+  if before_of.find_last_where(word => not bare(word).is_empty()) is some(at) {
+    noun = bare(@words[at])
+    if indefinite.has(@article) or is_among(noun, countable) {
+      words[at] = @words[at].replace(noun, plural(noun))
+    }
+  }
+
   words.join(" ")
 }
 

@@ -50,7 +50,9 @@ test "the plural goes on the word, and not on the punctuation after it" {
     ("fell off a ladder - again", "ladders"),
     ("fell off a ladder—again", "ladders"),
     ("fell off a ladder…", "ladders"),
-    ("fell off a “ladder”", "ladders"),
+    ("fell off a “ladder”", "“ladders”"),
+    ("fell off a “safe” ladder ⛷️", "“safe” ladders ⛷️"),
+    ("fell off a 6–8 ft step-ladder", "6–8 ft step-ladders"),
     ("fell off a 'ladder'", "'ladders'"),
   )
 

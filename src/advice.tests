@@ -83,3 +83,14 @@ test "no quotes or brackets around a thing change the words of its advice" {
   expect bare_words(thing_to_avoid("{opening}{open}{thing}{close}"))
     == bare_words(thing_to_avoid("{opening}{thing}"))
 }
+
+test "capitals don't spoil the plural" {
+  (cause, expected) = each(
+    ("FELL OFF A LADDER", "LADDERS"),
+    ("FELL OFF A PONY", "PONIES"),
+    ("Fell Down A Flight Of Stairs", "Flights Of Stairs"),
+    ("hit by an SUV", "SUVs"),
+  )
+
+  expect thing_to_avoid(cause) == expected
+}

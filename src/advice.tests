@@ -1,33 +1,33 @@
+const known_causes: List<(Text, Text)> = [
+  ("fell off a ladder", "ladders"),
+  ("Fell off a ladder while painting the shed.", "ladders"),
+  ("ladder", "ladders"),
+  ("ladders", "ladders"),
+  ("skiing", "skiing"),
+  ("car accident", "car accidents"),
+  ("skiing accident", "skiing accidents"),
+  ("a skiing accident", "skiing accidents"),
+  ("broke her leg skiing in Austria", "skiing"),
+  ("playing football", "playing football"),
+  ("slipped on black ice", "black ice"),
+  ("tripped over my cat", "the cat"),
+  ("fell down the stairs, twice", "the stairs"),
+  ("fell down a flight of stairs", "flights of stairs"),
+  ("fell off the back of a lorry", "the back of a lorry"),
+  ("fell out of a tree", "trees"),
+  ("a horse kicked him", "horses"),
+  ("cycled into a parked car", "parked cars"),
+  ("hit by a bus", "buses"),
+  ("chased by a goose", "geese"),
+  ("jumped off a balcony", "balconies"),
+  ("an argument with a donkey", "arguments"),
+  ("danced with Kevin", "Kevin"),
+  ("fell over", "gravity"),
+  ("梯子", "梯子"),
+]
+
 test "finds the culprit" {
-  for (cause, expected) in [
-    ("fell off a ladder", "ladders"),
-    ("Fell off a ladder while painting the shed.", "ladders"),
-    ("ladder", "ladders"),
-    ("ladders", "ladders"),
-    ("skiing", "skiing"),
-    ("car accident", "car accidents"),
-    ("skiing accident", "skiing accidents"),
-    ("a skiing accident", "skiing accidents"),
-    ("broke her leg skiing in Austria", "skiing"),
-    ("playing football", "playing football"),
-    ("slipped on black ice", "black ice"),
-    ("tripped over my cat", "the cat"),
-    ("fell down the stairs, twice", "the stairs"),
-    ("fell down a flight of stairs", "flights of stairs"),
-    ("fell off the back of a lorry", "the back of a lorry"),
-    ("fell out of a tree", "trees"),
-    ("a horse kicked him", "horses"),
-    ("cycled into a parked car", "parked cars"),
-    ("hit by a bus", "buses"),
-    ("chased by a goose", "geese"),
-    ("jumped off a balcony", "balconies"),
-    ("an argument with a donkey", "arguments"),
-    ("danced with Kevin", "Kevin"),
-    ("fell over", "gravity"),
-    ("梯子", "梯子"),
-  ] {
-    expect thing_to_avoid(cause) == expected
-  }
+  for (cause, expected) in known_causes { expect thing_to_avoid(cause) == expected }
 }
 
 test "there is always something to avoid" (cause: Text) {
@@ -93,4 +93,31 @@ test "capitals don't spoil the plural" {
   )
 
   expect thing_to_avoid(cause) == expected
+}
+
+test "whichever words have a capital, the advice has the same words" (are_capital: [Bool; 12]) {
+  for (cause, expected) in known_causes {
+    var words = word_list(cause)
+    for index, edit word in words {
+      first = word.first_bytes(1)
+      if are_capital[index] { word = "{first.upper_ascii()}{word[first.size..]}" }
+    }
+
+    expect unicode.lower(thing_to_avoid(words.join(" "))) == unicode.lower(expected)
+  }
+}
+
+// Every word that the guess knows, and some that it can only tell by their endings.
+const vocabulary = indefinite
+  + definite
+  + links
+  + fillers
+  + body_parts
+  + countable
+  + odd_plurals.keys()
+  + word_list("of of of bus box tripped parked speed donkey ice ladder,")
+
+test "a cause in capitals gets the same advice, in capitals" (first: u8, rest: List<u8>) {
+  cause = ([first] + rest).map(pick => vocabulary[Int(pick) % vocabulary.size]).join(" ")
+  expect thing_to_avoid(unicode.upper(cause)) == unicode.upper(thing_to_avoid(cause))
 }

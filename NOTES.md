@@ -26,6 +26,7 @@
   Letters that the typewriter font lacks are squeezed or stretched to its spacing.
 - If the cause names nothing, as in "fell over", the advice is "Avoid gravity".
 - A few common culprits, such as "ladder" and "accident", take their plural with or without an "a".
+- A cause that's all in capitals gets its thing to avoid in capitals.
 - Week three's report is always the ceiling, unless it's the last week. No report repeats within two
   years.
 - There are at most eight slices of lettering, so that none is too thin to fold. In a recovery of

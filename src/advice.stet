@@ -74,11 +74,15 @@ fn plural(noun: Str) -> Text {
 // A run of words that may name a thing, and the "a" or "the" before it.
 data Phrase { article: Text = "", words: List<Text> = [] }
 
+// Where the first "of" is, as in "a flight of stairs".
+fn Phrase.find_of(self) -> Int? { @words.find_where(word => unicode.lower(word) == "of") }
+
 // "Tripped" is a verb, but "a parked car" and "a shed" are things.
 fn Phrase.is_ended_by(self, word: Str) -> Bool {
-  is_verb = word.size > 5 and word.ends_with("ed") and not word.ends_with("eed")
+  lower = unicode.lower(word)
+  is_verb = lower.size > 5 and lower.ends_with("ed") and not lower.ends_with("eed")
   follows_article = not @article.is_empty() and @words.is_empty()
-  if word == "of" { return @words.is_empty() }
+  if lower == "of" { return @words.is_empty() }
   is_among(word, links) or is_among(word, fillers) or (is_verb and not follows_article)
 }
 
@@ -91,7 +95,7 @@ fn phrases(cause: Str) -> List<Phrase> {
     word = written.trim_chars(ascii_set(".,;:!?()\""))
     edit current = found[found.size - 1]
     is_article = is_among(word, indefinite) or is_among(word, definite)
-    if is_article and not current.words.has("of") {
+    if is_article and current.find_of() is none {
       found.push(Phrase { article: unicode.lower(word) })
     } else if is_among(word, body_parts) {
       current = Phrase {}
@@ -110,7 +114,7 @@ fn Phrase.as_advice(self) -> Text {
   if definite.has(@article) { return "the {@words.join(" ")}" }
 
   var words = copy @words
-  before_of = @words[..@words.find("of") else @words.size]
+  before_of = @words[..@find_of() else @words.size]
   if before_of.find_last_where(word => not bare(word).is_empty()) is some(at) {
     noun = bare(@words[at])
     if indefinite.has(@article) or is_among(noun, countable) {
@@ -123,10 +127,18 @@ fn Phrase.as_advice(self) -> Text {
 
 // The first thing with an "a" or a "the", or else the first thing at all. If the cause names
 // nothing, as in "fell over", the advice has to be general.
-pub fn thing_to_avoid(cause: Str) -> Text {
+fn guess(cause: Str) -> Text {
   things = phrases(cause)
   thing = things.first_where(phrase => not phrase.article.is_empty())
     else things.first()
     else return "gravity"
   thing.as_advice()
+}
+
+// A cause that's all in capitals is answered in capitals. In any other they may be initials, which
+// take a small ending, as in "SUVs".
+pub fn thing_to_avoid(cause: Str) -> Text {
+  lower = unicode.lower(cause)
+  is_in_capitals = cause != lower and cause == unicode.upper(cause)
+  if is_in_capitals { unicode.upper(guess(lower)) } else { guess(cause) }
 }

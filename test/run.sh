@@ -12,6 +12,10 @@ test "$(ls leg | wc -l)" = 4
 test -s long/sheet-0001-of-1303.svg
 test -s long/sheet-1303-of-1303.svg
 
+# The longest recovery there is, all folded away, is as small a picture as any other.
+timeout 10 "$PROGRAM" Ann ladders 1000000000 --preview 1000000000 --out longest > /dev/null
+test -s longest/preview-1000000000.svg
+
 # The same leg again, from another folder, with another time zone, language and user.
 mkdir elsewhere
 (

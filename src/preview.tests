@@ -19,3 +19,31 @@ test "the lump appears only after the last fold" {
   folds = each(0..=3)
   expect draw(Injury("Ann", "ladders", 3, 1), folds).contains("id='lump'") == (folds == 3)
 }
+
+fn whole_number(text: Str) -> Int { text.to_int() else panic("{text} isn't a number") }
+
+// The left and right of each part of a strip that a preview shows, in the order they're drawn.
+fn windows(svg: Str) -> List<(Int, Int)> {
+  svg.split_text("<g transform='translate(").filter_map(group => {
+    (shift, some(inside)) = group.cut_text(" 0)'>") else return none
+    tag = inside.cut('>').0
+    ["<svg x=", x, " y=", "-170", " width=", width, ..] = tag.split('\'').list() else return none
+    left = whole_number(shift) + whole_number(x)
+    (left, left + whole_number(width))
+  })
+}
+
+test "near the end of any recovery, the preview is drawn in time, from thigh to ankle" (
+  weeks: layout.Weeks,
+  pick: u8,
+) {
+  injury = Injury("Ann", "ladders", weeks, 1)
+  folds = max(weeks - Int(pick) % 4, 0)
+  var reached = 0
+  for (left, right) in windows(draw(injury, folds)) {
+    expect left == reached
+    reached = right
+  }
+
+  expect reached == foot_x(injury.leg) - injury.leg.folded_length(folds)
+}

@@ -65,6 +65,14 @@ pub fn Layout.scrap_after(self, week: Int) -> Scrap {
   }
 }
 
+// The first week from this one on whose scrap isn't empty. The last week's never is.
+pub fn Layout.next_week_with_scrap(self, week: Int) -> Int {
+  require 0 <= week <= @weeks
+
+  reached = @scrap_after(week).from
+  week + (@weeks - week).partition_point(skipped => @scrap_after(week + skipped).to == reached)
+}
+
 // How much shorter the leg is once this many weeks are folded.
 pub fn Layout.folded_length(self, folds: Int) -> Int {
   require 0 <= folds <= @weeks

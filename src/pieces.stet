@@ -70,6 +70,14 @@ pub fn Strip.new(leg: Layout, number: Int) -> Strip {
   }
 }
 
+// The strip that has this week's creases, and the scrap after them.
+pub fn Strip.of_week(leg: Layout, week: Int) -> Strip {
+  require 0 <= week <= leg.weeks
+  claim result.first_week <= week < result.next_week
+
+  Strip(leg, if week == leg.weeks { strip_count(leg) - 1 } else { (week + 1) / 2 })
+}
+
 // With its lap and its tab, no strip is longer than 26 cm.
 pub proof fn strips_fit(leg: Layout, number: Int) {
   require 0 <= number < strip_count(leg)

@@ -10,7 +10,7 @@ import ./layout { Layout, break_x, strip_height }
 import ./lump
 import ./palette
 import ./picture
-import ./pieces { Strip, foot_x, strip_count }
+import ./pieces { Strip, foot_x }
 import ./shin
 
 const margin = 120
@@ -31,10 +31,23 @@ fn showing(leg: Layout, folds: Int, strip: Strip) -> List<Showing> {
   spans.filter(span => span.from < span.to)
 }
 
+// Passes over the strips that are folded away whole, which may be nearly all of a long leg's.
+fn strips_in_view(leg: Layout, folds: Int) -> List<Strip> {
+  var strips = List<Strip>(), week = 0
+  while week <= leg.weeks {
+    if week < folds { week = min(leg.next_week_with_scrap(week), folds) }
+    strip = Strip.of_week(leg, week)
+    strips.push(strip)
+    week = strip.next_week
+  }
+
+  strips
+}
+
 // The lower bone lies over the scraps, and the lump is in place.
 fn mended_break(injury: Injury) -> List<Html> {
   (leg, fracture) = (injury.leg, injury.fracture())
-  strip = Strip(leg, strip_count(leg) - 1)
+  strip = Strip.of_week(leg, leg.weeks)
   cut = through(pieces.tongue(leg, fracture, strip.from))
   tongue = moved(strip.from - leg.folded_length(leg.weeks), 0, [
     "<clipPath id='tongue'><path d='{cut}'/></clipPath>",
@@ -54,8 +67,7 @@ pub fn draw(injury: Injury, folds: Int) -> Text {
   leg = injury.leg
   ankle_x = foot_x(leg) - leg.folded_length(folds)
   var parts = shin.flesh(break_x, ankle_x + 2)  // This fills any hairline between two parts.
-  for number in 0..strip_count(leg) {
-    strip = Strip(leg, number)
+  for strip in strips_in_view(leg, folds) {
     for span in showing(leg, folds, strip) {
       area = Area {
         x: span.from - strip.from,

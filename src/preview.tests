@@ -1,3 +1,5 @@
+import ./pieces { strip_count }
+
 test "what shows has no gap or overlap, and is all but the folded weeks" {
   leg = Layout { weeks: each(1..20) }
   folds = each(0..=leg.weeks)
@@ -13,6 +15,15 @@ test "what shows has no gap or overlap, and is all but the folded weeks" {
   }
 
   expect reached == foot_x(leg) - leg.folded_length(folds)
+}
+
+test "the strips in view are just those with a part that shows" {
+  leg = Layout { weeks: each(1..60) }
+  every_strip = List.filled_by(strip_count(leg), number => Strip(leg, number))
+  for folds in 0..=leg.weeks {
+    expect strips_in_view(leg, folds)
+      == every_strip.filter(strip => not showing(leg, folds, strip).is_empty())
+  }
 }
 
 test "the lump appears only after the last fold" {

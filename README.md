@@ -57,8 +57,9 @@ that has no thickness and is folded exactly, a week at a time from the knee.
 - Every strip has a place on exactly one sheet, at least 5 mm from the other strip there. On either
   paper, every cut and fold of every piece is at least 8 mm from the edge, and above the footer.
 
-The proofs stop at lists of lines and their places, and assume that the code which lists them
-doesn't panic. Turning those into SVG, and all of the pictures, are only tested.
+That the creases, the cut around the lower bone and the joints' tabs are printed at those
+measurements is only tested. So are turning lines into SVG, and all of the pictures, including the
+upper teeth and the lettering. The proofs assume that the code which lists the lines doesn't panic.
 
 The compiler checks that nothing but the command line decides what's saved. The program reads no
 clock, no random source, no file and no other setting, and only src/main.stet has input or output.
@@ -90,8 +91,9 @@ Other tests cover:
 - That nothing but a cut or a fold is pure black or dashed.
 - That the same command saves the same bytes, on every sheet of four legs, and that one command's
   break is the one that it has always had.
-- The guess at what to avoid, the reports, the workers, the fitting of text, and the rest of the
-  preview.
+- That any name, cause or culprit stays on its card or ribbon, whatever font shows it.
+- That in the last weeks of a recovery of any length, the preview runs unbroken from thigh to ankle.
+- The guess at what to avoid, the reports, the workers, and the rest of the preview.
 
 Nobody has yet cut one out of real paper. Folded weeks pile up by about 0.2 mm each, so after a year
 the lower bone slopes down about 1 cm to meet the upper one.

@@ -6,6 +6,21 @@
   its first two corners, and from behind, their holes can show two corners of the folded week. All
   of that is plain skin, and the outline doesn't change, so it's taken as part of the leg and not of
   a week. Avoiding it would take another kind of catch.
+- How long a recovery has to work in real paper? The flaps are 6 mm long, and the pleats that share
+  a pair pile up by about 0.2 mm each. That's 2 mm at a year, 3.5 mm at two, and the whole flap at
+  about three and a half. Longer legs are made all the same. They'd need larger or more flaps.
+- May lines cross the finished lettering? The pennants' cuts and the last mountain each leave a
+  stripe of up to 0.4 mm on it, which the preview doesn't show. It can still be read. The mountain
+  could skip the ribbon as the others do, but would then be unmarked beside the lower bone.
+- Should the guess know more English, or fall back on "gravity" when it's unsure? It takes the last
+  word of a phrase for its noun, so "a tall, wobbly ladder" gives "talls", "a bad fall" gives
+  "bads", "a ladder twice" gives "ladder twices" and "fell awkwardly" gives "awkwardly". It's left
+  as a guess that `--avoid` overrules.
+- Should every sheet say whose leg it is? Only the first does. If a save fails or is stopped in a
+  folder that has another leg with as many sheets, the two are mixed under one set of names, and
+  their teeth won't match. A failure is reported, and running the command again mends it.
+- Should a huge preview be refused? A century unfolded takes 230 MB of memory, and a million weeks
+  would take 45 GB. There's no limit but the machine's.
 
 ## What must always hold
 1. At the last fold, and no sooner, the teeth of the break meet exactly, for any seed and any length
@@ -24,7 +39,7 @@
 - Every pleat shows all three jobs. The clot gives way to callus and then to bone as the weeks pass.
 - A name, a cause or a thing to avoid may be any text but a blank. Long text shrinks to fit.
   Letters that the typewriter font lacks are squeezed or stretched to its spacing.
-- If the cause names nothing, as in "fell over", the advice is "Avoid gravity".
+- If the guess finds no thing in the cause, as in "fell over", the advice is "Avoid gravity".
 - A few common culprits, such as "ladder" and "accident", take their plural with or without an "a".
 - A cause that's all in capitals gets its thing to avoid in capitals.
 - Week three's report is always the ceiling, unless it's the last week. No report repeats within two

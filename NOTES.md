@@ -33,6 +33,7 @@
 5. I can tell a cut from a fold, and one kind of fold from the other, on a black-and-white printer.
 6. The same command makes the same leg, so I can print a lost sheet again.
 7. The preview has the outline that the paper has after the same folds.
+8. Pieces that I printed with an earlier version fit those that the same command prints now.
 
 ## Other rules
 - A recovery is any whole number of weeks from 1 to a billion.
@@ -46,7 +47,6 @@
   years.
 - There are at most eight slices of lettering, so that none is too thin to fold. In a recovery of
   more than seven weeks, some pleats therefore stack on the one before, and share its flaps.
-- A command's break stays the same in later versions, so a reprinted bone fits the other one.
 - A sheet's file name has the number of sheets in it. An earlier leg's sheets are left in the
   folder if it had another number of them.
 - A preview is built in memory, at about 45 KB for each unfolded week. Sheets are saved one by one.

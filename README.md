@@ -91,6 +91,7 @@ Other tests cover:
 - That nothing but a cut or a fold is pure black or dashed.
 - That the same command saves the same bytes, on every sheet of four legs, and that one command's
   break is the one that it has always had.
+- That every cut and fold of four legs is where earlier versions printed it.
 - That any name, cause or culprit stays on its card or ribbon, whatever font shows it.
 - That in the last weeks of a recovery of any length, the preview runs unbroken from thigh to ankle.
 - The guess at what to avoid, the reports, the workers, and the rest of the preview.

@@ -1,3 +1,4 @@
+import fnv
 import ./read_back
 
 fn all_sheets(weeks: layout.Weeks) -> List<Text> {
@@ -170,6 +171,29 @@ test "a lost sheet can be printed again on the other paper" (sample: Sample) {
 
     expect printed[0] == printed[1]
   }
+}
+
+// A hash of the kind and the place of every cut and fold on a leg's pieces.
+fn fingerprint(weeks: layout.Weeks, seed: Int?) -> u32 {
+  injury = Injury("Ann", "fell off a ladder", weeks, seed)
+  var listing = ""
+  for number in 1..=sheet_count(injury.leg) {
+    for piece in read_back.read(sheet(injury, :a4, number)).pieces {
+      for line in piece.elements.filter(element => element.is_line()) {
+        listing.add("{number} {line.attribute("class")} {drawing.through(line.corners())}\n")
+      }
+    }
+  }
+
+  fnv.hash_32(listing)
+}
+
+// A piece has to fit those that an earlier version printed, so these must never change.
+test fingerprint {
+  1, -7   => 4027715298
+  6, none => 885261700
+  7, 1    => 595703558
+  52, 7   => 2313075400
 }
 
 // Measures from the piece's own origin, which is that of its lines, and then slides by `shift`.

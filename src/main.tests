@@ -101,3 +101,24 @@ test "every sheet comes out the same a month later, even over another leg" with 
     expect saved_leg(arguments, "b") == first
   })
 }
+
+// All the text in a saved file, with the tags left out.
+fn text_in(file: Str) -> Text {
+  svg = read_file(file) else panic("{file} wasn't saved")
+  svg.split('<').map(source => "{source.cut('>').1 else ""}").join("")
+}
+
+test "after a save fails over another leg, each sheet says whose it is" with scenarios {
+  with_tool(() => {
+    expect run_command("Ann 'fell off a ladder' 6").exit_code == 0
+    scenarios.main_host().edit_disk(disk => { disk.denied = ["leg/sheet-2-of-4.svg"] })
+    result = run_command("Bob 'hit by a bus' 6 --seed 7")
+    expect result.exit_code == 1 and result.stdout == "" and result.stderr.contains("sheet-2")
+
+    scenarios.main_host().edit_disk(disk => { disk.denied = [] })
+    expect text_in("leg/sheet-1-of-4.svg").contains("Bob, 6 weeks, seed 7")
+    for number in 2..=4 {
+      expect text_in("leg/sheet-{number}-of-4.svg").contains("Ann, 6 weeks, seed 503505607")
+    }
+  })
+}

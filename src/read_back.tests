@@ -22,6 +22,8 @@ pub fn Element.attribute(self, name: Str) -> Text { between(@tag, " {name}='", "
 
 pub fn Element.is_line(self) -> Bool { ["cut", "valley", "mountain"].has(@attribute("class")) }
 
+pub fn Element.is_text(self) -> Bool { @tag.starts_with("text ") }
+
 // Where a path's corners lie on the paper, up to its first horizontal run.
 pub fn Element.corners(self) -> List<Point> {
   pairs = numbers(@attribute("d").trim_prefix("M").cut('H').0)
@@ -39,6 +41,32 @@ pub fn Piece.lines(self) -> List<List<Point>> {
 pub fn Element.anchor(self) -> Point {
   offset = numbers("{@attribute("x").cut('.').0} {@attribute("y").cut('.').0}")
   Point { x: @origin.x + offset[0], y: @origin.y + offset[1] }
+}
+
+pub fn Element.number(self, name: Str) -> F64 {
+  @attribute(name).to_float() else panic("<{@tag}> has no {name}")
+}
+
+// A rectangle on the paper.
+pub data Bounds { left: F64, top: F64, right: F64, bottom: F64 }
+
+pub fn Bounds.is_clear_of(self, other: Bounds) -> Bool {
+  @right < other.left or other.right < @left or @bottom < other.top or other.bottom < @top
+}
+
+// The room that a line takes with its white track, or a row of typewriter text with its tails.
+pub fn Element.bounds(self) -> Bounds {
+  if @is_line() {
+    xs = @corners().map(point => F64(point.x)).sorted()
+    ys = @corners().map(point => F64(point.y)).sorted()
+    (right, bottom) = (xs[xs.size - 1] + 4.0, ys[ys.size - 1] + 4.0)
+    return Bounds { left: xs[0] - 4.0, top: ys[0] - 4.0, right, bottom }
+  }
+
+  (left, baseline) = (F64(@origin.x) + @number("x"), F64(@origin.y) + @number("y"))
+  size = @number("font-size")
+  width = @attribute("textLength").to_float() else (0.6 * size * F64(@text.char_count()))
+  Bounds { left, top: baseline - size, right: left + width, bottom: baseline + 0.3 * size }
 }
 
 // A tag that hasn't been closed yet, with what it passes on to those inside it.

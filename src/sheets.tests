@@ -1,4 +1,5 @@
 import fnv
+import unicode
 import ./read_back
 
 fn all_sheets(weeks: layout.Weeks) -> List<Text> {
@@ -85,7 +86,7 @@ test "every sheet's key calls each line what it is" (sample: Sample) {
       end = line.corners()[1]
       captions = page.loose.filter(element => {
         not element.text.is_blank()
-          and element.tag.starts_with("text ")
+          and element.is_text()
           and 0 < element.anchor().x - end.x < 40
           and (element.anchor().y - end.y).abs() < 20
       })
@@ -221,22 +222,18 @@ test "the lower teeth are cut where the folds carry them to the upper ones" (sam
     == 1
 }
 
-fn number_in(element: read_back.Element, name: Str) -> F64 {
-  element.attribute(name).to_float() else panic("<{element.tag}> has no {name}")
-}
-
 // The left and right of the card or ribbon that a text is written on, which is the last rectangle
 // under its first letter.
 fn background(text: read_back.Element, earlier: [read_back.Element]) -> (F64, F64) {
-  (x, y) = (number_in(text, "x"), number_in(text, "y"))
+  (x, y) = (text.number("x"), text.number("y"))
   card = earlier.last_where(element => {
     element.tag.starts_with("rect ")
       and element.origin == text.origin
-      and 0.0 <= x - number_in(element, "x") <= number_in(element, "width")
-      and 0.0 <= y - number_in(element, "y") <= number_in(element, "height")
+      and 0.0 <= x - element.number("x") <= element.number("width")
+      and 0.0 <= y - element.number("y") <= element.number("height")
   }) else panic("{text.text} is on no card")
 
-  (number_in(card, "x"), number_in(card, "x") + number_in(card, "width"))
+  (card.number("x"), card.number("x") + card.number("width"))
 }
 
 // Beyond ASCII there's no telling which font a viewer will use, or how wide its letters are. So
@@ -250,10 +247,55 @@ test "any text stays on its card or ribbon, in whatever font it's shown" (words:
       for index, element in piece.elements {
         if element.text.is_ascii() { continue }
         (left, right) = background(element, piece.elements[..index])
-        x = number_in(element, "x")
-        expect left < x and x + number_in(element, "textLength") < right
+        x = element.number("x")
+        expect left < x and x + element.number("textLength") < right
         expect element.attribute("lengthAdjust") == "spacingAndGlyphs"
       }
     }
+  }
+}
+
+// The row of text that names a seed, outside the pieces.
+fn label_on(page: read_back.Sheet) -> List<read_back.Element> {
+  texts = page.loose.filter(element => element.is_text())
+  seed = texts.first_where(element => element.text.contains("seed")) else return []
+  texts.filter(element => element.anchor().y == seed.anchor().y)
+}
+
+fn expect_room_of_its_own(row: [read_back.Element], page: read_back.Sheet) {
+  others = (
+    page.pieces.flat_map(piece => piece.elements.filter(element => element.is_line()))
+      + page.loose.filter(
+        element => element.is_line() or (element.is_text() and not row.has(element))
+      )
+  )
+  for index, part in row {
+    bounds = part.bounds()
+    expect 80.0 <= bounds.left and bounds.right <= F64(page.width - 80)
+    expect 80.0 <= bounds.top and bounds.bottom <= F64(page.height - 80)
+    expect others.all(other => bounds.is_clear_of(other.bounds()))
+
+    // Each part begins where the last one ended, but for rounding.
+    if index > 0 {
+      expect (bounds.left - row[index - 1].bounds().right).abs() < 0.2
+    }
+  }
+}
+
+test "any one sheet gives its leg's name, weeks and seed, in a clear space" (
+  sample: Sample,
+  words: Text,
+  times: u8,
+) {
+  name = "A" + words.repeat(Int(times))
+  injury = Injury(name, "ladders", sample.weeks, sample.seed)
+  written: Html = "{unicode.words(name).join(" ")}"
+  details = ", {sample.weeks} week{if sample.weeks > 1 { "s" } else { "" }}, seed {sample.seed}"
+  for number in sample.sheet_numbers() {
+    page = read_back.read(sheet(injury, sample.paper, number))
+    row = label_on(page)
+    expect row.map(part => part.text).join("") == written.xml() + details
+    expect row.any(part => part.text.ends_with(details) and part.number("font-size") >= 24.0)
+    expect_room_of_its_own(row, page)
   }
 }

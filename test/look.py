@@ -7,10 +7,12 @@ import shutil
 import subprocess
 import sys
 from base64 import b64encode
+from copy import deepcopy
 from itertools import groupby
 from math import dist
 from pathlib import Path
 from tempfile import mkdtemp
+from xml.etree.ElementTree import tostring
 
 from paper import cut_out, find, join, lands, layers, lines, read_sheets, run, snips
 
@@ -41,6 +43,35 @@ onload = () => document.body.textContent = JSON.stringify(
   }));
 """
 
+# Its images come in threes: a label's name, its weeks and seed, and the rest of their sheet. It
+# replaces the page with the box around the ink of the first two, and around any of the third's ink
+# that's within half a millimeter of either. A box is a left, a top, a right and a bottom.
+INK = """
+function ink(image, [left, top, right, bottom]) {
+  const context = new OffscreenCanvas(...size).getContext("2d", { willReadFrequently: true });
+  context.drawImage(image, 0, 0, ...size);
+  const pixels = context.getImageData(0, 0, ...size).data;
+  let box = null;
+  for (let y = top; y < bottom; y++) for (let x = left; x < right; x++) {
+    const at = 4 * (y * size[0] + x);
+    if (pixels[at] + pixels[at + 1] + pixels[at + 2] > 750 || pixels[at + 3] < 255) continue;
+    box ??= [x, y, x, y];
+    box = [Math.min(box[0], x), box[1], Math.max(box[2], x + 1), y + 1];
+  }
+  return box;
+}
+onload = () => {
+  const images = [...document.images], found = [];
+  while (images.length) {
+    const [name, details, rest] = images.splice(0, 3);
+    const boxes = [name, details].map(image => ink(image, [0, 0, ...size]));
+    const near = boxes.map(box => box && ink(rest, box.map((edge, n) => edge + (n < 2 ? -5 : 5))));
+    found.push([...boxes, near]);
+  }
+  document.body.textContent = JSON.stringify(found);
+};
+"""
+
 
 def ask_chromium(script, body):
     """Runs the script on a page with this body, and returns the JSON that it leaves there."""
@@ -55,6 +86,10 @@ def ask_chromium(script, body):
     return json.loads(re.search(r"<body>(.*)</body>", shown.stdout.decode())[1])
 
 
+def image(svg):
+    return f"<img src='data:image/svg+xml;base64,{b64encode(svg).decode()}'>"
+
+
 def colors(sheets, points):
     """Returns the color at each point, which is a sheet's file, an x and a y."""
     wanted = {file: [] for file in sheets}
@@ -62,10 +97,7 @@ def colors(sheets, points):
         wanted[file].append((x, y))
     sizes = {file: map(int, sheet.get("viewBox").split()[2:]) for file, sheet in sheets.items()}
     asked = json.dumps([[*sizes[file], wanted[file]] for file in sheets])
-    images = "".join(
-        f"<img src='data:image/svg+xml;base64,{b64encode(file.read_bytes()).decode()}'>"
-        for file in sheets
-    )
+    images = "".join(image(file.read_bytes()) for file in sheets)
     seen = ask_chromium(f"const wanted = {asked};{SAMPLER}", images)
     return {
         (file, *point): tuple(color)
@@ -177,6 +209,40 @@ def check_cards(name, cause, weeks):
     assert overruns == [], f"these run off their cards: {overruns}"
 
 
+def label_apart(sheet):
+    """Yields the sheet showing just its label's name, just its weeks and seed, and all the rest."""
+    assert len(find(sheet, "label")) == 1, "a sheet has to have one label"
+    for part in range(3):
+        page = deepcopy(sheet)
+        label = find(page, "label")[0][0]
+        name, details = label.findall(".//{*}text")
+        for index, element in enumerate([name, details, page[-1]]):
+            element.set("visibility", "visible" if index == part else "hidden")
+        yield tostring(page)
+
+
+def check_labels(name, weeks, *options):
+    print(ascii(name[:20]), weeks, *options)
+    folder = Path(mkdtemp(dir="."))
+    run(name, "fell off a ladder", weeks, *options, "--out", folder)
+    sheets = list(read_sheets(folder).values())
+    width, height = map(int, sheets[0].get("viewBox").split()[2:])
+    images = "".join(image(svg) for sheet in sheets for svg in label_apart(sheet))
+    seen = ask_chromium(f"const size = [{width}, {height}];{INK}", images)
+    for sheet, (name_ink, details_ink, near) in zip(sheets, seen, strict=True):
+        assert name_ink and details_ink, "a part of the label can't be seen"
+        assert name_ink[2] <= details_ink[0], "the name runs into the weeks"
+        assert near == [None, None], f"the label touches something, at {near}"
+        lowest_cut = max(
+            y
+            for kind in ("strip", "foot", "lump")
+            for piece, *at in find(sheet, kind)
+            for _, y in lines(piece, "cut", *at)[0]
+        )
+        for left, top, right, bottom in (name_ink, details_ink):
+            assert 80 <= left and right <= width - 80 and lowest_cut < top and bottom <= height - 80
+
+
 if not CHROMIUM:
     Path(os.environ["SKIP_FILE"]).write_text("Chromium isn't installed")
     sys.exit()
@@ -190,3 +256,9 @@ check("Cy", "hit by a bus", 105)
 # The typewriter font has none of these, and the fonts that stand in are wider. In 62 weeks, every
 # report that names the culprit comes up.
 check_cards("ᐊᓂ ᖃᐅᒪᔪᖅ ᐅᖃᖅᑐᖅ", "⛷" * 12, 62)
+
+# A long name, wide letters, a tower of accents, and characters that are measured as having no width.
+check_labels("W" * 300, 6, "--seed", -(2**63))
+check_labels("ᐊᓂ ᖃᐅᒪᔪᖅ ⛷﷽ " * 12, 2, "--seed", -(2**63), "--paper", "letter")
+check_labels("Zoe" + "\u0308\u0301" * 12 + "\u0323\u0331" * 12, 2)
+check_labels("A" + "\x01" * 40, 1)

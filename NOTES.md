@@ -16,9 +16,6 @@
   word of a phrase for its noun, so "a tall, wobbly ladder" gives "talls", "a bad fall" gives
   "bads", "a ladder twice" gives "ladder twices" and "fell awkwardly" gives "awkwardly". It's left
   as a guess that `--avoid` overrules.
-- Should every sheet say whose leg it is? Only the first does. If a save fails or is stopped in a
-  folder that has another leg with as many sheets, the two are mixed under one set of names, and
-  their teeth won't match. A failure is reported, and running the command again mends it.
 - Should a huge preview be refused? A century unfolded takes 230 MB of memory, and a million weeks
   would take 45 GB. There's no limit but the machine's.
 
@@ -34,6 +31,8 @@
 6. The same command makes the same leg, so I can print a lost sheet again.
 7. The preview has the outline that the paper has after the same folds.
 8. Pieces that I printed with an earlier version fit those that the same command prints now.
+9. From any one sheet I can read whose leg it is, its weeks and its seed, and that label never lies
+   on a piece.
 
 ## Other rules
 - A recovery is any whole number of weeks from 1 to a billion.
@@ -47,6 +46,10 @@
   years.
 - There are at most eight slices of lettering, so that none is too thin to fold. In a recovery of
   more than seven weeks, some pleats therefore stack on the one before, and share its flaps.
+- A sheet's label is at least 8 mm from the paper's edges, and clear of the instructions, the
+  sheet's number and the key. Its weeks and seed are always whole, with no commas in them, in type
+  no smaller than that of "1 to go." Its name stays on one row, and accents that are piled higher
+  than the row are cropped.
 - A sheet's file name has the number of sheets in it. An earlier leg's sheets are left in the
   folder if it had another number of them.
 - A preview is built in memory, at about 45 KB for each unfolded week. Sheets are saved one by one.

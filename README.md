@@ -12,6 +12,10 @@ That saves four sheets in ./leg, for a leg 1.1 m long. Open each in a browser an
 on one side, all at the same scale. The instructions are on the first and last sheets. Solid lines
 are cuts, dashes are valley folds, and dashes with dots are mountain folds.
 
+Below its pieces, every sheet has a label such as `Ann, 6 weeks, seed 503505607`. Check that the
+labels agree before you cut. The seed is the one in use, whether you gave it or not, and adding it
+to the same command as `--seed` saves the same sheets.
+
     tmp/main Bob "it's a long story" 12 --avoid "Kevin" --paper letter --seed 7 --out bob
     tmp/main Ann "fell off a ladder" 6 --preview 6
 
@@ -56,6 +60,8 @@ that has no thickness and is folded exactly, a week at a time from the knee.
   fold, which also fills its hole. That nothing but skin is drawn there is only tested.
 - Every strip has a place on exactly one sheet, at least 5 mm from the other strip there. On either
   paper, every cut and fold of every piece is at least 8 mm from the edge, and above the footer.
+- The footer's space for the label is at least 1 mm below every piece, and 8 mm from the edge. That
+  the label is printed there, and what it says, is only tested.
 
 That the creases, the cut around the lower bone and the joints' tabs are printed at those
 measurements is only tested. So are turning lines into SVG, and all of the pictures, including the
@@ -72,6 +78,7 @@ They take each leg's first sheet, its last two, and one more.
 - A piece's lines are painted after its picture, and the key calls each pattern what this page does.
 - Each tab has the number of its slit, and the joints count up from 1.
 - A sheet is the same on either paper, apart from its margins.
+- For any name, the label is whole, inside the margins, and clear of the pieces and all other text.
 
 test/fold.py joins and folds whole saved legs from their printed lines, for 1 to 20, 52 and 105
 weeks.
@@ -86,6 +93,7 @@ test/look.py has Chromium draw five legs, of 1 to 105 weeks. It's skipped if the
 - Every line can be seen from end to end, and in gray it looks like its own kind and no other.
 - All that a tucked flap shows, covers, or uncovers from behind is plain skin.
 - On a sixth leg, text in letters that the typewriter font lacks stays on its cards.
+- On four more, with long or odd names, the label's ink is inside the margins and touches nothing.
 
 Other tests cover:
 - That nothing but a cut or a fold is pure black or dashed.

@@ -4,7 +4,7 @@
 import markup
 import unicode
 import unicode/wrapping
-import ./drawing { Area }
+import ./drawing { Area, cropped }
 import ./palette
 
 const letter_width = 0.6
@@ -63,13 +63,16 @@ fn fit(text: Str, area: Area, largest: Int) -> Block {
   }
 }
 
-// The row runs from x for exactly this width, whatever the font.
-fn Block.draw_row(self, area: Area, row: Int, x: F64, width: F64) -> Html {
+// The text runs from x for exactly this width, whatever the font.
+fn measured(text: Str, x: F64, baseline: F64, size: F64, width: F64) -> Html {
   """
-    <text x='{x.to_fixed(1)}' y='{@baseline(area, row).to_fixed(1)}' font-size='{@size.to_fixed(2)}'
-      textLength='{width.to_fixed(1)}' lengthAdjust='spacingAndGlyphs' fill='{palette.ink}'>{@rows[row]}</text>
-
+    <text x='{x.to_fixed(1)}' y='{baseline.to_fixed(1)}' font-size='{size.to_fixed(2)}'
+      textLength='{width.to_fixed(1)}' lengthAdjust='spacingAndGlyphs' fill='{palette.ink}'>{text}</text>
     """
+}
+
+fn Block.draw_row(self, area: Area, row: Int, x: F64, width: F64) -> Html {
+  "{measured(@rows[row], x, @baseline(area, row), @size, width)}\n"
 }
 
 // Flush left in the area, at the largest size that fits.
@@ -88,4 +91,25 @@ pub fn headline(text: Str, area: Area, largest: Int) -> List<Html> {
     width = F64(area.width) * block.row_width(block.rows[row]) / widest
     block.draw_row(area, row, F64(area.x) + (F64(area.width) - width) / 2.0, width)
   })
+}
+
+// One row, flush left in the area. The name shrinks to fit, and the details after it never do.
+// They're separate texts, so a name that's written from right to left can't reorder the details.
+pub fn name_tag(name: Str, details: Str, area: Area, largest: Int) -> List<Html> {
+  (left, size) = (F64(area.x), F64(largest))
+  baseline = Block { size, rows: [details] }.baseline(area, 0)
+  details_width = columns(details) * letter_width * size
+  room = F64(area.width) - details_width
+
+  spaced = unicode.words(name).join(" ")
+  full_width = columns(spaced) * letter_width * size
+  scale = if full_width > room { room / full_width } else { 1.0 }
+  width = full_width * scale
+
+  // Accents can be piled up to any height, so the name is cropped to its part of the area.
+  window = Area { ..area, width: width.ceil().to_int() else panic("a name's width is finite") }
+  [
+    cropped(window, [measured(spaced, left, baseline, size * scale, width)]),
+    measured(details, left + width, baseline, size, details_width),
+  ]
 }

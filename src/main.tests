@@ -102,10 +102,10 @@ test "every sheet comes out the same a month later, even over another leg" with 
   })
 }
 
-// All the text in a saved file, with the tags left out.
+// All the text in a saved file, with the tags and line breaks left out.
 fn text_in(file: Str) -> Text {
   svg = read_file(file) else panic("{file} wasn't saved")
-  svg.split('<').map(source => "{source.cut('>').1 else ""}").join("")
+  svg.split('<').map(source => "{source.cut('>').1 else ""}").join("").replace("\n", "")
 }
 
 test "after a save fails over another leg, each sheet says whose it is" with scenarios {
@@ -119,6 +119,39 @@ test "after a save fails over another leg, each sheet says whose it is" with sce
     expect text_in("leg/sheet-1-of-4.svg").contains("Bob, 6 weeks, seed 7")
     for number in 2..=4 {
       expect text_in("leg/sheet-{number}-of-4.svg").contains("Ann, 6 weeks, seed 503505607")
+    }
+  })
+}
+
+const long_name = "Wilhelmina Featherstonehaugh-Cholmondeley of Ward 9"
+
+test "every sheet has the name, the weeks and the seed in use" with scenarios {
+  (arguments, count, label) = each(
+    ("Ann 'fell off a ladder' 6", 4, "Ann, 6 weeks, seed 503505607"),
+    ("Bo slipped 1 --avoid ice --seed -7 --paper letter", 3, "Bo, 1 week, seed -7"),
+    (
+      "'{long_name} & <the bed by the window>' 'fell off a ladder' 52 --seed -9223372036854775808",
+      16,
+      "{long_name} &amp; &lt;the bed by the window&gt;, 52 weeks, seed -9223372036854775808",
+    ),
+  )
+
+  with_tool(() => {
+    result = run_command(arguments)
+    expect result.exit_code == 0 and result.stdout.starts_with("Saved {count} sheets in leg.\n")
+    for number in 1..=count {
+      file = "leg/sheet-{number.zero_pad("{count}".size)}-of-{count}.svg"
+      expect text_in(file).contains(label)
+    }
+  })
+}
+
+test "the seed on the label saves the same sheets again" with scenarios {
+  with_tool(() => {
+    expect run_command("Ann 'fell off a ladder' 6 --out ann").exit_code == 0
+    expect run_command("Ann 'fell off a ladder' 6 --seed 503505607 --out again").exit_code == 0
+    for number in 1..=4 {
+      expect read_file("ann/sheet-{number}-of-4.svg") == read_file("again/sheet-{number}-of-4.svg")
     }
   })
 }

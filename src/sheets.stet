@@ -1,13 +1,13 @@
 // Puts the pieces on sheets of paper.
 import markup
-import ./drawing { Point, document, moved }
+import ./drawing { Area, Point, document, moved }
 import ./foot
 import ./fracture { Fracture }
 import ./injury { Injury }
 import ./instructions
 import ./knee
 import ./layout { Layout, strip_height }
-import ./lettering { label }
+import ./lettering { label, name_tag }
 import ./lump
 import ./marks
 import ./palette
@@ -24,8 +24,10 @@ pub table Paper | width: Int | height: Int {
 const printed_width = 2600
 const printed_height = 1900
 
-// The baseline of the sheet's title and key.
-const footer_y = printed_height - 15
+// The footer's first row says whose leg it is. Its second, on this baseline, has the sheet's title
+// and key, and is as low as a printer can reach on A4.
+const label_area = Area { x: 0, y: 1832, width: printed_width, height: 46 }
+const title_y = 1910
 
 const strip_spacing = strip_height + 60
 
@@ -69,12 +71,12 @@ pub proof fn each_strip_has_one_place(leg: Layout, strip_number: Int, number: In
     == if number == home { 1 } else { 0 }
 }
 
-// A home printer can't reach the outer 8 mm of its paper, and the footer is up to 4 mm high.
+// A home printer can't reach the outer 8 mm of its paper, and lines stay 1 mm above the footer.
 fn is_printable(paper: Paper, at: Point, line: Line) -> Bool {
   line.points.all(point => {
     80 <= paper.corner().x + at.x + point.x <= paper.width - 80
       and 80 <= paper.corner().y + at.y + point.y <= paper.height - 80
-      and at.y + point.y <= footer_y - 40
+      and at.y + point.y <= label_area.y - 10
   })
 }
 
@@ -90,6 +92,13 @@ pub proof fn pieces_fit(leg: Layout, fracture: Fracture, paper: Paper, number: I
   spec placed = strips_on(leg, number)[row]
   claim every line in placed.strip.lines(leg, fracture) { is_printable(paper, placed.at, line) }
   claim foot_and_lump_fit
+}
+
+// The label's space is inside the printer's margins too. `pieces_fit` keeps the pieces out of it.
+pub proof fn label_fits(paper: Paper) {
+  spec (left, top) = (paper.corner().x + label_area.x, paper.corner().y + label_area.y)
+  claim 80 <= left and left + label_area.width <= paper.width - 80
+  claim 80 <= top and top + label_area.height <= paper.height - 80
 }
 
 // Cutting out one strip never cuts into the other on its sheet.
@@ -137,6 +146,13 @@ fn last_sheet(injury: Injury) -> List<Html> {
   ]
 }
 
+// The numbers are written as the command takes them, with no commas.
+fn whose_leg(injury: Injury) -> Html {
+  weeks = injury.leg.weeks
+  details = ", {weeks} {if weeks == 1 { "week" } else { "weeks" }}, seed {injury.seed}"
+  "<g class='label'>{name_tag(injury.patient, details, label_area, 28)}</g>\n"
+}
+
 // Sheets are numbered from 1.
 pub fn sheet(injury: Injury, paper: Paper, number: Int) -> Text {
   require 1 <= number <= sheet_count(injury.leg)
@@ -148,8 +164,9 @@ pub fn sheet(injury: Injury, paper: Paper, number: Int) -> Text {
 
   if number == 1 { parts.push(moved(0, 1300, instructions.getting_started())) }
   if number == sheet_count(injury.leg) { parts.append(last_sheet(injury)) }
-  parts.push(label(0, footer_y, 28, title))
-  parts.push(moved(1330, footer_y, marks.key()))
+  parts.push(whose_leg(injury))
+  parts.push(label(0, title_y, 28, title))
+  parts.push(moved(1330, title_y, marks.key()))
   corner = paper.corner()
   document(title, paper.width, paper.height, [moved(corner.x, corner.y, parts)])
 }

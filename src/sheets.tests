@@ -263,21 +263,20 @@ fn label_on(page: read_back.Sheet) -> List<read_back.Element> {
 }
 
 fn expect_room_of_its_own(row: [read_back.Element], page: read_back.Sheet) {
-  others = (
-    page.pieces.flat_map(piece => piece.elements.filter(element => element.is_line()))
-      + page.loose.filter(
-        element => element.is_line() or (element.is_text() and not row.has(element))
-      )
-  )
-  for index, part in row {
-    bounds = part.bounds()
+  loose = page.loose.filter(element => element.is_line() or element.is_text())
+  for bounds in loose.map(element => element.bounds()) {
     expect 80.0 <= bounds.left and bounds.right <= F64(page.width - 80)
     expect 80.0 <= bounds.top and bounds.bottom <= F64(page.height - 80)
-    expect others.all(other => bounds.is_clear_of(other.bounds()))
+  }
+
+  lines = page.pieces.flat_map(piece => piece.elements.filter(element => element.is_line()))
+  others = lines + loose.filter(element => not row.has(element))
+  for index, part in row {
+    expect others.all(other => part.bounds().is_clear_of(other.bounds()))
 
     // Each part begins where the last one ended, but for rounding.
     if index > 0 {
-      expect (bounds.left - row[index - 1].bounds().right).abs() < 0.2
+      expect (part.bounds().left - row[index - 1].bounds().right).abs() < 0.2
     }
   }
 }
@@ -295,7 +294,9 @@ test "any one sheet gives its leg's name, weeks and seed, in a clear space" (
     page = read_back.read(sheet(injury, sample.paper, number))
     row = label_on(page)
     expect row.map(part => part.text).join("") == written.xml() + details
-    expect row.any(part => part.text.ends_with(details) and part.number("font-size") >= 24.0)
     expect_room_of_its_own(row, page)
+
+    // "1 to go." is printed at size 24.
+    expect row.any(part => part.text.ends_with(details) and part.number("font-size") >= 24.0)
   }
 }

@@ -155,3 +155,17 @@ test "the seed on the label saves the same sheets again" with scenarios {
     }
   })
 }
+
+fn expect_refusal(result: CommandResult, reason: Str) {
+  expect result.exit_code == 2 and result.stdout == "" and result.stderr.contains(reason)
+  expect scenarios.main_host()
+    .edit_disk(disk => disk.folders.all((path, _) => not path.contains("leg")))
+}
+
+test "refuses a preview of more than 5200 unfolded weeks" with scenarios {
+  (weeks, folds) = each((5201, 0), (1_000_000_000, 999_994_799), (1_000_000, 0))
+  with_tool(() => {
+    result = run_command("Ann 'fell off a ladder' {weeks} --preview {folds}")
+    expect_refusal(result, "--preview can show at most 5200 unfolded weeks")
+  })
+}

@@ -26,7 +26,7 @@ const printed_height = 1900
 
 // The footer's first row says whose leg it is. Its second, on this baseline, has the sheet's title
 // and key, and is as low as a printer can reach on A4.
-const label_area = Area { x: 0, y: 1832, width: printed_width, height: 46 }
+const label_area = Area { x: 0, y: 1836, width: printed_width, height: 46 }
 const title_y = 1910
 
 const strip_spacing = strip_height + 60

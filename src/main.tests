@@ -169,3 +169,24 @@ test "refuses a preview of more than 5200 unfolded weeks" with scenarios {
     expect_refusal(result, "--preview can show at most 5200 unfolded weeks")
   })
 }
+
+test "any preview is either saved whole or refused with its reason" (
+  weeks: Weeks,
+  any_folds: Int,
+  from_the_end: i8,
+) with scenarios {
+  folds = each(any_folds, weeks - Int(from_the_end))
+  with_tool(() => {
+    result = run_command("Ann ladders {weeks} --preview {folds}")
+    if folds < 0 or folds > weeks {
+      expect_refusal(result, "--preview must be from 0 to WEEKS")
+    } else if weeks - folds > 5200 {
+      expect_refusal(result, "--preview can show at most 5200 unfolded weeks")
+    } else {
+      expect result.exit_code == 0
+      svg = read_file("leg/preview-{folds}.svg") else ""
+      expect svg.count("class='week'") >= weeks - folds
+      expect svg.contains("id='sock'") and svg.count("<svg ") == svg.count("</svg>")
+    }
+  })
+}

@@ -13,6 +13,9 @@ import ./picture
 import ./pieces { Strip, foot_x }
 import ./shin
 
+// A preview is built in memory, at about 45 KB for each week that isn't folded.
+pub const max_unfolded_weeks = 5200
+
 const margin = 120
 
 // A part of the flat leg that still shows, and how far it has moved toward the knee.
@@ -63,6 +66,7 @@ fn mended_break(injury: Injury) -> List<Html> {
 
 pub fn draw(injury: Injury, folds: Int) -> Text {
   require 0 <= folds <= injury.leg.weeks
+  proved require injury.leg.weeks - folds <= max_unfolded_weeks
 
   leg = injury.leg
   ankle_x = foot_x(leg) - leg.folded_length(folds)

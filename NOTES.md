@@ -16,8 +16,6 @@
   word of a phrase for its noun, so "a tall, wobbly ladder" gives "talls", "a bad fall" gives
   "bads", "a ladder twice" gives "ladder twices" and "fell awkwardly" gives "awkwardly". It's left
   as a guess that `--avoid` overrules.
-- Should a huge preview be refused? A century unfolded takes 230 MB of memory, and a million weeks
-  would take 45 GB. There's no limit but the machine's.
 
 ## What must always hold
 1. At the last fold, and no sooner, the teeth of the break meet exactly, for any seed and any length
@@ -33,6 +31,7 @@
 8. Pieces that I printed with an earlier version fit those that the same command prints now.
 9. From any one sheet I can read whose leg it is, its weeks and its seed, and that label never lies
    on a piece.
+10. A preview is either saved whole or refused with a reason, for any weeks and folds.
 
 ## Other rules
 - A recovery is any whole number of weeks from 1 to a billion.

@@ -30,6 +30,9 @@ to the same command as `--seed` saves the same sheets.
 The guess at what to avoid knows only simple English phrases, and can be wrong. Read it before you
 print, and use `--avoid` if need be.
 
+A preview can show at most 5200 unfolded weeks, that is, WEEKS less FOLDS. A larger one is refused
+as a wrong command line, and no folder or file is made. Sheets are made for up to a billion weeks.
+
 It exits with 2 for a wrong command line, and with 1 if it can't save.
 
 ## How the paper works
@@ -67,6 +70,8 @@ That the creases, the cut around the lower bone and the joints' tabs are printed
 measurements is only tested. So are turning lines into SVG, and all of the pictures, including the
 upper teeth and the lettering. The proofs assume that the code which lists the lines doesn't panic.
 
+It's also proved that no preview of more than 5200 unfolded weeks is ever drawn.
+
 The compiler checks that nothing but the command line decides what's saved. The program reads no
 clock, no random source, no file and no other setting, and only src/main.stet has input or output.
 
@@ -102,6 +107,7 @@ Other tests cover:
 - That every cut and fold of four legs is where earlier versions printed it.
 - That any name, cause or culprit stays on its card or ribbon, whatever font shows it.
 - That in the last weeks of a recovery of any length, the preview runs unbroken from thigh to ankle.
+- That for any weeks and folds, a preview is either saved whole or refused with its reason.
 - The guess at what to avoid, the reports, the workers, and the rest of the preview.
 
 Nobody has yet cut one out of real paper. Folded weeks pile up by about 0.2 mm each, so after a year

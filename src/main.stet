@@ -5,7 +5,7 @@ import printf
 import unicode
 import ./injury { Injury }
 import ./layout { Weeks }
-import ./preview
+import ./preview { max_unfolded_weeks }
 import ./sheets { Paper }
 
 const command = "fold-once-a-week"
@@ -22,7 +22,10 @@ data Options {
   paper: Paper = :a4,  // the size of the sheets
   seed: Int?,          // any number, for another break, sock and set of reports
   preview: Int?,       // in place of the sheets, save a picture of the leg after this many folds
-} where 0 <= (preview else 0) <= weeks, "--preview must be from 0 to WEEKS"
+}
+  where 0 <= (preview else 0) <= weeks, "--preview must be from 0 to WEEKS",
+    weeks - (preview else weeks) <= max_unfolded_weeks,
+    "--preview can show at most 5200 unfolded weeks"
 
 Options is cli.Cli {
   name as "NAME",
@@ -46,6 +49,8 @@ fn save_sheets(injury: Injury, paper: Paper, folder: Path) {
 }
 
 fn save_preview(injury: Injury, folds: Int, folder: Path) {
+  proved require injury.leg.weeks - folds <= max_unfolded_weeks
+
   path: Path = "{folder}/preview-{folds}.svg"
   io.save(path, preview.draw(injury, folds), durable: false)
   Console.print("Saved {path}.")

@@ -70,6 +70,11 @@ test "says what it saved and what the lettering will read" with scenarios {
   (arguments, saved, culprit) = each(
     ("Ann 'fell off a ladder' 6", "4 sheets in leg", "ladders"),
     ("Ann 'fell off a ladder' 6 --preview 6", "leg/preview-6.svg", "ladders"),
+    (
+      "Ann 'fell off a ladder' 1000000000 --preview 1000000000",
+      "leg/preview-1000000000.svg",
+      "ladders",
+    ),
     ("Bo slipped 1 --avoid ice --paper letter", "3 sheets in leg", "ice"),
     ("Cy 'hit by a bus' 52 --seed 7 --out year", "16 sheets in year", "buses"),
     ("Ann 'car accident' 6", "4 sheets in leg", "car accidents"),

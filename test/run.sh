@@ -16,6 +16,23 @@ test -s long/sheet-1303-of-1303.svg
 timeout 10 "$PROGRAM" Ann ladders 1000000000 --preview 1000000000 --out longest > /dev/null
 test -s longest/preview-1000000000.svg
 
+# The largest previews are saved whole. With one more week unfolded, nothing is made.
+for weeks in 5201 1000000000; do
+  folds=$((weeks - 5200))
+  said=$("$PROGRAM" Ann "fell off a ladder" $weeks --preview $folds)
+  test "$said" = "Saved leg/preview-$folds.svg.
+It will read \"Avoid ladders\". To change that, use --avoid."
+  grep -q "id='sock'" leg/preview-$folds.svg
+  test "$(tail -n 1 leg/preview-$folds.svg)" = "</svg>"
+
+  code=0
+  "$PROGRAM" Ann ladders $weeks --preview $((folds - 1)) --out huge > stdout 2> stderr || code=$?
+  test $code = 2
+  test ! -s stdout
+  test ! -e huge
+  grep -q -e "--preview can show at most 5200 unfolded weeks" stderr
+done
+
 # The same leg again, from another folder, with another time zone, language and user.
 mkdir elsewhere
 (

@@ -1,30 +1,20 @@
 # Notes
 
 ## Open questions
-- Do the corner flaps break rule 2? They're snipped from the first 6 mm of a pleat, and lie on top
-  of the fold to hold it shut with no glue. Where the next week has no flaps of its own, they cover
-  its first two corners, and from behind, their holes can show two corners of the folded week. All
-  of that is plain skin, and the outline doesn't change, so it's taken as part of the leg and not of
-  a week. Avoiding it would take another kind of catch.
-- How long a recovery has to work in real paper? The flaps are 6 mm long, and the pleats that share
-  a pair pile up by about 0.2 mm each. That's 2 mm at a year, 3.5 mm at two, and the whole flap at
-  about three and a half. Longer legs are made all the same. They'd need larger or more flaps.
-- May lines cross the finished lettering? The pennants' cuts and the last mountain each leave a
-  stripe of up to 0.4 mm on it, which the preview doesn't show. It can still be read. The mountain
-  could skip the ribbon as the others do, but would then be unmarked beside the lower bone.
-- Should the guess know more English, or fall back on "gravity" when it's unsure? It takes the last
-  word of a phrase for its noun, so "a tall, wobbly ladder" gives "talls", "a bad fall" gives
-  "bads", "a ladder twice" gives "ladder twices" and "fell awkwardly" gives "awkwardly". It's left
-  as a guess that `--avoid` overrules.
+None.
 
 ## What must always hold
 1. At the last fold, and no sooner, the teeth of the break meet exactly, for any seed and any length
    of recovery. The tab then reaches from one slit to the other.
 2. Each fold puts all of its own week out of sight, front and back, across the whole width of the
    leg, and hides nothing of any other week. The lower bone and its pennants are meant to show.
+   The corner flaps are the catch, and not part of a week. They, the corners that they cover and
+   what their holes show are allowed, so long as all of it is plain skin and the outline is
+   unchanged.
 3. After the last fold the scraps of lettering join up in order, with nothing missing or repeated.
 4. I can build it with scissors alone: every piece fits on its sheet, every tab has a slit, and no
-   joint gets in the way of a fold. I never have to trim anything or make an extra fold.
+   joint gets in the way of a fold. I never have to trim anything or make an extra fold. Real paper
+   has to work for up to two years. Longer legs are still made, and exact on paper of no thickness.
 5. I can tell a cut from a fold, and one kind of fold from the other, on a black-and-white printer.
 6. The same command makes the same leg, so I can print a lost sheet again.
 7. The preview has the outline that the paper has after the same folds.

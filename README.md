@@ -28,10 +28,13 @@ to the same command as `--seed` saves the same sheets.
 | `--preview FOLDS` | In place of the sheets, saves a picture of the assembled leg after that many folds. |
 
 The guess at what to avoid knows only simple English phrases, and can be wrong. Read it before you
-print, and use `--avoid` if need be.
+print, and use `--avoid` if need be. For example, "a bad fall" needs it, as the guess is "bads".
 
 A preview can show at most 5200 unfolded weeks, that is, WEEKS less FOLDS. A larger one is refused
 as a wrong command line, and no folder or file is made. Sheets are made for up to a billion weeks.
+
+Every cut and fold is marked, so on paper the pennants' cuts and the last mountain leave thin lines
+across the finished lettering. The preview leaves those lines out.
 
 It exits with 2 for a wrong command line, and with 1 if it can't save.
 
@@ -111,4 +114,6 @@ Other tests cover:
 - The guess at what to avoid, the reports, the workers, and the rest of the preview.
 
 Nobody has yet cut one out of real paper. Folded weeks pile up by about 0.2 mm each, so after a year
-the lower bone slopes down about 1 cm to meet the upper one.
+the lower bone slopes down about 1 cm to meet the upper one. It's meant to work in real paper for up
+to two years. Longer legs are still made, and still exact on paper of no thickness, but their pleats
+may outgrow the flaps.

@@ -15,13 +15,19 @@ None.
 4. I can build it with scissors alone: every piece fits on its sheet, every tab has a slit, and no
    joint gets in the way of a fold. I never have to trim anything or make an extra fold. Real paper
    has to work for up to two years. Longer legs are still made, and exact on paper of no thickness.
+   So is an extension that stacks more than 18 pleats under one pair of flaps.
 5. I can tell a cut from a fold, and one kind of fold from the other, on a black-and-white printer.
 6. The same command makes the same leg, so I can print a lost sheet again.
 7. The preview has the outline that the paper has after the same folds.
 8. Pieces that I printed with an earlier version fit those that the same command prints now.
 9. From any one sheet I can read whose leg it is, its weeks and its seed, and that label never lies
-   on a piece.
+   on a piece. An extension's label has the original weeks and every extension.
 10. A preview is either saved whole or refused with a reason, for any weeks and folds.
+11. An extension never needs a kept piece to be reprinted, recut or unfolded, even one that an
+    earlier version printed. I keep the knee, every strip with a folded week's creases, the foot and
+    the lump.
+12. Kept and new pieces make one leg that keeps every rule of a plain one, for any seed, weeks and
+    extensions.
 
 ## Other rules
 - A recovery is any whole number of weeks from 1 to a billion.
@@ -32,13 +38,20 @@ None.
 - A few common culprits, such as "ladder" and "accident", take their plural with or without an "a".
 - A cause that's all in capitals gets its thing to avoid in capitals.
 - Week three's report is always the ceiling, unless it's the last week. No report repeats within two
-  years.
+  years, counting kept weeks.
+- An extension's first report begins "Sentence extended to 8 weeks.", with no commas in its TOTAL.
+  If that's week three, it keeps the ceiling, and no report announces the extension.
+- The works and the reports carry on from the last kept week, so the new bone never shrinks.
 - There are at most eight slices of lettering, so that none is too thin to fold. In a recovery of
   more than seven weeks, some pleats therefore stack on the one before, and share its flaps.
+- An extension adds no slices. Those that aren't kept divide the new weeks into stacks that differ by
+  at most one pleat, with the last slice after the last week. So the last pleat may share its flaps.
+- New strips carry the remaining weeks in twos, with the last by itself. Weeks and joints are
+  numbered on from the kept ones, the last tab says "foot", and "N to go" counts to TOTAL.
 - A sheet's label is at least 8 mm from the paper's edges, and clear of the instructions, the
-  sheet's number and the key. Its weeks and seed are always whole, with no commas in them, in type
-  no smaller than that of "1 to go." Its name stays on one row, and accents that are piled higher
-  than the row are cropped.
+  sheet's number and the key. Its weeks, seed and extensions are always whole, with no commas in
+  them, in one size of type that's no smaller than that of "1 to go." Its name stays on one row, and
+  accents that are piled higher than the row are cropped.
 - A sheet's file name has the number of sheets in it. An earlier leg's sheets are left in the
   folder if it had another number of them.
 - A preview is built in memory, at about 45 KB for each unfolded week. Sheets are saved one by one.

@@ -1,4 +1,5 @@
 // These tests run the real main on a simulated machine.
+import fnv
 import server/scenarios { CommandResult, read_file, run_command }
 
 fn with_tool(scene: fn()) {
@@ -193,5 +194,17 @@ test "any preview is either saved whole or refused with its reason" (
       expect svg.count("class='week'") >= weeks - folds
       expect svg.contains("id='sock'") and svg.count("<svg ") == svg.count("</svg>")
     }
+  })
+}
+
+// These were taken from the version before --extend.
+test "a plain leg's files are saved byte for byte as they were" with scenarios {
+  (arguments, hash) = each(
+    ("Ann 'fell off a ladder' 12", 146269438),
+    ("Bo slipped 12 --avoid ice --seed -7 --paper letter", 513859683),
+  )
+
+  with_tool(() => {
+    expect Int(fnv.hash_32(saved_leg(arguments, "a").join(""))) == hash
   })
 }

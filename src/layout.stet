@@ -6,6 +6,7 @@
 // A week is a Z-shaped pleat. It has a valley fold in its middle and a mountain fold at its end,
 // and folding it lays the mountain on the week's start. The scraps of lettering lie between the
 // pleats, so they're all that is left of the gap at the end.
+import ./splicing { Splice }
 
 // The upper limit is only there so that no length can overflow.
 pub type Weeks = Int where 1 <= it <= 1_000_000_000, "must be from 1 to a billion"
@@ -26,7 +27,9 @@ const max_scraps = 8
 const week_depth = 480
 const last_week_depth = 900
 
-pub data Layout { weeks: Weeks }
+// A leg that has been extended has a splice, and `weeks` is its new total.
+pub data Layout { weeks: Weeks, splice: Splice? = none }
+  where (splice?.earlier.weeks else 0) < weeks
 
 pub data Pleat { start: Int, valley: Int, mountain: Int }
 
@@ -35,15 +38,37 @@ pub data Scrap { x: Int, from: Int, to: Int }
 
 pub fn Scrap.width(self) -> Int { @to - @from }
 
-fn Layout.scrap_count(self) -> Int { min(@weeks + 1, max_scraps) }
+// How long the recovery was when this week's strip was printed. Week 0 stands for the knee.
+pub fn Layout.weeks_as_printed(self, week: Int) -> Weeks {
+  if @splice is some(splice) and week < splice.first_week {
+    return splice.earlier.weeks_as_printed(week)
+  }
 
-// How much of the lettering lies on the knee's side of this week. The scraps are spread evenly over
-// the recovery, with one before the first week, one before the last, and one after it.
+  @weeks
+}
+
+pub fn Layout.original_weeks(self) -> Weeks { @weeks_as_printed(0) }
+
+// An extension adds no scraps, since the kept ones have fixed their width and the pennants' gaps.
+fn Layout.scrap_count(self) -> Int { min(@original_weeks() + 1, max_scraps) }
+
+// How many scraps lie on the knee's side of this week. A plain leg's are spread evenly over the
+// recovery, with one before the first week, one before the last, and one after it. Those that an
+// extension doesn't keep divide its new weeks evenly, and the last is still after the last week.
+fn Layout.scraps_before(self, week: Int) -> Int {
+  require 1 <= week <= @weeks
+
+  if week == 1 { return 1 }
+  splice = @splice else return 1 + (week - 1) * (@scrap_count() - 2) / (@weeks - 1)
+  if week <= splice.first_week { return splice.earlier.scraps_before(week) }
+  kept = splice.earlier.scraps_before(splice.first_week)
+  kept + (week - splice.first_week) * (@scrap_count() - kept) / (@weeks + 1 - splice.first_week)
+}
+
 fn Layout.lettering_before(self, week: Int) -> Int {
   require 1 <= week <= @weeks
 
-  between_weeks = if week == 1 { 0 } else { (week - 1) * (@scrap_count() - 2) / (@weeks - 1) }
-  (1 + between_weeks) * (lettering_width / @scrap_count())
+  @scraps_before(week) * (lettering_width / @scrap_count())
 }
 
 pub fn Layout.pleat(self, week: Int) -> Pleat {

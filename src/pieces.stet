@@ -38,13 +38,34 @@ pub data Line { kind: LineKind, points: List<Point> }
 // but not including, `next_week`. The knee's strip has the number 0, and no creases.
 pub data Strip { number: Int, from: Int, to: Int, first_week: Int, next_week: Int }
 
-// The knee, then the weeks in twos, and then the last week by itself. The foot isn't a strip.
-pub fn strip_count(leg: Layout) -> Int { leg.weeks / 2 + 2 }
+// The number and the first week of the strip from which the weeks were last counted off in twos.
+fn pairs_start(leg: Layout) -> (Int, Int) {
+  if leg.splice is some(splice) { (splice.joint, splice.first_week) } else { (1, 1) }
+}
+
+// The knee and any other kept strips, then the weeks in twos, and then the last week by itself. The
+// foot isn't a strip.
+pub fn strip_count(leg: Layout) -> Int {
+  (joint, first_week) = pairs_start(leg)
+  joint + (leg.weeks - first_week + 1) / 2 + 1
+}
 
 fn first_week_of(leg: Layout, number: Int) -> Int {
   require 0 <= number <= strip_count(leg)
 
-  if number == strip_count(leg) { leg.weeks + 1 } else { (2 * number - 1).clamp(0, leg.weeks) }
+  if number == strip_count(leg) { return leg.weeks + 1 }
+  (joint, first_week) = pairs_start(leg)
+  if number >= joint { return min(first_week + 2 * (number - joint), leg.weeks) }
+  if leg.splice is some(splice) { first_week_of(splice.earlier.value, number) } else { 0 }
+}
+
+fn strip_number_of(leg: Layout, week: Int) -> Int {
+  require 0 <= week <= leg.weeks
+
+  if week == leg.weeks { return strip_count(leg) - 1 }
+  (joint, first_week) = pairs_start(leg)
+  if week >= first_week { return joint + (week - first_week) / 2 }
+  if leg.splice is some(splice) { strip_number_of(splice.earlier.value, week) } else { 0 }
 }
 
 pub fn foot_x(leg: Layout) -> Int { leg.pleat(leg.weeks).mountain + ankle_length }
@@ -75,7 +96,7 @@ pub fn Strip.of_week(leg: Layout, week: Int) -> Strip {
   require 0 <= week <= leg.weeks
   claim result.first_week <= week < result.next_week
 
-  Strip(leg, if week == leg.weeks { strip_count(leg) - 1 } else { (week + 1) / 2 })
+  Strip(leg, strip_number_of(leg, week))
 }
 
 // With its lap and its tab, no strip is longer than 26 cm.

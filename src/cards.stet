@@ -20,7 +20,7 @@ fn card(area: Area, shadow: Str) -> List<Html> {
 // Measured from the week's start. The heading ends before an ordinary week's valley and the report
 // begins after it. The card ends at `right`.
 pub fn weekly(injury: Injury, week: Int, right: Int) -> List<Html> {
-  left = injury.leg.weeks - week
+  left = injury.leg.weeks_as_printed(week) - week
   var parts = card(Area { x: 140, y: top, width: right - 140, height }, palette.deep_muscle)
   parts.push(
     paragraph(reports.heading(week), Area { x: 165, y: top + 15, width: 295, height: 125 }, 54)
@@ -46,7 +46,7 @@ pub fn admission(injury: Injury) -> List<Html> {
   for (y, room, title, answer) in [
     (250, 100, "Property of", "{injury.patient}"),
     (400, 180, "How it happened", "{injury.cause}"),
-    (635, 100, "Sentence", injury.leg.weeks.with_noun("week", "weeks")),
+    (635, 100, "Sentence", injury.leg.original_weeks().with_noun("week", "weeks")),
   ] {
     parts.push(label(80, y, 26, title, palette.faint_ink))
     parts.push(paragraph(answer, Area { x: 80, y: y + 12, width: 460, height: room }, 62))

@@ -1,4 +1,5 @@
 // Makes spliced legs for other tests.
+import ./injury { Injury }
 import ./layout { Layout, Weeks }
 import ./splicing { Extension }
 
@@ -10,6 +11,10 @@ pub fn spliced(weeks: Weeks, pairs: [(Int, Int)]) -> Layout {
   }
 
   leg
+}
+
+pub fn injury_with(leg: Layout, seed: Int) -> Injury {
+  Injury { ..Injury("Ann", "fell off a ladder", leg.original_weeks(), seed), leg }
 }
 
 pub data Checkup { folded: u32, added: u32 }

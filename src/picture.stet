@@ -29,7 +29,7 @@ fn one_week(injury: Injury, week: Int) -> Html {
   // The second half of the last pleat is taken up by the lower bone.
   right = (if week == injury.leg.weeks { pleat.valley } else { pleat.mountain }) - pleat.start - 20
   var rota = injury.dice(:rota), rng = injury.dice(:site(week))
-  scene = site.draw(week, injury.leg.weeks, right, edit rota, edit rng)
+  scene = site.draw(week, injury.leg, right, edit rota, edit rng)
   area = Area { x: 0, y: 0, width: pleat.mountain - pleat.start, height: strip_height }
   "<g class='week'>{cropped(area, scene + cards.weekly(injury, week, right))}</g>"
 }

@@ -1,3 +1,4 @@
+import ./legs { History, injury_with }
 import ./pieces { strip_count }
 
 test "what shows has no gap or overlap, and is all but the folded weeks" {
@@ -57,4 +58,16 @@ test "near the end of any recovery, the preview is drawn in time, from thigh to 
   }
 
   expect reached == foot_x(injury.leg) - injury.leg.folded_length(folds)
+}
+
+test "a spliced leg's preview runs unbroken from thigh to ankle" (history: History, pick: u8) {
+  leg = history.leg(each(9, 1_000_000_000))
+  folds = max(leg.weeks - Int(pick) % 8, 0)
+  var reached = 0
+  for (left, right) in windows(draw(injury_with(leg, 1), folds)) {
+    expect left == reached
+    reached = right
+  }
+
+  expect reached == foot_x(leg) - leg.folded_length(folds)
 }

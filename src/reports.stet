@@ -1,6 +1,8 @@
 // The weekly reports.
 import random
 import ./injury { Injury }
+import ./layout { Layout }
+import ./splicing
 
 // In all of these, CULPRIT stands for whatever is to be avoided.
 const openings: List<Text> = [
@@ -86,6 +88,14 @@ const closings: List<Text> = [
   "Patient discharged. The ceiling is said to be coping.",
 ]
 
+// What follows the news of the first extension, the second, and so on.
+const reactions: List<Text> = [
+  "Patient had already bought a shoe.",
+  "The ceiling has been informed.",
+  "Doctor said \"hm\" again, but longer.",
+  "Patient no longer asks why.",
+]
+
 // Once a long recovery has used up a stage's reports, it gets one of each of these.
 const site_news: List<Text> = [
   "Work continues.",
@@ -117,22 +127,51 @@ const patient_news: List<Text> = [
   "Grapes now raisins.",
 ]
 
-// The weeks between the first and the last are shared evenly among three stages.
-fn ordinary_report(weeks: Int, week: Int, edit rng: random.Rng) -> Text {
-  require 1 < week < weeks
+// A week's stage, from 0 to 2, and how many weeks of that stage come before it.
+data Place { stage: Int, index: Int }
 
-  stage_length = (weeks - 2).ceil_div(3)
-  var stock = match (week - 2) / stage_length {
+// The weeks between the first and the last are shared evenly among three stages. An extension's are
+// shared among those that are left, and take up where the kept weeks stopped, so no place repeats.
+fn place_of(leg: Layout, week: Int) -> Place {
+  require 1 < week < leg.weeks
+
+  var first_week = 2, start = Place { stage: 0, index: 0 }
+  if leg.splice is some(splice) and splice.first_week > 2 {
+    if week < splice.first_week { return place_of(splice.earlier.value, week) }
+    first_week = splice.first_week
+    start = place_of(splice.earlier.value, first_week - 1)
+    start.index += 1
+  }
+
+  stage_length = (leg.weeks - first_week).ceil_div(3 - start.stage)
+  (stages_on, index) = ((week - first_week) / stage_length, (week - first_week) % stage_length)
+  if stages_on == 0 { return Place { ..start, index: start.index + index } }
+  Place { stage: start.stage + stages_on, index }
+}
+
+fn ordinary_report(leg: Layout, week: Int, edit rng: random.Rng) -> Text {
+  require 1 < week < leg.weeks
+
+  place = place_of(leg, week)
+  var stock = match place.stage {
     0 => early
     1 => middle
     else => late
   }
 
   rng.shuffle(edit stock)
-  if stock.get((week - 2) % stage_length) is some(fresh) { return fresh }
+  if stock.get(place.index) is some(fresh) { return fresh }
 
   // The sizes of these lists have no common factor, so every pair comes up before any repeats.
   "{site_news[week % site_news.size]} {patient_news[week % patient_news.size]}"
+}
+
+// The news of the extension that begins with this week, if one does.
+fn announcement(leg: Layout, week: Int) -> Text? {
+  splice = try leg.splice
+  if week < splice.first_week { return announcement(splice.earlier.value, week) }
+  if week > splice.first_week { return none }
+  "Sentence extended to {leg.weeks} weeks. {reactions[splicing.extensions(leg).size - 1]}"
 }
 
 pub fn report(injury: Injury, week: Int) -> Text {
@@ -140,9 +179,10 @@ pub fn report(injury: Injury, week: Int) -> Text {
 
   var rng = injury.dice(:reports)
   if week == injury.leg.weeks { return closings[rng.below(closings.size)] }
-  if week == 1 { return openings[rng.below(openings.size)] }
   if week == 3 { return "Patient has now seen all of the ceiling." }
-  ordinary_report(injury.leg.weeks, week, edit rng).replace("CULPRIT", injury.culprit)
+  if announcement(injury.leg, week) is some(news) { return news }
+  if week == 1 { return openings[rng.below(openings.size)] }
+  ordinary_report(injury.leg, week, edit rng).replace("CULPRIT", injury.culprit)
 }
 
 const small_numbers: List<Text> = """

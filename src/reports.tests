@@ -1,4 +1,5 @@
 import ./layout { Weeks }
+import ./legs { History, injury_with, spliced }
 
 fn all_reports(weeks: Weeks, seed: Int) -> List<Text> {
   injury = Injury("Ann", "fell off a ladder", weeks, seed)
@@ -21,6 +22,35 @@ test "the culprit is named" {
 
 test "any week of any recovery has a report" (weeks: Weeks, pick: u32, seed: Int) {
   expect report(Injury("Ann", "ladders", weeks, seed), Int(pick) % weeks + 1).size > 10
+}
+
+test "no report repeats within two years, counting kept weeks" (history: History, seed: Int) {
+  injury = injury_with(history.leg(each(12, 104, 400)), seed)
+  var last_seen = Map<Text, Int>()
+  for week in 1..=injury.leg.weeks {
+    text = report(injury, week)
+    if last_seen.get(text) is some(earlier) { expect week - earlier > 104 }
+    last_seen[text] = week
+  }
+}
+
+test "the first new week announces its extension, unless it's week three" (history: History) {
+  leg = history.leg(each(9, 1_000_000_000))
+  week = leg.splice?.first_week else panic("the leg is plain")
+  expected = if week == 3 {
+    "Patient has now seen all of the ceiling."
+  } else {
+    "Sentence extended to {leg.weeks} weeks."
+  }
+
+  expect report(injury_with(leg, 1), week).starts_with(expected)
+  expect not report(injury_with(leg, 1), week + 1).contains("Sentence")
+}
+
+test "a kept announcement has its own total" {
+  injury = injury_with(spliced(6, [(5, 8), (6, 12)]), 1)
+  expect report(injury, 6).starts_with("Sentence extended to 8 weeks.")
+  expect report(injury, 8).starts_with("Sentence extended to 12 weeks.")
 }
 
 expect heading(19) == "Week nineteen."

@@ -4,6 +4,7 @@ import markup
 import random
 import ./drawing { moved, rectangle, shape, stroke }
 import ./fracture { bone_bottom }
+import ./layout { Layout }
 import ./lettering { label }
 import ./palette
 import ./workers {
@@ -26,6 +27,20 @@ const notices: List<Text> = [
 
 // How far the recovery has come, from 0 to 100.
 type Progress = Int where 0 <= it <= 100
+
+// An extension's works carry on from the last kept week's, and still finish in the last week.
+fn progress_in(leg: Layout, week: Int) -> Progress {
+  require 1 <= week <= leg.weeks
+
+  if leg.splice is some(splice) and splice.first_week > 1 {
+    last_kept = splice.first_week - 1
+    if week <= last_kept { return progress_in(splice.earlier.value, week) }
+    reached = progress_in(splice.earlier.value, last_kept)
+    return reached + (week - last_kept) * (100 - reached) / (leg.weeks - last_kept)
+  }
+
+  if leg.weeks == 1 { 100 } else { (week - 1) * 100 / (leg.weeks - 1) }
+}
 
 // How many bricks wide the wall is, and how many rows high each pile is.
 data Plan { bricks: Int, bone_rows: Int, callus_rows: Int, clot_rows: Int }
@@ -103,14 +118,14 @@ fn turn<T: Copy>(choices: [T], week: Int, edit rng: random.Rng) -> T {
 // The site ends at `right`. `rota` has to be the same for every week of a leg.
 pub fn draw(
   week: Int,
-  weeks: Int,
+  leg: Layout,
   right: Int,
   edit rota: random.Rng,
   edit rng: random.Rng,
 ) -> List<Html> {
-  require 1 <= week <= weeks
+  require 1 <= week <= leg.weeks
 
-  progress: Progress = if weeks == 1 { 100 } else { (week - 1) * 100 / (weeks - 1) }
+  progress = progress_in(leg, week)
   plan = Plan(progress)
   callus_x = left + plan.bricks * brick_width + 20
   clot_x = callus_x + callus_width - 10
@@ -132,7 +147,7 @@ pub fn draw(
   }
 
   // The fourth is in front of the largest pile, and no help.
-  idle_job = if week == weeks { Job.waving_flag } else { turn(idle_jobs, week, edit rota) }
+  idle_job = if week == leg.weeks { Job.waving_flag } else { turn(idle_jobs, week, edit rota) }
   parts.push(
     worker(idle_job, if is_early { clot_x + 130 } else { 330 }, ground, is_early, edit rng)
   )

@@ -14,14 +14,50 @@ fn snipping() -> List<Html> {
   ]
 }
 
-fn joining() -> List<Html> {
+// A tab faces its slit, and the arrow between them says which way it goes.
+fn tab_and_slit(arrow: Str) -> List<Html> {
   [
     rectangle(0, 20, 170, 130, palette.skin),
     shape("M168 58L174 34L220 66V104L174 136L168 112Z", palette.skin),
-    stroke("M240 85H310M292 68L312 85L292 102", 8, palette.ink),
+    stroke(arrow, 8, palette.ink),
     rectangle(335, 20, 200, 130, palette.muscle),
     stroke("M370 56V114", 7, palette.ink),
   ]
+}
+
+fn joining() -> List<Html> { tab_and_slit("M240 85H310M292 68L312 85L292 102") }
+
+fn undoing() -> List<Html> { tab_and_slit("M312 85H242M260 68L240 85L260 102") }
+
+// The knee, a kept strip and the foot, with room between them from 225 to 395.
+fn kept_pieces() -> List<Html> {
+  [
+    rectangle(0, 65, 55, 105, palette.overalls),
+    rectangle(55, 80, 70, 75, palette.skin),
+    rectangle(130, 80, 90, 75, palette.muscle),
+    rectangle(400, 80, 50, 75, palette.skin),
+    shape("M445 78H495V25Q520-15 548 25V135Q548 158 522 158H445Z", palette.overalls),
+  ]
+}
+
+fn discarding() -> List<Html> {
+  others: List<Html> = [
+    rectangle(245, 80, 130, 75, palette.gap),
+    stroke("M275 85L345 150M345 85L275 150", 9, palette.ink),
+    shape("M370 35Q415-10 460 35V50Q415 62 370 50Z", palette.mortar),
+  ]
+
+  kept_pieces() + others
+}
+
+fn refitting() -> List<Html> {
+  others: List<Html> = [
+    shape("M225 80H305V96L309 82L385 100V135L309 153L305 139V155H225Z", palette.yellow),
+    label(312, 125, 26, "foot"),
+    stroke("M465 45H395M413 28L393 45L413 62", 8, palette.ink),
+  ]
+
+  kept_pieces() + others
 }
 
 // The paper is seen edge on.
@@ -84,6 +120,29 @@ pub fn getting_started() -> List<Html> {
       Slide the corners of the mountain under the two snipped flaps at the start of the week. If the
       week has no flaps, stack it on the week before, under the same ones. The last sheet says how it
       all ends.
+      """)),
+  ]
+}
+
+// It takes the place of `getting_started` on an extension's first sheet.
+pub fn extending(joint: Int) -> List<Html> {
+  [
+    moved(0, 0, step("1. Undo joint {joint}", undoing(), """
+      Count the joints from the knee. Leave every folded week folded. Lift the loose end of the leg,
+      curl in the ears of the tab behind it, and draw the tab back out of its slit. Do not cut it.
+      """)),
+    moved(665, 0, step("2. Keep", discarding(), """
+      Keep the knee and all that is still joined to it, the foot and the lump. Take the foot off its
+      strip in the same way. Throw away the strips that were between. They were too hopeful.
+      """)),
+    moved(1330, 0, step("3. Cut and join", joining(), """
+      Print these sheets at the same scale as the old ones. Cut every solid black line. Put the kept
+      tab through the slit of the strip above, and flatten its ears behind. Match the joint numbers
+      from there.
+      """)),
+    moved(1995, 0, step("4. The foot", refitting(), """
+      The foot goes on last, whatever its number. It takes the tab that says "foot". Then fold once a
+      week, as before. The lump still locks the bone at the end.
       """)),
   ]
 }

@@ -13,6 +13,7 @@ import ./marks
 import ./palette
 import ./picture
 import ./pieces { Line, Strip, lap_length, strip_count }
+import ./splicing
 
 // Both are used sideways.
 pub table Paper | width: Int | height: Int {
@@ -31,8 +32,16 @@ const title_y = 1910
 
 const strip_spacing = strip_height + 60
 
-// The knee has the first sheet and the foot has the last. The other strips go two to a sheet.
-pub fn sheet_count(leg: Layout) -> Int { 2 + strip_count(leg) / 2 }
+// An extension's sheets have only its new strips.
+fn first_printed_strip(leg: Layout) -> Int { leg.splice?.joint else 0 }
+
+// The first strip shares a sheet with the instructions, and the others go two to a sheet.
+fn strip_sheet_count(leg: Layout) -> Int { 1 + (strip_count(leg) - first_printed_strip(leg)) / 2 }
+
+// A plain leg has one more sheet, for the foot.
+pub fn sheet_count(leg: Layout) -> Int {
+  strip_sheet_count(leg) + if leg.splice is none { 1 } else { 0 }
+}
 
 // Where the printed part begins. Pieces are placed from there.
 fn Paper.corner(self) -> Point {
@@ -48,11 +57,12 @@ fn strips_on(leg: Layout, number: Int) -> List<PlacedStrip> {
   require 1 <= number <= sheet_count(leg)
 
   if number == 1 {
-    return [PlacedStrip { strip: Strip(leg, 0), at: Point { x: 0, y: knee.overhang } }]
+    at = Point { x: if leg.splice is none { 0 } else { lap_length }, y: knee.overhang }
+    return [PlacedStrip { strip: Strip(leg, first_printed_strip(leg)), at }]
   }
 
-  if number == sheet_count(leg) { return [] }
-  first = 2 * number - 3
+  if number > strip_sheet_count(leg) { return [] }
+  first = first_printed_strip(leg) + 2 * number - 3
   List.filled_by(min(2, strip_count(leg) - first), row => {
     PlacedStrip {
       strip: Strip(leg, first + row),
@@ -61,14 +71,15 @@ fn strips_on(leg: Layout, number: Int) -> List<PlacedStrip> {
   })
 }
 
-// No strip is left out or printed twice.
+// No strip is left out or printed twice, and a kept one isn't printed again.
 pub proof fn each_strip_has_one_place(leg: Layout, strip_number: Int, number: Int) {
   require 0 <= strip_number < strip_count(leg), 1 <= number <= sheet_count(leg)
 
-  spec home = (strip_number + 3) / 2
-  claim 1 <= home <= sheet_count(leg)
+  spec is_kept = leg.splice is some(splice) and strip_number < splice.joint
+  spec home = (strip_number - first_printed_strip(leg) + 3) / 2
+  claim is_kept or 1 <= home <= sheet_count(leg)
   claim strips_on(leg, number).count(placed => placed.strip == Strip(leg, strip_number))
-    == if number == home { 1 } else { 0 }
+    == if number == home and not is_kept { 1 } else { 0 }
 }
 
 // A home printer can't reach the outer 8 mm of its paper, and lines stay 1 mm above the footer.
@@ -119,15 +130,19 @@ pub proof fn strips_are_apart(leg: Layout, fracture: Fracture, number: Int) {
 }
 
 // A joint has the same number on its tab and on its lap, and both are hidden once it's made.
-fn joint_number(x: Int, number: Int) -> Html {
-  text = label(0, 0, 30, "joint {number}", palette.faint_ink)
+fn joint_label(x: Int, name: Str) -> Html {
+  text = label(0, 0, 30, name, palette.faint_ink)
   "<g transform='translate({x} {strip_height / 2}) rotate(-90)' text-anchor='middle'>{text}</g>"
 }
 
 fn draw_strip(injury: Injury, strip: Strip) -> Html {
   var parts: List<Html> = [picture.on_strip(injury, strip)]
-  parts.push(joint_number(strip.to - strip.from + 70, strip.number + 1))
-  if strip.number > 0 { parts.push(joint_number(-40, strip.number)) }
+
+  // A kept foot still has the number of its first joint.
+  meets_kept_foot = injury.leg.splice is not none and strip.first_week == injury.leg.weeks
+  tab_name = if meets_kept_foot { "foot" } else { "joint {strip.number + 1}" }
+  parts.push(joint_label(strip.to - strip.from + 70, tab_name))
+  if strip.number > 0 { parts.push(joint_label(-40, "joint {strip.number}")) }
   parts.append(strip.lines(injury.leg, injury.fracture()).map(marks.draw))
   "<g class='strip'>{parts}</g>"
 }
@@ -135,7 +150,7 @@ fn draw_strip(injury: Injury, strip: Strip) -> Html {
 fn last_sheet(injury: Injury) -> List<Html> {
   var rng = injury.dice(:sock)
   foot_parts = foot.picture(edit rng)
-    + [joint_number(-40, strip_count(injury.leg))]
+    + [joint_label(-40, "joint {strip_count(injury.leg)}")]
     + foot.lines().map(marks.draw)
   lump_parts = lump.picture(injury.fracture()) + [marks.draw(lump.outline())]
   [
@@ -148,8 +163,10 @@ fn last_sheet(injury: Injury) -> List<Html> {
 
 // The numbers are written as the command takes them, with no commas.
 fn whose_leg(injury: Injury) -> Html {
-  weeks = injury.leg.weeks
-  details = ", {weeks} {if weeks == 1 { "week" } else { "weeks" }}, seed {injury.seed}"
+  weeks = injury.leg.original_weeks()
+  var details = ", {weeks} {if weeks == 1 { "week" } else { "weeks" }}, seed {injury.seed}"
+  if injury.leg.splice is not none { details.add(", extended") }
+  for extension in splicing.extensions(injury.leg) { details.add(" {extension}") }
   "<g class='label'>{name_tag(injury.patient, details, label_area, 28)}</g>\n"
 }
 
@@ -157,13 +174,21 @@ fn whose_leg(injury: Injury) -> Html {
 pub fn sheet(injury: Injury, paper: Paper, number: Int) -> Text {
   require 1 <= number <= sheet_count(injury.leg)
 
-  title = "Fold Once a Week, sheet {number} of {sheet_count(injury.leg)}"
+  extensions = splicing.extensions(injury.leg).size
+  series = if extensions == 0 { "" } else { "extension {extensions}, " }
+  title = "Fold Once a Week, {series}sheet {number} of {sheet_count(injury.leg)}"
   var parts = strips_on(injury.leg, number).map(placed => {
     moved(placed.at.x, placed.at.y, [draw_strip(injury, placed.strip)])
   })
 
-  if number == 1 { parts.push(moved(0, 1300, instructions.getting_started())) }
-  if number == sheet_count(injury.leg) { parts.append(last_sheet(injury)) }
+  if number == 1 {
+    parts.push(moved(0, 1300, match injury.leg.splice {
+      some(splice) => instructions.extending(splice.joint)
+      none => instructions.getting_started()
+    }))
+  }
+
+  if number > strip_sheet_count(injury.leg) { parts.append(last_sheet(injury)) }
   parts.push(whose_leg(injury))
   parts.push(label(0, title_y, 28, title))
   parts.push(moved(1330, title_y, marks.key()))

@@ -1,5 +1,6 @@
 import fnv
 import unicode
+import ./legs { History, injury_with, spliced }
 import ./read_back
 
 fn all_sheets(weeks: layout.Weeks) -> List<Text> {
@@ -299,4 +300,52 @@ test "any one sheet gives its leg's name, weeks and seed, in a clear space" (
     // "1 to go." is printed at size 24.
     expect row.any(part => part.text.ends_with(details) and part.number("font-size") >= 24.0)
   }
+}
+
+test "an extension's sheets have just its strips, numbered on to the foot" (
+  history: History,
+  paper: Paper,
+  pick: u32,
+) {
+  injury = injury_with(history.leg(each(12, 1_000_000_000)), 1)
+  (leg, count) = (injury.leg, sheet_count(injury.leg))
+  joint = leg.splice?.joint else panic("the leg is plain")
+  for number in Set.of([1, 1 + Int(pick) % count, count]) {
+    printed = read_back.read(sheet(injury, paper, number)).pieces
+    expect printed.map(piece => piece.lines()) == strips_on(leg, number).map(placed => {
+      on_paper(placed.strip.lines(leg, injury.fracture()), paper, placed.at)
+    })
+
+    if number < count { expect printed.size == min(number, 2) }
+    for row, piece in printed {
+      lap = joint + max(2 * number - 3, 0) + row
+      is_last = number == count and row == printed.size - 1
+      expect lap_numbers(piece) == [lap]
+      expect tab_numbers(piece) == if is_last { [] } else { [lap + 1] }
+      expect piece.elements.any(element => element.text == "foot") == is_last
+    }
+  }
+}
+
+test "an extension's first sheet says how to splice it in" {
+  page = read_back.read(sheet(injury_with(spliced(6, [(5, 8)]), 1), :a4, 1))
+  words = page.loose.map(element => element.text).join(" ")
+  expect words.contains("Undo joint 4") and words.contains("the foot and the lump")
+  expect words.contains("The foot goes on last, whatever its number.")
+}
+
+test "the longest label has every extension, in the seed's size, in a clear space" {
+  (a, b, c, d) = (999_999_997, 999_999_998, 999_999_999, 1_000_000_000)
+  leg = spliced(a - 1, [(a - 2, a), (a - 1, b), (a, c), (b, d)])
+  name = each("Ann", "W".repeat(300))
+  injury = Injury { ..injury_with(leg, Int.min_value()), patient: name }
+  page = read_back.read(sheet(injury, each(Paper.all), each(1, 2)))
+  row = label_on(page)
+  expect row.map(part => part.text) == [
+    name,
+    ", {a - 1} weeks, seed {Int.min_value()}, extended {a - 2}:{a} {a - 1}:{b} {a}:{c} {b}:{d}",
+  ]
+
+  expect row[1].number("font-size") == 28.0
+  expect_room_of_its_own(row, page)
 }

@@ -8,6 +8,10 @@ const max_extensions = 4
 // With this many weeks folded, the recovery became `total` weeks in all.
 pub data Extension { folds: Int, total: Int }
 
+pub Extension is Shown {
+  fn text(self) -> Text { "{@folds}:{@total}" }
+}
+
 // Where new strips join an earlier leg. The first of them has the joint's number, and `first_week`.
 pub type Splice {
   pub readonly earlier: Frozen<Layout>,

@@ -4,9 +4,10 @@ import io
 import printf
 import unicode
 import ./injury { Injury }
-import ./layout { Weeks }
+import ./layout { Layout, Weeks }
 import ./preview { max_unfolded_weeks }
 import ./sheets { Paper }
+import ./splicing { Extension }
 
 const command = "fold-once-a-week"
 
@@ -14,38 +15,66 @@ type Words = Text where not unicode.trim(it).is_empty(), "can't be blank"
 
 // Makes SVG sheets for a paper leg whose broken shin closes by one pleat a week.
 data Options {
-  name: Words,         // whose leg it is
-  cause: Words,        // how it happened, such as "fell off a ladder"
-  weeks: Weeks,        // how many weeks they've been given
-  avoid: Words?,       // what the lettering says to avoid, in place of a guess from CAUSE
-  out: cli.File?,      // the folder to save in, which is ./leg if none is given
+  name: Words,  // whose leg it is
+  cause: Words,  // how it happened, such as "fell off a ladder"
+  weeks: Weeks,  // how many weeks they've been given
+  avoid: Words?,  // what the lettering says to avoid, in place of a guess from CAUSE
+  extend: List<Extension>,  // add weeks to a printed leg: FOLDS are folded, and it's now TOTAL
+  out: cli.File?,  // the folder to save in, which is ./leg if none is given
   paper: Paper = :a4,  // the size of the sheets
-  seed: Int?,          // any number, for another break, sock and set of reports
-  preview: Int?,       // in place of the sheets, save a picture of the leg after this many folds
+  seed: Int?,  // any number, for another break, sock and set of reports
+  preview: Int?,  // in place of the sheets, save a picture of the leg after this many folds
 }
-  where 0 <= (preview else 0) <= weeks, "--preview must be from 0 to WEEKS",
-    weeks - (preview else weeks) <= max_unfolded_weeks,
-    "--preview can show at most 5200 unfolded weeks"
 
 Options is cli.Cli {
   name as "NAME",
   cause as "CAUSE",
   weeks as "WEEKS",
+  extend as "--extend FOLDS:TOTAL",
   out as "-o --out FOLDER",
   paper as "--paper",
   preview as "--preview FOLDS"
+}
+
+// The leg after every extension, if the extensions and the preview suit it.
+fn Options.checked_leg(self) -> Layout {
+  var leg = Layout { weeks: @weeks }
+  for extension in @extend {
+    leg = splicing.extend(leg, extension) catch e { fail cli.invalid(command, e.message) }
+  }
+
+  folds = @preview else return leg
+  if folds < 0 or folds > leg.weeks {
+    if leg.splice is none {
+      fail cli.invalid(command, "--preview must be from 0 to WEEKS")
+    }
+
+    fail cli.invalid(command, "--preview must be from 0 to the last --extend's TOTAL")
+  }
+
+  if leg.weeks - folds > max_unfolded_weeks {
+    fail cli.invalid(command, "--preview can show at most 5200 unfolded weeks")
+  }
+
+  leg
 }
 
 // A file's name has the number of sheets in it, so that what's left of an earlier, longer leg can't
 // be taken for part of this one.
 fn save_sheets(injury: Injury, paper: Paper, folder: Path) {
   count = sheets.sheet_count(injury.leg)
+  extensions = splicing.extensions(injury.leg).size
+  series = if extensions == 0 { "" } else { "extension-{extensions}-" }
   for number in 1..=count {
-    name = "sheet-{number.zero_pad("{count}".size)}-of-{count}.svg"
+    name = "{series}sheet-{number.zero_pad("{count}".size)}-of-{count}.svg"
     io.save("{folder}/{name}", sheets.sheet(injury, paper, number), durable: false)
   }
 
   Console.print("Saved {count.with_noun("sheet", "sheets")} in {folder}.")
+  if injury.leg.splice is some(splice) {
+    pleats = "The new pleats are weeks {splice.first_week} to {injury.leg.weeks}."
+    Console.print("Undo joint {splice.joint}, and keep the foot and the lump. {pleats}")
+  }
 }
 
 fn save_preview(injury: Injury, folds: Int, folder: Path) {
@@ -56,8 +85,11 @@ fn save_preview(injury: Injury, folds: Int, folder: Path) {
   Console.print("Saved {path}.")
 }
 
-fn run(options: Options) {
-  injury = Injury(options.name, options.cause, options.weeks, options.seed, options.avoid)
+fn run(options: Options, leg: Layout) {
+  proved require if options.preview is some(folds) { leg.weeks - folds <= max_unfolded_weeks }
+
+  original = Injury(options.name, options.cause, options.weeks, options.seed, options.avoid)
+  injury = Injury { ..original, leg }
   folder: Path = if options.out is some(out) { out.path() } else { "leg" }
   io.make_folders(folder)
   match options.preview {
@@ -77,6 +109,7 @@ fn main() -> u8 {
   claim never uses files except [io.make_folders, io.save]
 
   options = cli.read<Options>(command) catch e { return cli.report(e) }
-  run(options) catch e { return io.report(1, "fold-once-a-week: {e}") }
+  leg = options.checked_leg() catch e { return cli.report(e) }
+  run(options, leg) catch e { return io.report(1, "fold-once-a-week: {e}") }
   0
 }

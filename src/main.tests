@@ -208,3 +208,103 @@ test "a plain leg's files are saved byte for byte as they were" with scenarios {
     expect Int(fnv.hash_32(saved_leg(arguments, "a").join(""))) == hash
   })
 }
+
+const ann = "Ann 'fell off a ladder'"
+const ladders = "It will read \"Avoid ladders\". To change that, use --avoid.\n"
+
+// The weeks on each of a sheet's strips, going by their countdowns.
+fn weeks_in(file: Str, total: Int) -> Text {
+  svg = read_file(file) else panic("{file} wasn't saved")
+  strips = svg.split_text("class='strip'").list()[1..].map(strip => {
+    strip.split('>')
+      .filter_map(text => {
+        if text.starts_with("The last one.") { return "{total}" }
+        left = try (try text.strip_suffix(" to go.</text")).to_int()
+        "{total - left}"
+      })
+      .join("-")
+  })
+
+  strips.join(" and ")
+}
+
+test "saves only the last extension's sheets, and says where they go" with scenarios {
+  (arguments, count, joint, first, total, strips) = each(
+    ("{ann} 6 --extend 5:8", 2, 4, 6, 8, "6-7; 8"),
+    ("{ann} 6 --extend 3:12", 3, 3, 5, 12, "5-6; 7-8 and 9-10; 11 and 12"),
+    ("{ann} 6 --extend 5:8 --extend 6:12", 2, 5, 8, 12, "8-9; 10-11 and 12"),
+    ("Bo slipped 1 --avoid ice --paper letter --extend 0:2", 2, 1, 1, 2, "1; 2"),
+    (
+      "{ann} 999999999 --extend 999999997:1000000000",
+      2,
+      500_000_000,
+      999_999_999,
+      1_000_000_000,
+      "999999999; 1000000000",
+    ),
+  )
+
+  with_tool(() => {
+    said = "Saved {count} sheets in leg.\nUndo joint {joint}, and keep the foot and the lump. "
+      + "The new pleats are weeks {first} to {total}.\n"
+      + if arguments.starts_with(ann) { ladders } else { "It will read \"Avoid ice\".\n" }
+    expect run_command(arguments) == CommandResult { stdout: said }
+
+    series = "leg/extension-{arguments.count("--extend")}"
+    files = List.filled_by(count, index => "{series}-sheet-{index + 1}-of-{count}.svg")
+    expect files.map(file => weeks_in(file, total)).join("; ") == strips
+    expect count == scenarios.main_host()
+      .edit_disk(disk => disk.files.count((path, _) => path.contains("leg")))
+  })
+}
+
+test "every sheet of an extension has the original weeks and every extension" with scenarios {
+  (total, count) = each((12, 2), (52, 12))
+  with_tool(() => {
+    expect run_command("{ann} 6 --extend 5:8 --extend 6:{total}").exit_code == 0
+    for number in 1..=count {
+      file = "leg/extension-2-sheet-{number.zero_pad("{count}".size)}-of-{count}.svg"
+      expect text_in(file).contains("Ann, 6 weeks, seed 503505607, extended 5:8 6:{total}")
+    }
+  })
+}
+
+test "a spliced leg's preview has folds up to the last total" with scenarios {
+  with_tool(() => {
+    expect_refusal(run_command("{ann} 6 --extend 5:8 --preview 9"), "--preview must be from 0 to")
+    expect_refusal(run_command("{ann} 6 --extend 5:8 --preview -1"), "--preview must be from 0 to")
+    expect_refusal(run_command("{ann} 6 --extend 5:5206 --preview 5"), "5200")
+    expect run_command("{ann} 6 --extend 5:8 --preview 0").exit_code == 0
+    expect run_command("{ann} 6 --extend 5:8 --preview 8")
+      == CommandResult { stdout: "Saved leg/preview-8.svg.\n{ladders}" }
+    expect (read_file("leg/preview-8.svg") else "").contains("id='lump'")
+  })
+}
+
+test "refuses an extension that doesn't suit the leg" with scenarios {
+  (arguments, reason) = each(
+    ("8", "colon"),
+    ("5:", "colon"),
+    (":8", "colon"),
+    ("5:8:9", "colon"),
+    ("5.0:8", "colon"),
+    ("'5: 8'", "colon"),
+    ("''", "colon"),
+    ("5:99999999999999999999", "a billion"),
+    ("-1:8", "below 0"),
+    ("5:8 --extend 4:9", "previous"),
+    ("6:8", "FOLDS must be below"),
+    ("5:8 --extend 8:9", "FOLDS must be below"),
+    ("3:6", "TOTAL must be above"),
+    ("3:5 --preview 6", "TOTAL must be above"),
+    ("5:8 --extend 6:8", "TOTAL must be above"),
+    ("5:1000000001", "above a billion"),
+    ("0:7 --extend 0:8 --extend 0:9 --extend 0:10 --extend 0:11", "four times"),
+  )
+
+  with_tool(() => {
+    result = run_command("{ann} 6 --extend {arguments}")
+    expect_refusal(result, "--extend")
+    expect result.stderr.contains(reason)
+  })
+}

@@ -12,6 +12,15 @@ pub Extension is Shown {
   fn text(self) -> Text { "{@folds}:{@total}" }
 }
 
+pub Extension is FromText {
+  misfit = "must be two whole numbers around a colon, such as 5:8, up to a billion"
+
+  fn read(text: Str) -> Extension? {
+    (folds, some(total)) = text.cut(':') else return none
+    Extension { folds: try folds.to_int(), total: try total.to_int() }
+  }
+}
+
 // Where new strips join an earlier leg. The first of them has the joint's number, and `first_week`.
 pub type Splice {
   pub readonly earlier: Frozen<Layout>,

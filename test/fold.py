@@ -5,6 +5,7 @@ It knows nothing of the program's layout. It reads the printed lines, puts each 
 slit, and mirrors the paper at each crease. Lengths are in tenths of a millimeter.
 """
 import re
+import sys
 from bisect import bisect
 from functools import cache, reduce
 from math import cos, floor, sin, tau
@@ -13,7 +14,7 @@ from tempfile import mkdtemp
 from xml.etree import ElementTree
 
 from paper import (
-    assert_locks, corners, cut_out, find, join, lands, layers, lines, moved, read_sheets, run,
+    assert_locks, corners, extend_options, find, join, lands, layers, lines, make_leg, moved, run,
     slits, snips, windows,
 )
 
@@ -143,12 +144,22 @@ def pictured(file):
     return covered(painted(leg, -x, -y, [page_edge]))
 
 
-def check(advice, name, cause, weeks, *options):
-    print(name, cause, weeks, *options)
-    folder = Path(mkdtemp(dir="."))
-    command = [name, cause, weeks, *options, "--out", folder]
-    run(*command)
-    pieces, lump = cut_out(read_sheets(folder))
+def countdowns(weeks, extensions):
+    """How many weeks each week says there are to go. A kept one says what it always did."""
+    strips = []
+    for folds, total in [(0, weeks), *extensions]:
+        strips = [(held, printed_for) for held, printed_for in strips if held[0] <= folds]
+        rest = range(1 + sum(len(held) for held, _ in strips), total)
+        strips += [(rest[at : at + 2], total) for at in range(0, len(rest), 2)] + [([total], total)]
+    return [total - week for held, total in strips for week in held]
+
+
+def check(advice, name, cause, original_weeks, *options, extensions=()):
+    print(name, cause, original_weeks, *options, *extensions)
+    command = [name, cause, original_weeks, *options]
+    _, pieces, lump = make_leg(command, extensions)
+    to_go = countdowns(original_weeks, extensions)
+    weeks = len(to_go)
     placed, doubled = join(pieces)
 
     def everywhere(look, *arguments):
@@ -166,7 +177,7 @@ def check(advice, name, cause, weeks, *options):
     pictures = everywhere(windows, "week")
     assert len(pictures) == weeks
     for week, (left, right, _, words) in enumerate(pictures, 1):
-        assert (f"{weeks - week} to go." if week < weeks else "The last one.") in words
+        assert (f"{to_go[week - 1]} to go." if week < weeks else "The last one.") in words
         done = creases[: 2 * week]
         assert right == mountains[week - 1] and lands(right, done) == lands(left, done)
         assert sum(lands(snip[1][0], done) == lands(right, done) for snip in catches) == 2
@@ -174,13 +185,14 @@ def check(advice, name, cause, weeks, *options):
     # Across the whole width of the leg, each fold puts its own week out of sight, and no other.
     flat = covered(lines(piece, "cut", x)[:1] for piece, x in placed)
     pleats = list(zip((left for left, _, _, _ in pictures), valleys, mountains))
+    folder = Path(mkdtemp(dir="."))
     for folds in range(weeks + 1):
         shape = fold(flat, pleats[:folds])
         tuck(catches, creases[: 2 * folds], flat, shape)
 
         # The preview has that shape. A long leg's previews are large, so only some are read.
         if weeks <= 8 or folds in (0, 1, weeks // 2, weeks - 1, weeks):
-            run(*command, "--preview", folds)
+            run(*command, *extend_options(extensions), "--preview", folds, "--out", folder)
             assert pictured(folder / f"preview-{folds}.svg") == shape, f"preview {folds} is wrong"
 
     # The lower bone isn't creased, so it moves with its root.
@@ -239,3 +251,22 @@ check("Avoid buses", "Cy", "hit by a bus", 52, "--seed", 7)
 check("Avoid car accidents", "Ann", "car accident", 6)
 check("Avoid skiing accidents", "Di", "skiing accident", 12, "--paper", "letter")
 check("Avoid skiing accidents", "Di", "a skiing accident", 7)
+
+# Every way to add one, two or five weeks to a short recovery. slow/fold.sh asks for longer ones.
+longest = int(sys.argv[1]) if sys.argv[1:] else 3
+for weeks in range(1, longest + 1):
+    for folds in range(weeks):
+        for total in (weeks + 1, weeks + 2, weeks + 5):
+            check("Avoid ice", "Bo", "ice", weeks, "--seed", total, extensions=[(folds, total)])
+
+for weeks, *extensions in [
+    (6, (5, 8)),
+    (6, (3, 12)),
+    (6, (5, 8), (6, 12)),
+    (1, (0, 2), (1, 3), (2, 4), (3, 5)),
+    (2, (0, 3), (0, 4), (0, 5), (0, 6)),
+    (7, (1, 9), (2, 12), (5, 13), (9, 20)),
+    (52, (25, 60), (59, 104)),
+]:
+    check("Avoid ladders", "Ann", "fell off a ladder", weeks, extensions=extensions)
+check("Avoid ice", "Bo", "slipped", 1, "--avoid", "ice", "--paper", "letter", extensions=[(0, 2)])

@@ -14,7 +14,7 @@ from pathlib import Path
 from tempfile import mkdtemp
 from xml.etree.ElementTree import tostring
 
-from paper import cut_out, find, join, lands, layers, lines, read_sheets, run, snips
+from paper import find, join, lands, layers, lines, make_leg, read_sheets, run, snips
 
 CHROMIUM = shutil.which("chromium") or shutil.which("chromium-browser")
 SKIN = (0xEE, 0xB2, 0x87)
@@ -154,9 +154,9 @@ def inside_flap(snip):
             yield past, edge + (down if inner > edge else -down)
 
 
-def at_flaps(sheets):
+def at_flaps(sheets, pieces):
     """Tucks each fold in turn. Yields the points that the flaps then show, cover or uncover."""
-    placed, _ = join(cut_out(sheets)[0])
+    placed, _ = join(pieces)
     printed_at = {
         piece: (file, x, y)
         for file, sheet in sheets.items()
@@ -182,14 +182,12 @@ def at_flaps(sheets):
                 yield file, left + start + direction * past - place, top + y
 
 
-def check(name, cause, weeks, *options):
-    print(weeks, *options)
-    folder = Path(mkdtemp(dir="."))
-    run(name, cause, weeks, *options, "--out", folder)
-    sheets = read_sheets(folder)
+def check(name, cause, weeks, *options, extensions=()):
+    print(weeks, *options, *extensions)
+    sheets, pieces, _ = make_leg([name, cause, weeks, *options], extensions)
     marks = [mark for file, sheet in sheets.items() for mark in marked(file, sheet)]
     assert {meaning for _, meaning in marks} == {"cut", "valley fold", "mountain fold"}
-    tucked = list(at_flaps(sheets))
+    tucked = list(at_flaps(sheets, pieces))
     assert len(tucked) > 400 * weeks
     seen = colors(sheets, [point for points, _ in marks for point in points] + tucked)
 
@@ -252,6 +250,8 @@ check("Ann", "fell off a ladder", 2)
 check("Ann", "fell off a ladder", 6)
 check("W" * 300, "fell over " * 300, 9, "--avoid", "█" * 40, "--paper", "letter")
 check("Cy", "hit by a bus", 105)
+check("Ann", "fell off a ladder", 6, extensions=[(3, 8), (7, 12)])
+check("Bo", "slipped", 1, "--paper", "letter", extensions=[(0, 2)])
 
 # The typewriter font has none of these, and the fonts that stand in are wider. In 62 weeks, every
 # report that names the culprit comes up.
@@ -262,3 +262,7 @@ check_labels("W" * 300, 6, "--seed", -(2**63))
 check_labels("ᐊᓂ ᖃᐅᒪᔪᖅ ⛷﷽ " * 12, 2, "--seed", -(2**63), "--paper", "letter")
 check_labels("Zoe" + "\u0308\u0301" * 12 + "\u0323\u0331" * 12, 2)
 check_labels("A" + "\x01" * 40, 1)
+
+# The longest label there is.
+longest = [f"--extend={total - 2}:{total}" for total in range(10**9 - 3, 10**9 + 1)]
+check_labels("W" * 40, 10**9 - 4, "--seed", -(2**63), *longest)

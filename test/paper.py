@@ -5,6 +5,8 @@ It knows nothing of the program's layout. Lengths are in tenths of a millimeter.
 import os
 import re
 import subprocess
+from pathlib import Path
+from tempfile import mkdtemp
 from xml.etree import ElementTree
 
 PRINTER_MARGIN = 80
@@ -12,7 +14,7 @@ PRINTER_MARGIN = 80
 
 def run(*arguments):
     command = [os.environ["PROGRAM"], *map(str, arguments)]
-    subprocess.run(command, check=True, stdout=subprocess.DEVNULL)
+    return subprocess.run(command, check=True, stdout=subprocess.PIPE).stdout.decode()
 
 
 def moved(element, x, y):
@@ -74,8 +76,46 @@ def cut_out(sheets):
                     assert right < min(xs) or max(xs) < left or bottom < min(ys) or max(ys) < top
                 boxes.append((min(xs), max(xs), min(ys), max(ys)))
                 found.append(piece)
-    (lump,) = pieces["lump"]
-    return pieces["strip"] + pieces["foot"], lump
+    return pieces
+
+
+def joint_names(piece):
+    """What a strip's tab says, and then its lap."""
+    return [text for text in piece.itertext() if re.fullmatch(r"joint \d+|foot", text)]
+
+
+def extend_options(extensions):
+    return [word for folds, total in extensions for word in ("--extend", f"{folds}:{total}")]
+
+
+def make_leg(command, extensions):
+    """Prints a leg, and splices in each extension at the joint that the program names.
+
+    Returns every sheet, the pieces from the knee to the foot, and the lump.
+    """
+    sheets = {}
+
+    def print_sheets(*options):
+        folder = Path(mkdtemp(dir="."))
+        said = run(*command, *options, "--out", folder)
+        saved = read_sheets(folder)
+        sheets.update(saved)
+        return said, cut_out(saved)
+
+    _, pieces = print_sheets()
+    strips, (foot,), (lump,) = pieces["strip"], pieces["foot"], pieces["lump"]
+    for count, (folds, _) in enumerate(extensions, 1):
+        said, new = print_sheets(*extend_options(extensions[:count]))
+        joint = int(re.search(r"Undo joint (\d+),", said)[1])
+        kept_weeks = [len(lines(strip, "valley")) for strip in strips[:joint]]
+        assert sum(kept_weeks) >= folds, "a folded week is replaced"
+        assert joint == 1 or sum(kept_weeks[:-1]) < folds, "an unfolded strip is kept"
+
+        strips = strips[:joint] + new["strip"]
+        assert new["foot"] == new["lump"] == [] and joint_names(strips[-1])[0] == "foot"
+        for number, (before, after) in enumerate(zip(strips, strips[1:]), 1):
+            assert joint_names(before)[0] == joint_names(after)[1] == f"joint {number}"
+    return sheets, [*strips, foot], lump
 
 
 def assert_locks(neck, head, slit):

@@ -33,6 +33,11 @@ It will read \"Avoid ladders\". To change that, use --avoid."
   grep -q -e "--preview can show at most 5200 unfolded weeks" stderr
 done
 
+# The largest preview of a spliced leg, which has a billion weeks and four extensions.
+timeout 20 "$PROGRAM" Ann ladders 6 --extend 1:1000 --extend 500:1000000 --extend 500000:999999000 \
+  --extend 999998000:1000000000 --preview 999994800 --out spliced > /dev/null
+test "$(tail -n 1 spliced/preview-999994800.svg)" = "</svg>"
+
 # The same leg again, from another folder, with another time zone, language and user.
 mkdir elsewhere
 (

@@ -22,6 +22,9 @@ pub spec fn lands(leg: Layout, folds: Int, x: Int) -> Int {
 pub proof fn weeks_are_apart(leg: Layout, earlier: Int, later: Int) {
   require 1 <= earlier < later <= leg.weeks
   claim leg.pleat(earlier).mountain <= leg.pleat(later).start
+
+  no_lettering_is_lost(leg, later)
+  if earlier < later - 1 { weeks_are_apart(leg, earlier, later - 1) }
 }
 
 // All that lies beyond the folded weeks stays flat and face up, and moves toward the knee together.

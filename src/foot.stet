@@ -80,6 +80,7 @@ pub proof fn folded_weeks_are_covered(leg: Layout, folds: Int, week: Int, x: Int
   folding.a_fold_hides_its_own_week(leg, week, x)
   folding.a_pleat_ends_at_its_valley(leg, week, x)
   if week < leg.weeks {
+    folding.weeks_are_apart(leg, week, week + 1)
     folding.the_past_stays(leg, week, folds, x)
     folding.the_past_stays(leg, week, folds, leg.pleat(week).mountain)
   }

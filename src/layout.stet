@@ -29,7 +29,7 @@ const last_week_depth = 900
 
 // A leg that has been extended has a splice, and `weeks` is its new total.
 pub data Layout { weeks: Weeks, splice: Splice? = none }
-  where (splice?.earlier.weeks else 0) < weeks
+  where splice is not some(latest) or latest.earlier.weeks < weeks
 
 pub data Pleat { start: Int, valley: Int, mountain: Int }
 
@@ -38,7 +38,7 @@ pub data Scrap { x: Int, from: Int, to: Int }
 
 pub fn Scrap.width(self) -> Int { @to - @from }
 
-// How long the recovery was when this week's strip was printed. Week 0 stands for the knee.
+// How long the recovery was when this week's strip was printed.
 pub fn Layout.weeks_as_printed(self, week: Int) -> Weeks {
   if @splice is some(splice) and week < splice.first_week {
     return splice.earlier.weeks_as_printed(week)
@@ -47,16 +47,25 @@ pub fn Layout.weeks_as_printed(self, week: Int) -> Weeks {
   @weeks
 }
 
-pub fn Layout.original_weeks(self) -> Weeks { @weeks_as_printed(0) }
+pub fn Layout.original_weeks(self) -> Weeks { @splice?.original_weeks else @weeks }
 
 // An extension adds no scraps, since the kept ones have fixed their width and the pennants' gaps.
 fn Layout.scrap_count(self) -> Int { min(@original_weeks() + 1, max_scraps) }
+
+pub fn Layout.scrap_width(self) -> Int {
+  claim 105 <= result <= 210 or result == 280 or result == 420
+
+  lettering_width / @scrap_count()
+}
 
 // How many scraps lie on the knee's side of this week. A plain leg's are spread evenly over the
 // recovery, with one before the first week, one before the last, and one after it. Those that an
 // extension doesn't keep divide its new weeks evenly, and the last is still after the last week.
 fn Layout.scraps_before(self, week: Int) -> Int {
   require 1 <= week <= @weeks
+  claim 1 <= result < @scrap_count()
+  claim @scrap_count() - result <= @weeks + 1 - week
+  claim if week == 1 { result == 1 }
 
   if week == 1 { return 1 }
   splice = @splice else return 1 + (week - 1) * (@scrap_count() - 2) / (@weeks - 1)
@@ -65,10 +74,37 @@ fn Layout.scraps_before(self, week: Int) -> Int {
   kept + (week - splice.first_week) * (@scrap_count() - kept) / (@weeks + 1 - splice.first_week)
 }
 
+// Sharing out no more things than there are weeks gives each week one or none.
+proof fn shares_grow_by_one(week: Int, things: Int, weeks: Int) {
+  require 0 <= week, 0 <= things <= weeks, weeks > 0
+  claim 0 <= (week + 1) * things / weeks - week * things / weeks <= 1
+}
+
+// No week has more than one scrap after it.
+proof fn scraps_come_singly(leg: Layout, week: Int) {
+  require 1 <= week < leg.weeks
+  claim 0 <= leg.scraps_before(week + 1) - leg.scraps_before(week) <= 1
+
+  unfold Layout.scraps_before
+  if leg.splice is some(splice) {
+    if week < splice.first_week {
+      scraps_come_singly(splice.earlier.value, week)
+    } else {
+      spec left = leg.scrap_count() - splice.earlier.scraps_before(splice.first_week)
+      shares_grow_by_one(week - splice.first_week, left, leg.weeks + 1 - splice.first_week)
+    }
+  } else {
+    shares_grow_by_one(week - 1, leg.scrap_count() - 2, leg.weeks - 1)
+  }
+}
+
 fn Layout.lettering_before(self, week: Int) -> Int {
   require 1 <= week <= @weeks
+  claim @scrap_width() <= result <= lettering_width - @scrap_width()
+  claim if week == 1 { result == @scrap_width() }
+  claim if week == @weeks { result == lettering_width - @scrap_width() }
 
-  @scraps_before(week) * (lettering_width / @scrap_count())
+  @scraps_before(week) * @scrap_width()
 }
 
 pub fn Layout.pleat(self, week: Int) -> Pleat {
@@ -82,6 +118,11 @@ pub fn Layout.pleat(self, week: Int) -> Pleat {
 // The scrap that follows this week. Week 0 stands for the knee.
 pub fn Layout.scrap_after(self, week: Int) -> Scrap {
   require 0 <= week <= @weeks
+  claim result.width() == 0 or result.width() == @scrap_width()
+
+  if 1 <= week < @weeks {
+    proof scraps_come_singly(self, week)
+  }
 
   Scrap {
     x: if week == 0 { break_x } else { @pleat(week).mountain },

@@ -39,7 +39,7 @@ pub data Line { kind: LineKind, points: List<Point> }
 pub data Strip { number: Int, from: Int, to: Int, first_week: Int, next_week: Int }
 
 // The number and the first week of the strip from which the weeks were last counted off in twos.
-fn pairs_start(leg: Layout) -> (Int, Int) {
+pub fn pairs_start(leg: Layout) -> (Int, Int) {
   if leg.splice is some(splice) { (splice.joint, splice.first_week) } else { (1, 1) }
 }
 
@@ -52,6 +52,10 @@ pub fn strip_count(leg: Layout) -> Int {
 
 fn first_week_of(leg: Layout, number: Int) -> Int {
   require 0 <= number <= strip_count(leg)
+  claim number <= result <= leg.weeks + 1
+  claim if number <= 1 { result == number }
+  claim (result == leg.weeks) == (number == strip_count(leg) - 1)
+  claim (result == leg.weeks + 1) == (number == strip_count(leg))
 
   if number == strip_count(leg) { return leg.weeks + 1 }
   (joint, first_week) = pairs_start(leg)
@@ -59,8 +63,21 @@ fn first_week_of(leg: Layout, number: Int) -> Int {
   if leg.splice is some(splice) { first_week_of(splice.earlier.value, number) } else { 0 }
 }
 
+// A strip has one week or two.
+proof fn strips_have_weeks(leg: Layout, number: Int) {
+  require 0 <= number < strip_count(leg)
+  claim 1 <= first_week_of(leg, number + 1) - first_week_of(leg, number) <= 2
+
+  unfold first_week_of
+  if leg.splice is some(splice) and number < splice.joint {
+    strips_have_weeks(splice.earlier.value, number)
+  }
+}
+
 fn strip_number_of(leg: Layout, week: Int) -> Int {
   require 0 <= week <= leg.weeks
+  claim 0 <= result < strip_count(leg)
+  claim first_week_of(leg, result) <= week < first_week_of(leg, result + 1)
 
   if week == leg.weeks { return strip_count(leg) - 1 }
   (joint, first_week) = pairs_start(leg)
@@ -79,7 +96,9 @@ fn joint_x(leg: Layout, week: Int) -> Int {
 
 pub fn Strip.new(leg: Layout, number: Int) -> Strip {
   require 0 <= number < strip_count(leg)
+  claim 1 <= result.next_week - result.first_week <= 2
 
+  proof strips_have_weeks(leg, number)
   first_week = first_week_of(leg, number)
   next_week = first_week_of(leg, number + 1)
   Strip {
@@ -106,6 +125,14 @@ pub proof fn strips_fit(leg: Layout, number: Int) {
   spec strip = Strip(leg, number)
   claim strip.from < strip.to
   claim lap_length + strip.to - strip.from + tab_length <= 2600
+
+  if 1 <= strip.first_week < leg.weeks {
+    folding.no_lettering_is_lost(leg, strip.first_week + 1)
+    folding.no_lettering_is_lost(leg, strip.next_week)
+
+    // Wide scraps are few, so those on a strip never come to more than half of the lettering.
+    prove leg.scrap_after(strip.next_week - 1).to - leg.scrap_after(strip.first_week).from <= 420
+  }
 }
 
 // The strips make up the whole leg, with each week's creases on just one of them.
@@ -210,6 +237,8 @@ fn Strip.pleat_lines(self, leg: Layout, fracture: Fracture) -> List<Line> {
   for week in max(@first_week, 1)..@next_week {
     invariant every mark in lines { @has_room_for(mark) }
 
+    proof if @first_week < week { folding.weeks_are_apart(leg, @first_week, week) }
+    proof if week < leg.weeks { folding.weeks_are_apart(leg, week, @next_week) }
     pleat = leg.pleat(week)
     lines.push(upright(:valley, pleat.valley - @from, 0, strip_height))
     mountain = pleat.mountain - @from

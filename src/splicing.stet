@@ -1,7 +1,7 @@
 // Adds weeks to a leg that's already printed. It's undone at one joint, and new strips take the
 // place of those between that joint and the foot.
 import ./layout { Layout, Weeks }
-import ./pieces { Strip }
+import ./pieces { Strip, pairs_start }
 
 const max_extensions = 4
 
@@ -24,17 +24,38 @@ pub Extension is FromText {
 // Where new strips join an earlier leg. The first of them has the joint's number, and `first_week`.
 pub type Splice {
   pub readonly earlier: Frozen<Layout>,
+  pub readonly original_weeks: Weeks,
   pub readonly folds: Int,
   pub readonly joint: Int,
   pub readonly first_week: Int,
 }
+  claim 0 <= @folds < @first_week <= @earlier.weeks
+  claim 1 <= @joint <= @first_week
+  claim @original_weeks == @earlier.original_weeks()
+  claim is_latest_joint(@earlier.value, @joint, @first_week)
+  claim (@joint == 1) == (@first_week == 1)
 
-// Every strip with a folded week's creases is kept.
+// Whether one of the strips that were printed last for this leg has this number and first week.
+spec fn is_latest_joint(leg: Layout, joint: Int, week: Int) -> Bool {
+  (first_joint, first_week) = pairs_start(leg)
+  in_twos = first_week + 2 * (joint - first_joint)
+  first_week <= in_twos <= leg.weeks + 1 and week == min(in_twos, leg.weeks)
+}
+
+// What the last extension kept is still kept, and so is each later strip with a folded week's
+// creases.
 fn Splice.new(earlier: Layout, folds: Int) -> Splice {
   require 0 <= folds < earlier.weeks
 
-  kept = Strip.of_week(earlier, folds)
-  Splice { earlier: Frozen.of(earlier), folds, joint: kept.number + 1, first_week: kept.next_week }
+  (joint, week) = pairs_start(earlier)
+  more_kept = if folds < week { 0 } else { (folds - week) / 2 + 1 }
+  Splice {
+    earlier: Frozen.of(earlier),
+    original_weeks: earlier.original_weeks(),
+    folds,
+    joint: joint + more_kept,
+    first_week: min(week + 2 * more_kept, earlier.weeks),
+  }
 }
 
 // Oldest first.

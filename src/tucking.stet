@@ -26,7 +26,7 @@ pub proof fn flaps_are_cut_in_the_skin(x: Int) {
 pub proof fn flaps_are_printed(leg: Layout, fracture: Fracture, week: Int) {
   require has_own_catches(leg, week)
 
-  spec strip = Strip(leg, week / 2)
+  spec strip = Strip.of_week(leg, week - 1)
   claim every snip in catches(leg.pleat(week).start - strip.from) {
     strip.lines(leg, fracture).has(snip)
   }

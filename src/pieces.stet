@@ -54,6 +54,7 @@ fn first_week_of(leg: Layout, number: Int) -> Int {
   require 0 <= number <= strip_count(leg)
   claim number <= result <= leg.weeks + 1
   claim if number <= 1 { result == number }
+  claim if number <= pairs_start(leg).0 { result <= pairs_start(leg).1 }
   claim (result == leg.weeks) == (number == strip_count(leg) - 1)
   claim (result == leg.weeks + 1) == (number == strip_count(leg))
 

@@ -74,6 +74,21 @@ pub table Refusal | message: LogLine {
 }
 
 pub fn extend(leg: Layout, extension: Extension) -> Layout {
+  claim succeeds
+    == (extensions(leg).size < 4
+      and (leg.splice?.folds else 0)
+        <= extension.folds
+        < leg.weeks
+        < extension.total
+        <= 1_000_000_000)
+
+  claim if succeeds {
+    result.weeks == extension.total
+      and result.splice is some(splice)
+      and splice.earlier.value == leg
+      and splice.folds == extension.folds
+  }
+
   Extension { folds, total } = extension
   if extensions(leg).size >= max_extensions { fail Refusal.too_many }
   if folds < 0 { fail Refusal.negative_folds }

@@ -40,10 +40,7 @@ pub proof fn the_past_stays(leg: Layout, done: Int, folds: Int, x: Int) {
   require 0 <= done < leg.weeks, done <= folds <= leg.weeks, x <= leg.pleat(done + 1).start
   claim lands(leg, folds, x) == lands(leg, done, x)
 
-  if folds > done {
-    if folds > done + 1 { weeks_are_apart(leg, done + 1, folds) }
-    the_past_stays(leg, done, folds - 1, x)
-  }
+  if folds > done { the_past_stays(leg, done, folds - 1, x) }
 }
 
 // Each fold lays its mountain exactly on its week's start. So what follows the week covers nothing

@@ -82,7 +82,6 @@ pub proof fn folded_weeks_are_covered(leg: Layout, folds: Int, week: Int, x: Int
   if week < leg.weeks {
     folding.weeks_are_apart(leg, week, week + 1)
     folding.the_past_stays(leg, week, folds, x)
-    folding.the_past_stays(leg, week, folds, leg.pleat(week).mountain)
   }
 
   folding.the_rest_slides(leg, folds, foot_x(leg) + full_width_length)

@@ -24,7 +24,6 @@ pub proof fn kept_strips_stay(leg: Layout, splice: Splice, number: Int) {
   claim number < strip_count(earlier) - 1 and Strip(leg, number) == Strip(earlier, number)
 
   spec strip = Strip(earlier, number)
-  prove strip.next_week <= splice.first_week
   if number > 0 { kept_weeks_stay(leg, splice, strip.first_week - 1) }
   kept_weeks_stay(leg, splice, strip.next_week - 1)
 }

@@ -53,6 +53,7 @@ pub fn Layout.original_weeks(self) -> Weeks { @splice?.original_weeks else @week
 fn Layout.scrap_count(self) -> Int { min(@original_weeks() + 1, max_scraps) }
 
 pub fn Layout.scrap_width(self) -> Int {
+  // Only legs that began with two weeks or one have scraps wider than a quarter of the lettering.
   claim 105 <= result <= 210 or result == 280 or result == 420
 
   lettering_width / @scrap_count()
@@ -94,6 +95,7 @@ proof fn scraps_come_singly(leg: Layout, week: Int) {
       shares_grow_by_one(week - splice.first_week, left, leg.weeks + 1 - splice.first_week)
     }
   } else {
+    // A plain leg shares out all but its first and last scraps, between its weeks.
     shares_grow_by_one(week - 1, leg.scrap_count() - 2, leg.weeks - 1)
   }
 }
@@ -120,10 +122,7 @@ pub fn Layout.scrap_after(self, week: Int) -> Scrap {
   require 0 <= week <= @weeks
   claim result.width() == 0 or result.width() == @scrap_width()
 
-  if 1 <= week < @weeks {
-    proof scraps_come_singly(self, week)
-  }
-
+  proof if 1 <= week < @weeks { scraps_come_singly(self, week) }
   Scrap {
     x: if week == 0 { break_x } else { @pleat(week).mountain },
     from: if week == 0 { 0 } else { @lettering_before(week) },

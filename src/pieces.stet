@@ -128,9 +128,6 @@ pub proof fn strips_fit(leg: Layout, number: Int) {
   claim lap_length + strip.to - strip.from + tab_length <= 2600
 
   if 1 <= strip.first_week < leg.weeks {
-    folding.no_lettering_is_lost(leg, strip.first_week + 1)
-    folding.no_lettering_is_lost(leg, strip.next_week)
-
     // Wide scraps are few, so those on a strip never come to more than half of the lettering.
     prove leg.scrap_after(strip.next_week - 1).to - leg.scrap_after(strip.first_week).from <= 420
   }

@@ -48,11 +48,7 @@ pub proof fn every_fold_is_held(leg: Layout, week: Int) {
 
   // The mountain lands on its week's start. With no scrap there, that's the mountain before.
   folding.a_fold_hides_its_own_week(leg, week, leg.pleat(week).mountain)
-  folding.no_lettering_is_lost(leg, week)
-  if holder(leg, week) < week {
-    every_fold_is_held(leg, week - 1)
-    folding.weeks_are_apart(leg, holder(leg, week), week)
-  }
+  if holder(leg, week) < week { every_fold_is_held(leg, week - 1) }
 }
 
 // What a tucked flap lies on is the 6 mm that follow the fold, face up and with no crease. That
@@ -66,6 +62,7 @@ pub proof fn flaps_lie_on_flat_paper(leg: Layout, week: Int, along: Int) {
     leg.pleat(week).mountain + flap_size < leg.pleat(week + 1).start
   }
 
+  // The mountain is on the hinge, and what follows it is flat.
   every_fold_is_held(leg, week)
   folding.the_rest_slides(leg, week, leg.pleat(week).mountain)
 }

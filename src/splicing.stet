@@ -74,14 +74,9 @@ pub table Refusal | message: LogLine {
 }
 
 pub fn extend(leg: Layout, extension: Extension) -> Layout {
-  claim succeeds
-    == (extensions(leg).size < 4
-      and (leg.splice?.folds else 0)
-        <= extension.folds
-        < leg.weeks
-        < extension.total
-        <= 1_000_000_000)
-
+  spec folds_fit = (leg.splice?.folds else 0) <= extension.folds < leg.weeks
+  spec total_fits = leg.weeks < extension.total <= 1_000_000_000
+  claim succeeds == (extensions(leg).size < 4 and folds_fit and total_fits)
   claim if succeeds {
     result.weeks == extension.total
       and result.splice is some(splice)

@@ -22,6 +22,7 @@ to the same command as `--seed` saves the same sheets.
 | Option | |
 |-|-|
 | `--avoid TEXT` | What the lettering says to avoid. Otherwise it's guessed from the cause, and the guess is printed. |
+| `--extend FOLDS:TOTAL` | In place of a whole leg, saves strips that add weeks to the one you have. See below. |
 | `--paper a4`, `--paper letter` | The size of the sheets, which is A4 by default. |
 | `--seed N` | Another break, sock and set of reports. By default it comes from the name and the cause. |
 | `--out FOLDER` | Where to save. Files with the same names are replaced. |
@@ -30,13 +31,40 @@ to the same command as `--seed` saves the same sheets.
 The guess at what to avoid knows only simple English phrases, and can be wrong. Read it before you
 print, and use `--avoid` if need be. For example, "a bad fall" needs it, as the guess is "bads".
 
-A preview can show at most 5200 unfolded weeks, that is, WEEKS less FOLDS. A larger one is refused
-as a wrong command line, and no folder or file is made. Sheets are made for up to a billion weeks.
+A preview can show at most 5200 unfolded weeks, that is, WEEKS or the last TOTAL, less its folds. A
+larger one is refused as a wrong command line, and no folder or file is made. Sheets are made for up
+to a billion weeks.
 
 Every cut and fold is marked, so on paper the pennants' cuts and the last mountain leave thin lines
 across the finished lettering. The preview leaves those lines out.
 
 It exits with 2 for a wrong command line, and with 1 if it can't save.
+
+## If the doctor adds more weeks
+Add `--extend FOLDS:TOTAL` to the original command. With five weeks folded, and now eight in all:
+
+    tmp/main Ann "fell off a ladder" 6 --extend 5:8
+
+That saves `extension-1-sheet-1-of-2.svg` and one more, and says which joint to undo. Keep the knee,
+every strip with a folded week's creases, the foot and the lump. The new strips replace the others,
+and the foot goes on last, whatever its number. The first sheet shows how. Print at the same scale
+as before. Nothing that you keep is reprinted, recut or unfolded, so it still counts down to the old
+total.
+
+If it happens again, add another, up to four in all, oldest first. Only the last one's sheets are
+saved. Their label has them all, as in `Ann, 6 weeks, seed 503505607, extended 5:8 6:12`.
+
+    tmp/main Ann "fell off a ladder" 6 --extend 5:8 --extend 6:12
+
+FOLDS can be from 0, or from the previous extension's, to one less than the weeks that the leg had
+until then. TOTAL has to be above those weeks, and at most a billion. With `--preview`, you get the
+spliced leg, after any number of folds up to the last TOTAL.
+
+An extension adds no slices of lettering, and pleats with no slice between them share their flaps.
+So a long or late one may stack more than 18 pleats under one pair of flaps. The sheets are still
+made, but those pleats may outgrow the flaps.
+
+A recovery that's cut short needs no new paper. Just fold ahead.
 
 ## How the paper works
 - Strips join by an eared tab through a slit.
@@ -47,8 +75,8 @@ It exits with 2 for a wrong command line, and with 1 if it can't save.
 - The last pleat is the deepest, so the shin keeps its full width past it, onto the foot's piece.
 
 ## What's proved
-These hold for the leg's measurements, for every length of recovery and every broken edge, on paper
-that has no thickness and is folded exactly, a week at a time from the knee.
+These hold for the leg's measurements, for every length of recovery, any extensions and every broken
+edge, on paper that has no thickness and is folded exactly, a week at a time from the knee.
 - After the last fold, every corner of the lower bone's edge lies on the matching corner of the
   upper bone's. Until then their middles are at least 18 cm apart. Every fold shortens the gap.
 - No two weeks share any paper. Each fold lays the end of its week exactly on the start of it, so it
@@ -64,8 +92,12 @@ that has no thickness and is folded exactly, a week at a time from the knee.
 - Every week's mountain lands on the hinges of two 6 mm flaps, whose snips are among the strips'
   cuts and reach no deeper than the skin. A tucked flap lies on the flat paper that follows the
   fold, which also fills its hole. That nothing but skin is drawn there is only tested.
-- Every strip has a place on exactly one sheet, at least 5 mm from the other strip there. On either
-  paper, every cut and fold of every piece is at least 8 mm from the edge, and above the footer.
+- An extension moves no kept crease, slice of lettering or joint, and the joint to undo lies beyond
+  every folded week. That the kept strips' other cuts and their pictures stay the same, and that no
+  strip is kept needlessly, is only tested.
+- Every strip has a place on exactly one sheet, at least 5 mm from the other strip there, but a kept
+  one isn't on its extension's sheets. On either paper, every cut and fold of every piece is at
+  least 8 mm from the edge, and above the footer.
 - The footer's space for the label is at least 1 mm below every piece, and 8 mm from the edge. That
   the label is printed there, and what it says, is only tested.
 
@@ -73,7 +105,9 @@ That the creases, the cut around the lower bone and the joints' tabs are printed
 measurements is only tested. So are turning lines into SVG, and all of the pictures, including the
 upper teeth and the lettering. The proofs assume that the code which lists the lines doesn't panic.
 
-It's also proved that no preview of more than 5200 unfolded weeks is ever drawn.
+It's also proved that no preview of more than 5200 unfolded weeks is ever drawn, and that an
+extension is accepted just when its FOLDS and TOTAL are in the ranges above, and there are fewer
+than four before it. Reading and counting the extensions is only tested.
 
 The compiler checks that nothing but the command line decides what's saved. The program reads no
 clock, no random source, no file and no other setting, and only src/main.stet has input or output.
@@ -84,12 +118,14 @@ They take each leg's first sheet, its last two, and one more.
 - The sheets have the very lines that the proofs are about, in their places, and the lower teeth are
   cut to match the painted upper ones.
 - A piece's lines are painted after its picture, and the key calls each pattern what this page does.
-- Each tab has the number of its slit, and the joints count up from 1.
+- Each tab has the number of its slit, and the joints count up from 1. An extension's count on from
+  the kept ones, and its last tab says "foot".
 - A sheet is the same on either paper, apart from its margins.
 - For any name, the label is whole, inside the margins, and clear of the pieces and all other text.
 
 test/fold.py joins and folds whole saved legs from their printed lines, for 1 to 20, 52 and 105
-weeks.
+weeks. It also splices 26 legs, with one to four extensions, from each command's own sheets, and
+checks them in the same way. slow/fold.sh does that for 90 more.
 - It checks the teeth, each week, the scraps, the pennants and their gaps, the tabs and the lump,
   and that no two pieces overlap on a sheet.
 - No folded paper shows but the flaps, and no other week is covered but by them, after every fold.
@@ -97,17 +133,22 @@ weeks.
 - The preview has the folded paper's outline: after every fold for up to 8 weeks, and at five stages
   of each longer leg.
 
-test/look.py has Chromium draw five legs, of 1 to 105 weeks. It's skipped if there's no Chromium.
+test/look.py has Chromium draw five legs, of 1 to 105 weeks, and two spliced ones. It's skipped if
+there's no Chromium.
 - Every line can be seen from end to end, and in gray it looks like its own kind and no other.
 - All that a tucked flap shows, covers, or uncovers from behind is plain skin.
-- On a sixth leg, text in letters that the typewriter font lacks stays on its cards.
-- On four more, with long or odd names, the label's ink is inside the margins and touches nothing.
+- On another leg, text in letters that the typewriter font lacks stays on its cards.
+- On five more, with long or odd names or four extensions, the label's ink is inside the margins and
+  touches nothing.
 
 Other tests cover:
 - That nothing but a cut or a fold is pure black or dashed.
 - That the same command saves the same bytes, on every sheet of four legs, and that one command's
   break is the one that it has always had.
 - That every cut and fold of four legs is where earlier versions printed it.
+- That two plain legs' files have the bytes that they had before there were extensions.
+- That an extension spreads its slices evenly, its new bone never shrinks, and no report repeats
+  within two years.
 - That any name, cause or culprit stays on its card or ribbon, whatever font shows it.
 - That in the last weeks of a recovery of any length, the preview runs unbroken from thigh to ankle.
 - That for any weeks and folds, a preview is either saved whole or refused with its reason.
@@ -116,4 +157,4 @@ Other tests cover:
 Nobody has yet cut one out of real paper. Folded weeks pile up by about 0.2 mm each, so after a year
 the lower bone slopes down about 1 cm to meet the upper one. It's meant to work in real paper for up
 to two years. Longer legs are still made, and still exact on paper of no thickness, but their pleats
-may outgrow the flaps.
+may outgrow the flaps. So may those of an extension that stacks more than 18.

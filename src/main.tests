@@ -281,6 +281,17 @@ test "a spliced leg's preview has folds up to the last total" with scenarios {
   })
 }
 
+// This was taken from the version before --ink.
+test "an extension's files are saved byte for byte as they were" with scenarios {
+  with_tool(() => {
+    expect run_command("{ann} 6 --extend 5:8").exit_code == 0
+    expect run_command("{ann} 6 --extend 5:8 --preview 5").exit_code == 0
+    names = ["extension-1-sheet-1-of-2", "extension-1-sheet-2-of-2", "preview-5"]
+    saved = names.map(name => read_file("leg/{name}.svg") else panic("{name} wasn't saved"))
+    expect fnv.hash_32(saved.join("")) == 96787989
+  })
+}
+
 test "refuses an extension that doesn't suit the leg" with scenarios {
   (arguments, reason) = each(
     ("8", "colon"),

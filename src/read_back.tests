@@ -2,8 +2,8 @@
 // nothing of the layout.
 import ./drawing { Point }
 
-// `origin` is where the element's (0, 0) lies on the paper.
-pub data Element { tag: Text, text: Text, origin: Point, is_cropped: Bool }
+// `origin` is where the element's (0, 0) lies on the paper. `opacity` is that of all its groups.
+pub data Element { tag: Text, text: Text, origin: Point, is_cropped: Bool, opacity: F64 }
 
 // Elements are in the order that they're painted in. Those in no piece are `loose`.
 pub data Piece { kind: Text, elements: List<Element> }
@@ -70,7 +70,7 @@ pub fn Element.bounds(self) -> Bounds {
 }
 
 // A tag that hasn't been closed yet, with what it passes on to those inside it.
-data Group { origin: Point, is_cropped: Bool, is_in_piece: Bool }
+data Group { origin: Point, is_cropped: Bool, is_in_piece: Bool, opacity: F64 }
 
 fn Group.inner(self, tag: Str) -> Group {
   offset = numbers(between(tag, "translate(", ")")) + [0, 0]
@@ -78,6 +78,7 @@ fn Group.inner(self, tag: Str) -> Group {
     origin: Point { x: @origin.x + offset[0], y: @origin.y + offset[1] },
     is_cropped: @is_cropped or tag.starts_with("svg ") or tag.contains(" clip-path="),
     is_in_piece: @is_in_piece or ["strip", "foot", "lump"].has(between(tag, " class='", "'")),
+    opacity: @opacity * (between(tag, " opacity='", "'").to_float() else 1.0),
   }
 }
 
@@ -85,7 +86,7 @@ pub fn read(svg: Str) -> Sheet {
   view = numbers(between(svg, "viewBox='", "'"))
   var sheet = Sheet { width: view[2], height: view[3], pieces: [], loose: [] }
   var open: List<Group> = [
-    Group { origin: Point { x: 0, y: 0 }, is_cropped: false, is_in_piece: false },
+    Group { origin: Point { x: 0, y: 0 }, is_cropped: false, is_in_piece: false, opacity: 1.0 },
   ]
 
   for source in svg.split('<').list()[2..] {
@@ -103,7 +104,8 @@ pub fn read(svg: Str) -> Sheet {
     }
 
     if ["g", "svg", "style", "title"].has(tag.cut(' ').0) { continue }
-    element = Element { tag, text, origin: group.origin, is_cropped: group.is_cropped }
+    Group { origin, is_cropped, opacity, .. } = group
+    element = Element { tag, text, origin, is_cropped, opacity }
     if group.is_in_piece {
       sheet.pieces[sheet.pieces.size - 1].elements.push(element)
     } else {

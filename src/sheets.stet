@@ -1,6 +1,7 @@
 // Puts the pieces on sheets of paper.
 import markup
 import ./drawing { Area, Point, document, moved }
+import ./fading { Strength, faded, full_strength, legible }
 import ./foot
 import ./fracture { Fracture }
 import ./injury { Injury }
@@ -135,7 +136,12 @@ fn joint_label(x: Int, name: Str) -> Html {
   "<g transform='translate({x} {strip_height / 2}) rotate(-90)' text-anchor='middle'>{text}</g>"
 }
 
-fn draw_strip(injury: Injury, strip: Strip) -> Html {
+// A piece's picture, with its cuts and folds over it.
+fn draw_piece(kind: Str, take parts: List<Html>, lines: [Line], strength: Strength) -> Html {
+  "<g class='{kind}'>{faded(strength, parts)}{lines.map(line => marks.draw(line, strength))}</g>"
+}
+
+fn draw_strip(injury: Injury, strip: Strip, strength: Strength) -> Html {
   var parts: List<Html> = [picture.on_strip(injury, strip)]
 
   // A kept foot still has the number of its first joint.
@@ -143,22 +149,22 @@ fn draw_strip(injury: Injury, strip: Strip) -> Html {
   tab_name = if meets_kept_foot { "foot" } else { "joint {strip.number + 1}" }
   parts.push(joint_label(strip.to - strip.from + 70, tab_name))
   if strip.number > 0 { parts.push(joint_label(-40, "joint {strip.number}")) }
-  parts.append(strip.lines(injury.leg, injury.fracture()).map(marks.draw))
-  "<g class='strip'>{parts}</g>"
+  draw_piece("strip", parts, strip.lines(injury.leg, injury.fracture()), strength)
 }
 
-fn last_sheet(injury: Injury) -> List<Html> {
+fn last_sheet(injury: Injury, strength: Strength) -> List<Html> {
   var rng = injury.dice(:sock)
-  foot_parts = foot.picture(edit rng)
-    + [joint_label(-40, "joint {strip_count(injury.leg)}")]
-    + foot.lines().map(marks.draw)
-  lump_parts = lump.picture(injury.fracture()) + [marks.draw(lump.outline())]
-  [
-    moved(foot_at.x, foot_at.y, ["<g class='foot'>{foot_parts}</g>"]),
-    moved(lump_at.x, lump_at.y, ["<g class='lump'>{lump_parts}</g>"]),
+  foot_parts = foot.picture(edit rng) + [joint_label(-40, "joint {strip_count(injury.leg)}")]
+  lump_parts = lump.picture(injury.fracture())
+  notes: List<Html> = [
     label(2195, 1270, 36, "The lump."),
     moved(2010, 330, instructions.finishing()),
   ]
+
+  [
+    moved(foot_at.x, foot_at.y, [draw_piece("foot", foot_parts, foot.lines(), strength)]),
+    moved(lump_at.x, lump_at.y, [draw_piece("lump", lump_parts, [lump.outline()], strength)]),
+  ] + faded(strength, notes)
 }
 
 // The numbers are written as the command takes them, with no commas.
@@ -171,27 +177,34 @@ fn whose_leg(injury: Injury) -> Html {
 }
 
 // Sheets are numbered from 1.
-pub fn sheet(injury: Injury, paper: Paper, number: Int) -> Text {
+pub fn sheet(
+  injury: Injury,
+  paper: Paper,
+  number: Int,
+  strength: Strength = full_strength,
+) -> Text {
   require 1 <= number <= sheet_count(injury.leg)
 
   extensions = splicing.extensions(injury.leg).size
   series = if extensions == 0 { "" } else { "extension {extensions}, " }
   title = "Fold Once a Week, {series}sheet {number} of {sheet_count(injury.leg)}"
   var parts = strips_on(injury.leg, number).map(placed => {
-    moved(placed.at.x, placed.at.y, [draw_strip(injury, placed.strip)])
+    moved(placed.at.x, placed.at.y, [draw_strip(injury, placed.strip, strength)])
   })
 
   if number == 1 {
-    parts.push(moved(0, 1300, match injury.leg.splice {
+    steps = match injury.leg.splice {
       some(splice) => instructions.extending(splice.joint)
       none => instructions.getting_started()
-    }))
+    }
+
+    parts.push(moved(0, 1300, faded(strength, steps)))
   }
 
-  if number > strip_sheet_count(injury.leg) { parts.append(last_sheet(injury)) }
-  parts.push(whose_leg(injury))
-  parts.push(label(0, title_y, 28, title))
-  parts.push(moved(1330, title_y, marks.key()))
+  if number > strip_sheet_count(injury.leg) { parts.append(last_sheet(injury, strength)) }
+  parts.append(faded(legible(strength), [whose_leg(injury)]))
+  parts.append(faded(strength, [label(0, title_y, 28, title)]))
+  parts.push(moved(1330, title_y, marks.key(strength)))
   corner = paper.corner()
   document(title, paper.width, paper.height, [moved(corner.x, corner.y, parts)])
 }

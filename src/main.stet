@@ -3,6 +3,7 @@ import cli
 import io
 import printf
 import unicode
+import ./fading { Strength, full_strength }
 import ./injury { Injury }
 import ./layout { Layout, Weeks }
 import ./preview { max_unfolded_weeks }
@@ -20,6 +21,7 @@ data Options {
   weeks: Weeks,  // how many weeks they've been given
   avoid: Words?,  // what the lettering says to avoid, in place of a guess from CAUSE
   extend: List<Extension>,  // add weeks to a printed leg: FOLDS are folded, and it's now TOTAL
+  ink: Strength = full_strength,  // how strongly to print, in percent
   out: cli.File?,  // the folder to save in, which is ./leg if none is given
   paper: Paper = :a4,  // the size of the sheets
   seed: Int?,  // any number, for another break, sock and set of reports
@@ -31,6 +33,7 @@ Options is cli.Cli {
   cause as "CAUSE",
   weeks as "WEEKS",
   extend as "--extend FOLDS:TOTAL",
+  ink as "--ink N",
   out as "-o --out FOLDER",
   paper as "--paper",
   preview as "--preview FOLDS"
@@ -61,13 +64,13 @@ fn Options.checked_leg(self) -> Layout {
 
 // A file's name has the number of sheets in it, so that what's left of an earlier, longer leg can't
 // be taken for part of this one.
-fn save_sheets(injury: Injury, paper: Paper, folder: Path) {
+fn save_sheets(injury: Injury, paper: Paper, strength: Strength, folder: Path) {
   count = sheets.sheet_count(injury.leg)
   extensions = splicing.extensions(injury.leg).size
   series = if extensions == 0 { "" } else { "extension-{extensions}-" }
   for number in 1..=count {
     name = "{series}sheet-{number.zero_pad("{count}".size)}-of-{count}.svg"
-    io.save("{folder}/{name}", sheets.sheet(injury, paper, number), durable: false)
+    io.save("{folder}/{name}", sheets.sheet(injury, paper, number, strength), durable: false)
   }
 
   Console.print("Saved {count.with_noun("sheet", "sheets")} in {folder}.")
@@ -77,11 +80,11 @@ fn save_sheets(injury: Injury, paper: Paper, folder: Path) {
   }
 }
 
-fn save_preview(injury: Injury, folds: Int, folder: Path) {
+fn save_preview(injury: Injury, folds: Int, strength: Strength, folder: Path) {
   proved require injury.leg.weeks - folds <= max_unfolded_weeks
 
   path: Path = "{folder}/preview-{folds}.svg"
-  io.save(path, preview.draw(injury, folds), durable: false)
+  io.save(path, preview.draw(injury, folds, strength), durable: false)
   Console.print("Saved {path}.")
 }
 
@@ -93,8 +96,8 @@ fn run(options: Options, leg: Layout) {
   folder: Path = if options.out is some(out) { out.path() } else { "leg" }
   io.make_folders(folder)
   match options.preview {
-    some(folds) => save_preview(injury, folds, folder)
-    none => save_sheets(injury, options.paper, folder)
+    some(folds) => save_preview(injury, folds, options.ink, folder)
+    none => save_sheets(injury, options.paper, options.ink, folder)
   }
 
   hint = if options.avoid is none { " To change that, use --avoid." } else { "" }

@@ -204,8 +204,9 @@ test "a plain leg's files are saved byte for byte as they were" with scenarios {
     ("Bo slipped 12 --avoid ice --seed -7 --paper letter", 513859683),
   )
 
+  ink = each("", "--ink 100")
   with_tool(() => {
-    expect Int(fnv.hash_32(saved_leg(arguments, "a").join(""))) == hash
+    expect Int(fnv.hash_32(saved_leg("{arguments} {ink}", "a").join(""))) == hash
   })
 }
 
@@ -283,9 +284,10 @@ test "a spliced leg's preview has folds up to the last total" with scenarios {
 
 // This was taken from the version before --ink.
 test "an extension's files are saved byte for byte as they were" with scenarios {
+  ink = each("", "--ink 100")
   with_tool(() => {
-    expect run_command("{ann} 6 --extend 5:8").exit_code == 0
-    expect run_command("{ann} 6 --extend 5:8 --preview 5").exit_code == 0
+    expect run_command("{ann} 6 --extend 5:8 {ink}").exit_code == 0
+    expect run_command("{ann} 6 --extend 5:8 {ink} --preview 5").exit_code == 0
     names = ["extension-1-sheet-1-of-2", "extension-1-sheet-2-of-2", "preview-5"]
     saved = names.map(name => read_file("leg/{name}.svg") else panic("{name} wasn't saved"))
     expect fnv.hash_32(saved.join("")) == 96787989
@@ -318,4 +320,53 @@ test "refuses an extension that doesn't suit the leg" with scenarios {
     expect_refusal(result, "--extend")
     expect result.stderr.contains(reason)
   })
+}
+
+test "a paler print has the same files and words, and says the same" with scenarios {
+  (arguments, ink, folder, said) = each(
+    ("{ann} 6", 80, "leg", "Saved 4 sheets in leg.\n{ladders}"),
+    ("{ann} 6", 100, "leg", "Saved 4 sheets in leg.\n{ladders}"),
+    ("{ann} 6", 1, "leg", "Saved 4 sheets in leg.\n{ladders}"),
+    (
+      "Cy 'hit by a bus' 52 --paper letter --out year",
+      85,
+      "year",
+      "Saved 16 sheets in year.\nIt will read \"Avoid buses\". To change that, use --avoid.\n",
+    ),
+    (
+      "{ann} 6 --extend 5:8",
+      90,
+      "leg",
+      "Saved 2 sheets in leg.\nUndo joint 4, and keep the foot and the lump. "
+        + "The new pleats are weeks 6 to 8.\n{ladders}",
+    ),
+    ("{ann} 6 --preview 6", 80, "leg", "Saved leg/preview-6.svg.\n{ladders}"),
+  )
+
+  with_tool(() => {
+    expect run_command(arguments) == CommandResult { stdout: said }
+    names = names_in(folder)
+    words = names.map(name => text_in("{folder}/{name}"))
+    expect not names.is_empty()
+
+    expect run_command("{arguments} --ink {ink}") == CommandResult { stdout: said }
+    expect names_in(folder) == names
+    expect names.map(name => text_in("{folder}/{name}")) == words
+    for name in names {
+      expect (read_file("{folder}/{name}") else "").contains("opacity='0.{ink.zero_pad(2)}'")
+        == (ink < 100)
+    }
+  })
+}
+
+fn names_in(folder: Str) -> List<Text> {
+  scenarios.main_host()
+    .edit_disk(disk => disk.files.filter_map((path, _) => "{try path.cut_text("{folder}/").1}"))
+    .sorted()
+}
+
+test "refuses an ink that isn't a whole number from 1 to 100" with scenarios {
+  ink = each("0", "101", "80.5", "80%", "-1", "pale", "''", "", "99999999999999999999")
+  mode = each("", "--preview 6", "--extend 5:8")
+  with_tool(() => expect_refusal(run_command("{ann} 6 {mode} --ink {ink}"), "--ink"))
 }

@@ -2,6 +2,7 @@
 // cropped to the parts that still show.
 import markup
 import ./drawing { Area, cropped, document, moved, rectangle, stroke, through }
+import ./fading { Strength, faded, full_strength }
 import ./foot
 import ./fracture { slit_distance }
 import ./injury { Injury }
@@ -64,7 +65,7 @@ fn mended_break(injury: Injury) -> List<Html> {
   [tongue, seam, locked]
 }
 
-pub fn draw(injury: Injury, folds: Int) -> Text {
+pub fn draw(injury: Injury, folds: Int, strength: Strength = full_strength) -> Text {
   require 0 <= folds <= injury.leg.weeks
   proved require injury.leg.weeks - folds <= max_unfolded_weeks
 
@@ -93,8 +94,8 @@ pub fn draw(injury: Injury, folds: Int) -> Text {
   width = ankle_x + foot.length + 2 * margin
   height = foot.rise + strip_height + knee.overhang + 2 * margin
   title = "{injury.patient}'s leg after {folds.with_noun("fold", "folds")}"
-  document(title, width, height, [
+  document(title, width, height, faded(strength, [
     rectangle(0, 0, width, height, palette.tabletop),
     moved(margin, margin + foot.rise, parts),
-  ])
+  ]))
 }

@@ -3,6 +3,7 @@
 set -eu
 
 "$PROGRAM" --help | grep -q WEEKS
+"$PROGRAM" --help | grep -q -e "--ink N"
 
 "$PROGRAM" Ann "fell off a ladder" 6 > /dev/null
 test "$(ls leg | wc -l)" = 4
@@ -37,6 +38,10 @@ done
 timeout 20 "$PROGRAM" Ann ladders 6 --extend 1:1000 --extend 500:1000000 --extend 500000:999999000 \
   --extend 999998000:1000000000 --preview 999994800 --out spliced > /dev/null
 test "$(tail -n 1 spliced/preview-999994800.svg)" = "</svg>"
+
+# The largest preview can be paler too.
+timeout 20 "$PROGRAM" Ann ladders 5200 --preview 0 --ink 1 --out pale > /dev/null
+test "$(tail -n 1 pale/preview-0.svg)" = "</svg>"
 
 # The same leg again, from another folder, with another time zone, language and user.
 mkdir elsewhere

@@ -1,11 +1,11 @@
 # Notes
 
 ## Open questions
-- Is 70% the right floor for the lines, the key and the label? The ticket for `--ink` pales every
+- Is 70% the right floor for the lines and the footer? The ticket for `--ink` pales every
   color, but at `--ink 1` a cut would be `#fcfcfc` and the label as faint, against rules 5 and 9. So
   those stop at 70%, where the label is still darker than mid-gray, and the lines darker than that.
-  It hasn't been tried on a printer. The instructions and the joints' and sheets' numbers have no
-  floor, so a very pale sheet loses them. Should they have one too?
+  It hasn't been tried on a printer. The instructions and the joints' numbers have no floor, so on
+  a very pale leg only the sheets' numbers give the strips' order. Should they have one too?
 
 ## What must always hold
 1. At the last fold, and no sooner, the teeth of the break meet exactly, for any seed and any length
@@ -62,8 +62,8 @@
   them, in one size of type that's no smaller than that of "1 to go." Its name stays on one row, and
   accents that are piled higher than the row are cropped.
 - `--ink N` shows each red, green or blue value `v` as `255 - (255 - v) * N / 100`, give or take
-  one, even in an emoji. Below 70, the cuts, the folds, their key and the label stay as they are at
-  70. A preview has none of those, so all of it pales.
+  one, even in an emoji. Below 70, the cuts, the folds and the footer (the label, the sheet's number
+  and the key) stay as they are at 70. A preview has none of those, so all of it pales.
 - A sheet's file name has the number of sheets in it. An earlier leg's sheets are left in the
   folder if it had another number of them.
 - A preview is built in memory, at about 45 KB for each unfolded week. Sheets are saved one by one.

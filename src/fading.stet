@@ -1,5 +1,6 @@
-// Mixes what's drawn with the white of the paper, to save ink.
-import markup
+// Mixes a drawing's colors with white, to save ink. It rewrites the colors of the finished SVG, as
+// browsers round an opacity too coarsely to show them within one.
+import codec
 
 // How strongly something is printed, in percent.
 pub type Strength = Int where 1 <= it <= 100
@@ -9,7 +10,7 @@ pub const full_strength = 100
 // At this strength the label is still darker than mid-gray, and the lines are darker than that.
 const least_legible = 70
 
-// How strongly to print what has to show on any sheet: the lines, their key and the label.
+// How strongly to print what has to show on any sheet: the lines and the footer.
 pub fn legible(strength: Strength) -> Strength {
   claim result >= 70
   claim if strength >= 70 { result == strength } else { result == 70 }
@@ -17,18 +18,68 @@ pub fn legible(strength: Strength) -> Strength {
   max(strength, least_legible)
 }
 
-// A red, green or blue value, mixed with white.
-pub fn paler(value: u8, strength: Strength) -> u8 {
-  claim (100 * Int(result) - (25500 - (255 - Int(value)) * strength)).abs() < 100
+// A red, green or blue value, mixed with white and rounded to the nearest.
+fn paler(value: u8, strength: Strength) -> u8 {
+  claim (100 * Int(result) - (25500 - (255 - Int(value)) * strength)).abs() <= 50
 
-  u8(255 - (255 - Int(value)) * strength / 100)
+  u8(255 - ((255 - Int(value)) * strength + 50) / 100)
 }
 
-// The parts have to lie on bare paper, which shows through them. Unlike new colors, this also pales
-// an emoji, which brings its own.
-pub fn faded(strength: Strength, take parts: List<Html>) -> List<Html> {
-  claim if strength == 100 { result == old parts }
+// The red, green and blue of a cut or a fold.
+fn line_gray(strength: Strength) -> u8 {
+  // However pale the sheet, a line is at least 70% black.
+  claim result <= 77
 
-  if strength == full_strength { return parts }
-  ["<g opacity='0.{strength.zero_pad(2)}'>{parts}</g>\n"]
+  paler(0, legible(strength))
+}
+
+// Takes a color's hex digits. Only cuts and folds are pure black.
+fn paler_color(digits: Str, strength: Strength) -> Text {
+  if digits == "fff" { return digits }
+  if digits == "000" { return Int(line_gray(strength)).hex(2).repeat(3) }
+  values = codec.from_hex(digits) else panic("any other color has six hex digits")
+  codec.hex(values.map(value => paler(value, strength)))
+}
+
+// The blocks of symbols and pictographs, and the mark that turns a character into an emoji.
+fn may_be_emoji(letter: Char) -> Bool {
+  Int(letter) is 0x2300..=0x2bff | 0xfe0f | 0x1f000..=0x1faff
+}
+
+// Takes an SVG file, or a part that cuts no tag in two. What's between the tags isn't changed.
+pub fn faded(take svg: Text, strength: Strength) -> Text {
+  claim if strength == 100 { result == old svg }
+
+  if strength == full_strength { return svg }
+  var pale = ""
+  for index, source in svg.split('<') {
+    if index > 0 { pale.push('<') }
+    (tag, some(text)) = source.cut('>') else {
+      pale.add(source)
+      continue
+    }
+
+    if tag.starts_with("text ") and text.chars.any(may_be_emoji) {
+      // An emoji ignores its fill, so the viewer has to mix this row's colors.
+      pale.add("{tag} style='filter: invert(1) brightness({strength}%) invert(1)'")
+    } else {
+      add_paler_tag(edit pale, tag, strength)
+    }
+
+    pale.push('>')
+    pale.add(text)
+  }
+
+  pale
+}
+
+fn add_paler_tag(edit svg: Text, tag: Str, strength: Strength) {
+  for index, part in tag.split_text("='#") {
+    if index == 0 {
+      svg.add(part)
+    } else {
+      (digits, some(rest)) = part.cut('\'') else panic("an attribute ends with a quote")
+      svg.add("='#{paler_color(digits, strength)}'{rest}")
+    }
+  }
 }

@@ -1,6 +1,7 @@
 // These tests run the real main on a simulated machine.
 import fnv
 import server/scenarios { CommandResult, read_file, run_command }
+import ./read_back
 
 fn with_tool(scene: fn()) {
   scenarios.run(main, autostart: false, files: [("taken", "")], scene)
@@ -346,15 +347,13 @@ test "a paler print has the same files and words, and says the same" with scenar
   with_tool(() => {
     expect run_command(arguments) == CommandResult { stdout: said }
     names = names_in(folder)
-    words = names.map(name => text_in("{folder}/{name}"))
+    full = names.map(name => read_file("{folder}/{name}") else "")
     expect not names.is_empty()
 
     expect run_command("{arguments} --ink {ink}") == CommandResult { stdout: said }
     expect names_in(folder) == names
-    expect names.map(name => text_in("{folder}/{name}")) == words
-    for name in names {
-      expect (read_file("{folder}/{name}") else "").contains("opacity='0.{ink.zero_pad(2)}'")
-        == (ink < 100)
+    for index, name in names {
+      read_back.expect_paler(read_file("{folder}/{name}") else "", full[index], ink)
     }
   })
 }

@@ -94,8 +94,10 @@ pub fn draw(injury: Injury, folds: Int, strength: Strength = full_strength) -> T
   width = ankle_x + foot.length + 2 * margin
   height = foot.rise + strip_height + knee.overhang + 2 * margin
   title = "{injury.patient}'s leg after {folds.with_noun("fold", "folds")}"
-  document(title, width, height, faded(strength, [
+  svg = document(title, width, height, [
     rectangle(0, 0, width, height, palette.tabletop),
     moved(margin, margin + foot.rise, parts),
-  ]))
+  ])
+
+  faded(svg, strength)
 }

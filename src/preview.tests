@@ -73,14 +73,7 @@ test "a spliced leg's preview runs unbroken from thigh to ankle" (history: Histo
   expect reached == foot_x(leg) - leg.folded_length(folds)
 }
 
-test "a paler preview is the same picture, paler all over" (strength: Strength) {
-  (injury, folds) = (Injury("Ann", "ladders", 3, 1), each(0, 3))
-  full = read_back.read(draw(injury, folds)).loose
-  pale = read_back.read(draw(injury, folds, strength)).loose
-
-  // The first element is the white behind it all.
-  expect pale[0] == full[0] and full[0].attribute("fill") == "#fff"
-  expect pale[1..] == full[1..].map(element => {
-    read_back.Element { ..element, opacity: F64(strength) / 100.0 }
-  })
+test "a paler preview is the same picture, paler all over" (strength: Strength, seed: Int) {
+  (injury, folds) = (Injury("Ann", "ladders", 3, seed), each(0, 3))
+  read_back.expect_paler(draw(injury, folds, strength), draw(injury, folds), strength)
 }

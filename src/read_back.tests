@@ -2,8 +2,8 @@
 // nothing of the layout.
 import ./drawing { Point }
 
-// `origin` is where the element's (0, 0) lies on the paper. `opacity` is that of all its groups.
-pub data Element { tag: Text, text: Text, origin: Point, is_cropped: Bool, opacity: F64 }
+// `origin` is where the element's (0, 0) lies on the paper.
+pub data Element { tag: Text, text: Text, origin: Point, is_cropped: Bool }
 
 // Elements are in the order that they're painted in. Those in no piece are `loose`.
 pub data Piece { kind: Text, elements: List<Element> }
@@ -70,7 +70,7 @@ pub fn Element.bounds(self) -> Bounds {
 }
 
 // A tag that hasn't been closed yet, with what it passes on to those inside it.
-data Group { origin: Point, is_cropped: Bool, is_in_piece: Bool, opacity: F64 }
+data Group { origin: Point, is_cropped: Bool, is_in_piece: Bool }
 
 fn Group.inner(self, tag: Str) -> Group {
   offset = numbers(between(tag, "translate(", ")")) + [0, 0]
@@ -78,7 +78,6 @@ fn Group.inner(self, tag: Str) -> Group {
     origin: Point { x: @origin.x + offset[0], y: @origin.y + offset[1] },
     is_cropped: @is_cropped or tag.starts_with("svg ") or tag.contains(" clip-path="),
     is_in_piece: @is_in_piece or ["strip", "foot", "lump"].has(between(tag, " class='", "'")),
-    opacity: @opacity * (between(tag, " opacity='", "'").to_float() else 1.0),
   }
 }
 
@@ -86,7 +85,7 @@ pub fn read(svg: Str) -> Sheet {
   view = numbers(between(svg, "viewBox='", "'"))
   var sheet = Sheet { width: view[2], height: view[3], pieces: [], loose: [] }
   var open: List<Group> = [
-    Group { origin: Point { x: 0, y: 0 }, is_cropped: false, is_in_piece: false, opacity: 1.0 },
+    Group { origin: Point { x: 0, y: 0 }, is_cropped: false, is_in_piece: false },
   ]
 
   for source in svg.split('<').list()[2..] {
@@ -104,8 +103,7 @@ pub fn read(svg: Str) -> Sheet {
     }
 
     if ["g", "svg", "style", "title"].has(tag.cut(' ').0) { continue }
-    Group { origin, is_cropped, opacity, .. } = group
-    element = Element { tag, text, origin, is_cropped, opacity }
+    element = Element { tag, text, origin: group.origin, is_cropped: group.is_cropped }
     if group.is_in_piece {
       sheet.pieces[sheet.pieces.size - 1].elements.push(element)
     } else {
@@ -115,3 +113,46 @@ pub fn read(svg: Str) -> Sheet {
 
   sheet
 }
+
+// The red, green and blue of a color such as #fff or #eeb287.
+fn channels(color: Str) -> List<Int> {
+  digits = color.strip_prefix("#") else panic("{color} isn't a color")
+  step = digits.size / 3
+  List.filled_by(3, index => {
+    pair = digits[index * step..(index + 1) * step].repeat(2 / step)
+    Int(pair.parse_digits(16) else panic("{color} isn't a color"))
+  })
+}
+
+// Every color is mixed with white as README.md says, and nothing else differs. Lines, and whatever
+// lies in a sheet's footer, stop at 70%.
+pub fn expect_paler(pale_svg: Str, full_svg: Str, strength: Int) {
+  (pale_page, full_page) = (read(pale_svg), read(full_svg))
+  expect pale_svg.count("<") == full_svg.count("<")
+  expect (pale_page.width, pale_page.height) == (full_page.width, full_page.height)
+  footer_top = full_page.height / 2 + 886
+  (pales, fulls) = (pale_page.elements(), full_page.elements())
+  for index, full in fulls {
+    is_in_footer = not full_page.pieces.is_empty()
+      and index < full_page.loose.size
+      and full.is_text()
+      and full.anchor().y > footer_top
+    percent = if full.is_line() or is_in_footer { max(strength, 70) } else { strength }
+
+    var restored = copy pales[index]
+    for paint in ["fill", "stroke"] {
+      (was, now) = (full.attribute(paint), pales[index].attribute(paint))
+      if was == "" or was == "none" { continue }
+      for part, value in channels(was) {
+        expect (100 * channels(now)[part] - (25500 - (255 - value) * percent)).abs() <= 100
+        expect value < 255 or channels(now)[part] == 255
+      }
+
+      restored.tag = restored.tag.replace(" {paint}='{now}'", " {paint}='{was}'")
+    }
+
+    expect restored == full
+  }
+}
+
+fn Sheet.elements(self) -> List<Element> { @loose + @pieces.flat_map(piece => piece.elements) }

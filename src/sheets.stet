@@ -136,12 +136,7 @@ fn joint_label(x: Int, name: Str) -> Html {
   "<g transform='translate({x} {strip_height / 2}) rotate(-90)' text-anchor='middle'>{text}</g>"
 }
 
-// A piece's picture, with its cuts and folds over it.
-fn draw_piece(kind: Str, take parts: List<Html>, lines: [Line], strength: Strength) -> Html {
-  "<g class='{kind}'>{faded(strength, parts)}{lines.map(line => marks.draw(line, strength))}</g>"
-}
-
-fn draw_strip(injury: Injury, strip: Strip, strength: Strength) -> Html {
+fn draw_strip(injury: Injury, strip: Strip) -> Html {
   var parts: List<Html> = [picture.on_strip(injury, strip)]
 
   // A kept foot still has the number of its first joint.
@@ -149,22 +144,22 @@ fn draw_strip(injury: Injury, strip: Strip, strength: Strength) -> Html {
   tab_name = if meets_kept_foot { "foot" } else { "joint {strip.number + 1}" }
   parts.push(joint_label(strip.to - strip.from + 70, tab_name))
   if strip.number > 0 { parts.push(joint_label(-40, "joint {strip.number}")) }
-  draw_piece("strip", parts, strip.lines(injury.leg, injury.fracture()), strength)
+  parts.append(strip.lines(injury.leg, injury.fracture()).map(marks.draw))
+  "<g class='strip'>{parts}</g>"
 }
 
-fn last_sheet(injury: Injury, strength: Strength) -> List<Html> {
+fn last_sheet(injury: Injury) -> List<Html> {
   var rng = injury.dice(:sock)
-  foot_parts = foot.picture(edit rng) + [joint_label(-40, "joint {strip_count(injury.leg)}")]
-  lump_parts = lump.picture(injury.fracture())
-  notes: List<Html> = [
+  foot_parts = foot.picture(edit rng)
+    + [joint_label(-40, "joint {strip_count(injury.leg)}")]
+    + foot.lines().map(marks.draw)
+  lump_parts = lump.picture(injury.fracture()) + [marks.draw(lump.outline())]
+  [
+    moved(foot_at.x, foot_at.y, ["<g class='foot'>{foot_parts}</g>"]),
+    moved(lump_at.x, lump_at.y, ["<g class='lump'>{lump_parts}</g>"]),
     label(2195, 1270, 36, "The lump."),
     moved(2010, 330, instructions.finishing()),
   ]
-
-  [
-    moved(foot_at.x, foot_at.y, [draw_piece("foot", foot_parts, foot.lines(), strength)]),
-    moved(lump_at.x, lump_at.y, [draw_piece("lump", lump_parts, [lump.outline()], strength)]),
-  ] + faded(strength, notes)
 }
 
 // The numbers are written as the command takes them, with no commas.
@@ -174,6 +169,13 @@ fn whose_leg(injury: Injury) -> Html {
   if injury.leg.splice is not none { details.add(", extended") }
   for extension in splicing.extensions(injury.leg) { details.add(" {extension}") }
   "<g class='label'>{name_tag(injury.patient, details, label_area, 28)}</g>\n"
+}
+
+// The footer has to be read on any sheet. It's drawn last, and begins with the label.
+fn faded_sheet(take svg: Text, strength: Strength) -> Text {
+  if strength == full_strength { return svg }
+  footer = svg.find_bytes("<g class='label'>") else panic("every sheet has a label")
+  faded(svg[..footer], strength) + faded(svg[footer..], legible(strength))
 }
 
 // Sheets are numbered from 1.
@@ -189,22 +191,23 @@ pub fn sheet(
   series = if extensions == 0 { "" } else { "extension {extensions}, " }
   title = "Fold Once a Week, {series}sheet {number} of {sheet_count(injury.leg)}"
   var parts = strips_on(injury.leg, number).map(placed => {
-    moved(placed.at.x, placed.at.y, [draw_strip(injury, placed.strip, strength)])
+    moved(placed.at.x, placed.at.y, [draw_strip(injury, placed.strip)])
   })
 
   if number == 1 {
-    steps = match injury.leg.splice {
+    parts.push(moved(0, 1300, match injury.leg.splice {
       some(splice) => instructions.extending(splice.joint)
       none => instructions.getting_started()
-    }
-
-    parts.push(moved(0, 1300, faded(strength, steps)))
+    }))
   }
 
-  if number > strip_sheet_count(injury.leg) { parts.append(last_sheet(injury, strength)) }
-  parts.append(faded(legible(strength), [whose_leg(injury)]))
-  parts.append(faded(strength, [label(0, title_y, 28, title)]))
-  parts.push(moved(1330, title_y, marks.key(strength)))
+  if number > strip_sheet_count(injury.leg) { parts.append(last_sheet(injury)) }
+  parts.push(whose_leg(injury))
+  parts.push(label(0, title_y, 28, title))
+  parts.push(moved(1330, title_y, marks.key()))
   corner = paper.corner()
-  document(title, paper.width, paper.height, [moved(corner.x, corner.y, parts)])
+  faded_sheet(
+    document(title, paper.width, paper.height, [moved(corner.x, corner.y, parts)]),
+    strength,
+  )
 }

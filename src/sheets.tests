@@ -350,60 +350,21 @@ test "the longest label has every extension, in the seed's size, in a clear spac
   expect_room_of_its_own(row, page)
 }
 
-// Everything on a sheet but the paper itself, which comes first.
-fn painted(page: read_back.Sheet) -> List<read_back.Element> {
-  page.pieces.flat_map(piece => piece.elements) + page.loose[1..]
-}
-
-// One sheet of each kind, from a plain leg and from a spliced one.
-fn each_sheet(sample: Sample, history: History, check: fn(Injury, Int)) {
-  for number in sample.sheet_numbers() { check(sample.injury(), number) }
-  extended = injury_with(history.leg(), sample.seed)
-  for number in [1, sheet_count(extended.leg)] { check(extended, number) }
-}
-
-fn without_strength(element: read_back.Element) -> read_back.Element {
-  color = element.attribute("stroke")
-  tag = if element.is_line() { element.tag.replace(color, "#000") } else { element.tag }
-  read_back.Element { ..element, tag, opacity: 1.0 }
-}
-
-test "a paler sheet has the same shapes and words, in the same places" (
+test "a paler sheet differs only in its colors, and its lines and footer stop at 70%" (
   sample: Sample,
   history: History,
   strength: Strength,
 ) {
-  each_sheet(sample, history, (injury, number) => {
-    full = read_back.read(sheet(injury, sample.paper, number))
-    pale = read_back.read(sheet(injury, sample.paper, number, strength))
-    expect (pale.width, pale.height, pale.loose[0]) == (full.width, full.height, full.loose[0])
-    expect pale.pieces.map(piece => piece.lines()) == full.pieces.map(piece => piece.lines())
-    expect painted(pale).map(without_strength) == painted(full)
-  })
+  injury = each(sample.injury(), injury_with(history.leg(), sample.seed))
+  count = sheet_count(injury.leg)
+  for number in Set.of([1, 1 + Int(sample.pick) % count, count]) {
+    full = sheet(injury, sample.paper, number)
+    read_back.expect_paler(sheet(injury, sample.paper, number, strength), full, strength)
+  }
 }
 
-test "all of a sheet pales, but its lines, key and label stop at 70%" (
-  sample: Sample,
-  history: History,
-  strength: Strength,
-) {
-  floored = max(strength, 70)
-  each_sheet(sample, history, (injury, number) => {
-    page = read_back.read(sheet(injury, sample.paper, number, strength))
-    (elements, row) = (painted(page), label_on(page))
-    captions = elements.filter(element => ["cut", "valley fold", "mountain fold"].has(element.text))
-    expect row.size == 2 and captions.size == 3
-    for index, element in elements {
-      if element.is_line() {
-        gray = if strength == 100 { "0" } else { (255 - 255 * floored / 100).hex(2) }
-        expect element.attribute("stroke") == "#{gray.repeat(3)}" and element.opacity == 1.0
-      } else if elements.get(index + 1) is some(next) and next.is_line() {
-        expect element.attribute("stroke") == "#fff" and element.opacity == 1.0
-      } else if row.has(element) or captions.has(element) {
-        expect element.opacity == F64(floored) / 100.0
-      } else {
-        expect element.opacity == F64(strength) / 100.0
-      }
-    }
-  })
+test "a name that looks like a color or a footer is only words" {
+  text = each("fill='#eeb287'", "<g class='label'>", "a > b='#")
+  injury = Injury(text, text, 2, 1, text)
+  read_back.expect_paler(sheet(injury, :a4, 1, 10), sheet(injury, :a4, 1), 10)
 }

@@ -72,6 +72,27 @@ onload = () => {
 };
 """
 
+# Its images come in pairs, at full strength and paler. It replaces the page with the pairs of colors
+# that each pair has at one place, wherever the first is flat for two pixels around.
+FLAT = """
+function pixels(image) {
+  const context = new OffscreenCanvas(...size).getContext("2d", { willReadFrequently: true });
+  context.drawImage(image, 0, 0, ...size);
+  return new Uint32Array(context.getImageData(0, 0, ...size).data.buffer);
+}
+onload = () => {
+  const images = [...document.images], found = new Set(), steps = [-2, -1, 0, 1, 2];
+  const around = steps.flatMap(y => steps.map(x => y * size[0] + x));
+  while (images.length) {
+    const [full, pale] = images.splice(0, 2).map(pixels);
+    for (let at = 0; at < full.length; at += 7) {
+      if (around.every(step => full[at + step] == full[at])) found.add(`[${full[at]},${pale[at]}]`);
+    }
+  }
+  document.body.textContent = `[${[...found]}]`;
+};
+"""
+
 
 def ask_chromium(script, body):
     """Runs the script on a page with this body, and returns the JSON that it leaves there."""
@@ -118,6 +139,11 @@ def shade(color):
     """How a color prints in black and white. Even the pictures' darkest ink is only gray."""
     level = 0.3 * color[0] + 0.59 * color[1] + 0.11 * color[2]
     return "black" if level < 32 else "white" if level > 240 else "gray"
+
+
+def shade_without_grays(color):
+    """How a color prints if each dot is just black or white, whichever is nearer."""
+    return "black" if 0.3 * color[0] + 0.59 * color[1] + 0.11 * color[2] < 128 else "white"
 
 
 def looks_like(shades):
@@ -241,6 +267,51 @@ def check_labels(name, weeks, *options):
             assert 80 <= left and right <= width - 80 and lowest_cut < top and bottom <= height - 80
 
 
+def check_colors(strength, *options):
+    print("--ink", strength, *options)
+    folders = [Path(mkdtemp(dir=".")) for _ in range(2)]
+    for folder, ink in zip(folders, [100, strength]):
+        run("Ann", "slipped", 2, "--avoid", "🟥", *options, "--ink", ink, "--out", folder)
+    full, pale = map(read_sheets, folders)
+    size = [int(length) for length in next(iter(full.values())).get("viewBox").split()[2:]]
+    images = "".join(image(file.read_bytes()) for pair in zip(full, pale) for file in pair)
+    seen = ask_chromium(f"const size = {size};{FLAT}", images)
+    pairs = [[tuple(color.to_bytes(4, "little")[:3]) for color in pair] for pair in seen]
+    assert SKIN in [was for was, _ in pairs] and len(pairs) > 20
+    for was, now in pairs:
+        percent = max(strength, 70) if was == (0, 0, 0) else strength
+        for value, shown in zip(was, now):
+            assert abs(shown - (255 - (255 - value) * percent / 100)) <= 1, f"{was} shows as {now}"
+
+
+def check_without_grays(strength, *options):
+    print("--ink", strength, *options, "without grays")
+    folder = Path(mkdtemp(dir="."))
+    run("Ann", "fell off a ladder", 2, *options, "--ink", strength, "--out", folder)
+    sheets = read_sheets(folder)
+    marks = [mark for file, sheet in sheets.items() for mark in marked(file, sheet)]
+    assert {meaning for _, meaning in marks} == {"cut", "valley fold", "mountain fold"}
+
+    # A row of points through each letter of the label.
+    letters = []
+    for file, sheet in sheets.items():
+        ((label, left, top),) = find(sheet, "label")
+        for text in label.findall(".//{*}text"):
+            x, y = left + float(text.get("x")), round(top + float(text.get("y"))) - 7
+            width = float(text.get("textLength")) / len(text.text)
+            for start in [x + n * width for n, letter in enumerate(text.text) if letter.isalnum()]:
+                letters.append([(file, round(start) + step, y) for step in range(int(width))])
+
+    rows = [points for points, _ in marks] + letters
+    seen = colors(sheets, [point for points in rows for point in points])
+    for points, meaning in marks:
+        look = looks_like([shade_without_grays(seen[point]) for point in points])
+        assert look == meaning, f"the {meaning} from {points[0]} looks like {look}"
+    for points in letters:
+        shades = [shade_without_grays(seen[point]) for point in points]
+        assert "black" in shades, f"the label's letter at {points[0]} doesn't print"
+
+
 if not CHROMIUM:
     Path(os.environ["SKIP_FILE"]).write_text("Chromium isn't installed")
     sys.exit()
@@ -266,3 +337,11 @@ check_labels("A" + "\x01" * 40, 1)
 # The longest label there is.
 longest = [f"--extend={total - 2}:{total}" for total in range(10**9 - 3, 10**9 + 1)]
 check_labels("W" * 40, 10**9 - 4, "--seed", -(2**63), *longest)
+
+# Paler prints, with an emoji, whose colors are its font's.
+check_colors(80)
+check_colors(35, "--paper", "letter", "--extend", "1:3")
+check_colors(1, "--preview", 2)
+check_colors(50, "--preview", 2)
+check_without_grays(1)
+check_without_grays(69, "--paper", "letter", "--extend", "1:3")

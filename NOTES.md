@@ -64,6 +64,8 @@
 - `--ink N` shows each red, green or blue value `v` as `255 - (255 - v) * N / 100`, give or take
   one, even in an emoji. Below 70, the cuts, the folds and the footer (the label, the sheet's number
   and the key) stay as they are at 70. A preview has none of those, so all of it pales.
+- A row of text with an emoji is paled by a CSS filter. A viewer that lacks those shows it at full
+  strength.
 - A sheet's file name has the number of sheets in it. An earlier leg's sheets are left in the
   folder if it had another number of them.
 - A preview is built in memory, at about 45 KB for each unfolded week. Sheets are saved one by one.

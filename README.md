@@ -23,6 +23,7 @@ to the same command as `--seed` saves the same sheets.
 |-|-|
 | `--avoid TEXT` | What the lettering says to avoid. Otherwise it's guessed from the cause, and the guess is printed. |
 | `--extend FOLDS:TOTAL` | In place of a whole leg, saves strips that add weeks to the one you have. See below. |
+| `--ink N` | How strongly to print, in percent, from 1 to 100, which is the default. See below. |
 | `--paper a4`, `--paper letter` | The size of the sheets, which is A4 by default. |
 | `--seed N` | Another break, sock and set of reports. By default it comes from the name and the cause. |
 | `--out FOLDER` | Where to save. Files with the same names are replaced. |
@@ -39,6 +40,18 @@ Every cut and fold is marked, so on paper the pennants' cuts and the last mounta
 across the finished lettering. The preview leaves those lines out.
 
 It exits with 2 for a wrong command line, and with 1 if it can't save.
+
+## To save ink
+`--ink N` mixes each color with white. At 80, the skin's `#eeb287` becomes `#f1c19f`. Nothing moves
+and no word changes, so one leg can have sheets of different strengths, and an extension needn't
+match. A preview pales in the same way, so you can choose before you print.
+
+    tmp/main Ann "fell off a ladder" 6 --ink 80 --preview 0
+    tmp/main Ann "fell off a ladder" 6 --ink 80
+
+The cuts, the folds and the footer, with its label, sheet number and key, pale no further than 70%,
+so that you can still cut out and identify any sheet. The lines that the instructions call black are
+then dark gray. All else keeps fading, including the instructions and the joints' numbers.
 
 ## If the doctor adds more weeks
 Add `--extend FOLDS:TOTAL` to the original command. With five weeks folded, and now eight in all:
@@ -109,6 +122,10 @@ It's also proved that no preview of more than 5200 unfolded weeks is ever drawn,
 extension is accepted just when its FOLDS and TOTAL are in the ranges above, and there are fewer
 than four before it. Reading and counting the extensions is only tested.
 
+For `--ink`, it's proved that the arithmetic mixes each red, green or blue value to the nearest whole
+number, and that the gray chosen for the lines is at least 70% black. Finding the colors in a sheet,
+and changing nothing else, is only tested.
+
 The compiler checks that nothing but the command line decides what's saved. The program reads no
 clock, no random source, no file and no other setting, and only src/main.stet has input or output.
 
@@ -121,6 +138,7 @@ They take each leg's first sheet, its last two, and one more.
 - Each tab has the number of its slit, and the joints count up from 1. An extension's count on from
   the kept ones, and its last tab says "foot".
 - A sheet is the same on either paper, apart from its margins.
+- At any `--ink`, a sheet or a preview differs only in its colors, and each is mixed as above.
 - For any name, the label is whole, inside the margins, and clear of the pieces and all other text.
 
 test/fold.py joins and folds whole saved legs from their printed lines, for 1 to 20, 52 and 105
@@ -140,13 +158,16 @@ there's no Chromium.
 - On another leg, text in letters that the typewriter font lacks stays on its cards.
 - On five more, with long or odd names or four extensions, the label's ink is inside the margins and
   touches nothing.
+- At four strengths of ink, each flat color shows within one of its mix, even an emoji's. At 1 and
+  69, with every dot made black or white, each line looks like its kind and the label's letters show.
 
 Other tests cover:
 - That nothing but a cut or a fold is pure black or dashed.
 - That the same command saves the same bytes, on every sheet of four legs, and that one command's
   break is the one that it has always had.
 - That every cut and fold of four legs is where earlier versions printed it.
-- That two plain legs' files have the bytes that they had before there were extensions.
+- That two plain legs' files have the bytes that they had before there were extensions, and an
+  extension's those from before `--ink`. So they do with `--ink 100`.
 - That an extension spreads its slices evenly, its new bone never shrinks, and no report repeats
   within two years.
 - That any name, cause or culprit stays on its card or ribbon, whatever font shows it.

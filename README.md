@@ -90,44 +90,51 @@ A recovery that's cut short needs no new paper. Just fold ahead.
 ## What's proved
 These hold for the leg's measurements, for every length of recovery, any extensions and every broken
 edge, on paper that has no thickness and is folded exactly, a week at a time from the knee.
-- After the last fold, every corner of the lower bone's edge lies on the matching corner of the
-  upper bone's. Until then their middles are at least 18 cm apart. Every fold shortens the gap.
+- Every fold shortens the gap in the bone, but the two ends' middles stay at least 18 cm apart until
+  the last. Then every corner of the lower bone's edge lies on the matching corner of the upper's.
 - No two weeks share any paper. Each fold lays the end of its week exactly on the start of it, so it
   hides that week and nothing before it, and what follows stays flat.
-- After any number of folds, every folded pleat, apart from the lower bone, lies under what follows
-  it, and ends at least 4 mm before the foot's cut line narrows. That the strips keep their full
-  width is only tested.
+- No folded pleat sticks out at the ankle. Apart from the lower bone, each lies under what follows
+  it, and ends at least 4 mm before the foot's piece narrows. That the strips keep their full width
+  is only tested.
 - After the last fold, the slices of lettering lie in order, with no gap or overlap, and the
   pennants arrive at their places.
 - No strip is longer than 26 cm, and no crease runs through a joint or through the teeth.
-- Each bone has a slit, at least 4 mm from its teeth and its sides. After the last fold the two
-  slits lie exactly at the lump's necks, which fit them, and whose heads are too wide to come back.
-- Every week's mountain lands on the hinges of two 6 mm flaps, whose snips are among the strips'
-  cuts and reach no deeper than the skin. A tucked flap lies on the flat paper that follows the
-  fold, which also fills its hole. That nothing but skin is drawn there is only tested.
+- Each bone has a slit, at least 4 mm from its teeth and its sides. After the last fold the lump
+  reaches exactly from one slit to the other. Its necks fit them, and its heads are too wide to slip
+  back out.
+- Every week's mountain fold lands at two 6 mm flaps, which are snipped no deeper than the skin. A
+  tucked flap lies on flat paper, which also fills its hole.
 - An extension moves no kept crease, slice of lettering or joint, and the joint to undo lies beyond
-  every folded week. That the kept strips' other cuts and their pictures stay the same, and that no
-  strip is kept needlessly, is only tested.
-- Every strip has a place on exactly one sheet, at least 5 mm from the other strip there, but a kept
-  one isn't on its extension's sheets. On either paper, every cut and fold of every piece is at
-  least 8 mm from the edge, and above the footer.
-- The footer's space for the label is at least 1 mm below every piece, and 8 mm from the edge. That
-  the label is printed there, and what it says, is only tested.
+  every folded week. That the kept strips' other cuts stay the same, and that no strip is kept
+  needlessly, is only tested.
+- Every strip has a place on exactly one sheet, at least 5 mm from any other strip. An extension's
+  sheets have only its new strips.
+- On either paper, every cut and fold is at least 8 mm from the edge. So is the space for the label,
+  which is at least 1 mm below every piece.
 
-That the creases, the cut around the lower bone and the joints' tabs are printed at those
-measurements is only tested. So are turning lines into SVG, and all of the pictures, including the
-upper teeth and the lettering. The proofs assume that the code which lists the lines doesn't panic.
+The proofs are about where things belong, and not about what's printed there. So these are only
+tested:
+- That the creases, the cut around the lower bone and the joints' tabs are printed at those
+  measurements, and that each crease is marked rightly as a valley or a mountain.
+- All the pictures and words, including the upper teeth, the lettering, the label, the joints'
+  numbers, the plain skin at the flaps and the kept strips' pictures.
+- Turning all that into SVG, and saving every sheet.
 
-It's also proved that no preview of more than 5200 unfolded weeks is ever drawn, and that an
-extension is accepted just when its FOLDS and TOTAL are in the ranges above, and there are fewer
-than four before it. Reading and counting the extensions is only tested.
+The proofs also assume that the code which lists the cuts and folds doesn't crash.
 
-For `--ink`, it's proved that the arithmetic mixes each red, green or blue value to the nearest whole
-number, and that the gray chosen for the lines is at least 70% black. Finding the colors in a sheet,
-and changing nothing else, is only tested.
+These are proved of the options:
+- An extension is accepted just when its FOLDS and TOTAL are in the ranges above, and there are fewer
+  than four before it. Reading and counting the extensions is only tested.
+- No preview is drawn with more unfolded weeks than the limit. That the limit is 5200, and that
+  smaller previews are saved, is only tested.
+- The arithmetic for `--ink` mixes each red, green or blue value with white, to the nearest whole
+  number, and its gray for cuts and folds is at least 70% black. That every color in a file gets its
+  mix, and that nothing else changes, is only tested.
 
-The compiler checks that nothing but the command line decides what's saved. The program reads no
-clock, no random source, no file and no other setting, and only src/main.stet has input or output.
+The compiler checks that the program reads no clock, no random source, no file and no setting but
+its command line, and that only src/main.stet has input or output. That the same command always
+saves the same bytes is only tested.
 
 ## What's only tested
 These read sheets back from their SVG, for generated seeds and lengths of up to a billion weeks.

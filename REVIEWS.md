@@ -56,3 +56,44 @@ Two bugs were found. Nothing was tried on real paper or a real printer.
   refused, and its target is untouched. Ctrl-C can leave one hidden `.saving~` file.
 - Looking at sheets and previews in Chromium, and printing four sheets to PDF. Each was one page of
   the right size, on A4 or letter.
+
+## 2027-01-07, at 13a54b3
+A second review, of what the one above left alone. No new bug was found. The code hasn't changed, so
+the two bugs above still stand. Nothing was tried on real paper or a real printer.
+
+### For the owner to decide
+- **How can I check that an extension fits the leg that I have?** The label is on the offcuts, which
+  may have gone weeks ago. No piece has the seed, and the extension's sheet says to throw the old
+  strips away without asking for any check. Each of these mistakes is accepted, and its strips join
+  under the right numbers. The teeth were measured by folding the saved sheets with test/paper.py.
+  - Print `Ann "fell off a ladder" 6 --seed 7`, and forget the `--seed` when adding `--extend 5:8`.
+    The teeth miss by up to 11 mm on the last day.
+  - Print `Ann "fell off a ladder " 6`, with a space at the end, and copy the cause from the knee's
+    card for `--extend 5:8`. The card reads the same either way, but the seed is another, and the
+    teeth miss by up to 3.7 mm.
+  - After `6 --extend 5:8`, give the new total as WEEKS, in `8 --extend 6:12`. Week six is lost, and
+    the bones end 9 mm apart.
+- **Should text that runs from right to left keep its order?** NOTES.md allows any text, but Chromium
+  lays out each row as if it were English. Plain Hebrew words are right. With a Latin word between
+  them they change places, so the name `דן Cohen הבן` reads from its last word to its first, on the
+  card and in the label. The "!" of the cause `נפלתי מסולם!` comes before its first word.
+- **Does rule 8 reach back to before it was written?** All five earlier versions that I built cut and
+  fold their strips as today's does, but the two oldest letter some causes differently. So a reprint
+  or an extension would mix two letterings. At b94414e, `FELL OFF A LADDER` gave "Avoid LADDERs", and
+  `hit by a bus 🚌` gave "Avoid bus 🚌s". At 71608d7, `car accident` also gave "Avoid car accident",
+  and the foot had its old outline. Those were all faults that have since been mended. `--avoid` can
+  give the old words, but README.md doesn't say so.
+
+### Tried, with nothing found
+- 64 commands on each of 71608d7, b94414e, bbd5bb5, 58e9d9e and 466a174, against today's sheets.
+  From bbd5bb5 on, every cut, fold and lettering is the same, and from 58e9d9e on, every byte.
+- 38 previews of plain and spliced legs, against the printed pieces' own pictures, joined, folded and
+  drawn in Chromium. Apart from the lump and the seam, which I didn't add, 37 matched, and the other
+  differed in five dots. Hairlines weren't counted.
+- Opening long previews in Chromium. 104 weeks took 1 s, 520 took 3 s, and 5200 took 72 s.
+- Printing a sheet with emoji and `--ink 60` to PDF. It stays one page, and only the rows with an
+  emoji become bitmaps. I couldn't view the PDF here.
+- 25 weeks of workers, notices and cards by eye, for anything that's cropped or collides.
+- 26 ways to give `--out`, repeated and misplaced options, text that begins with a dash, and a name
+  that isn't UTF-8. A save that hits a file size limit exits with 1, and leaves no part-sheet.
+- 54 causes. The wrong guesses, such as "knifes", are of the kind that README.md warns of.

@@ -369,3 +369,40 @@ test "refuses an ink that isn't a whole number from 1 to 100" with scenarios {
   mode = each("", "--preview 6", "--extend 5:8")
   with_tool(() => expect_refusal(run_command("{ann} 6 {mode} --ink {ink}"), "--ink"))
 }
+
+// A hash of all that a command draws on its pieces, or in its preview, apart from the knee's card
+// and the joints' names.
+fn drawn_by(arguments: Str) -> u32 {
+  expect run_command(arguments).exit_code == 0
+  var listing = ""
+  for name in names_in("leg") {
+    page = read_back.read(read_file("leg/{name}") else "")
+    card = page.card()
+    drawn = if page.pieces.is_empty() {
+      page.loose
+    } else {
+      page.pieces.flat_map(piece => piece.elements)
+    }
+
+    for element in drawn.filter(element => not card.has(element) and not element.names_a_joint()) {
+      listing.add("{name} {element.origin.x} {element.origin.y} {element.tag} {element.text}\n")
+    }
+  }
+
+  fnv.hash_32(listing)
+}
+
+// A piece has to match those that an earlier version printed, so these must never change. In 62
+// weeks, every report that names the culprit comes up.
+test "every cut, fold, worker, report and lettering is as it was" with scenarios {
+  (arguments, hash) = each(
+    ("{ann} 12", 1277283998),
+    ("{ann} 12 --preview 12", 1982311035),
+    ("Bo slipped 12 --avoid ice --seed -7 --paper letter", 1733089096),
+    ("{ann} 6 --extend 5:8", 1658944151),
+    ("{ann} 6 --extend 5:8 --preview 5", 1396454508),
+    ("'דן Cohen הבן' 'נפלתי מסולם!' 62 --avoid 'סולמות גבוהים!'", 2627053738),
+  )
+
+  with_tool(() => { expect Int(drawn_by(arguments)) == hash })
+}

@@ -24,6 +24,11 @@ pub fn Element.is_line(self) -> Bool { ["cut", "valley", "mountain"].has(@attrib
 
 pub fn Element.is_text(self) -> Bool { @tag.starts_with("text ") }
 
+// Whether this element of a piece is what a tab or a lap says.
+pub fn Element.names_a_joint(self) -> Bool {
+  @text == "foot" or @text.strip_prefix("joint ")?.to_int() is not none
+}
+
 // Where a path's corners lie on the paper, up to its first horizontal run.
 pub fn Element.corners(self) -> List<Point> {
   pairs = numbers(@attribute("d").trim_prefix("M").cut('H').0)
@@ -155,4 +160,15 @@ pub fn expect_paler(pale_svg: Str, full_svg: Str, strength: Int) {
   }
 }
 
-fn Sheet.elements(self) -> List<Element> { @loose + @pieces.flat_map(piece => piece.elements) }
+pub fn Sheet.elements(self) -> List<Element> { @loose + @pieces.flat_map(piece => piece.elements) }
+
+// The rectangles and the words of the knee's card, if this page has it.
+pub fn Sheet.card(self) -> List<Element> {
+  elements = @elements()
+  heading = elements.first_where(element => element.text == "ONE LEG, BROKEN") else return []
+  elements.filter(element => {
+    element.origin == heading.origin
+      and element.attribute("x").to_float() is some(x)
+      and 50.0 <= x <= 570.0
+  })
+}

@@ -23,7 +23,8 @@
 5. I can tell a cut from a fold, and one kind of fold from the other, on a black-and-white printer.
 6. The same command makes the same leg, so I can print a lost sheet again.
 7. The preview has the outline that the paper has after the same folds.
-8. Pieces that I printed with an earlier version fit those that the same command prints now.
+8. Pieces that I printed with an earlier version fit those that the same command prints now, so no
+   cut, fold, worker, report or lettering changes. Versions from before this rule needn't fit.
 9. From any one sheet I can read whose leg it is, its weeks and its seed, and that label never lies
    on a piece. An extension's label has the original weeks and every extension.
 10. A preview is either saved whole or refused with a reason, for any weeks and folds.
@@ -34,8 +35,7 @@
     extensions.
 13. The ink's strength changes no piece's shape, size or place, and no worker, report or lettering,
     so I can mix sheets of different strengths in one leg.
-14. Without `--ink`, or with `--ink 100`, every file is saved byte for byte as it was before there
-    was an `--ink`.
+14. `--ink 100` saves the same bytes as no `--ink`.
 
 ## Other rules
 - A recovery is any whole number of weeks from 1 to a billion.

@@ -173,8 +173,9 @@ Other tests cover:
 - That the same command saves the same bytes, on every sheet of four legs, and that one command's
   break is the one that it has always had.
 - That every cut and fold of four legs is where earlier versions printed it.
-- That two plain legs' files have the bytes that they had before there were extensions, and an
-  extension's those from before `--ink`. So they do with `--ink 100`.
+- That three legs, an extension and two previews have the workers, reports, lettering and other
+  pictures that earlier versions drew, apart from the knee's card and the joints' numbers.
+- That `--ink 100` saves the same bytes as no `--ink`.
 - That an extension spreads its slices evenly, its new bone never shrinks, and no report repeats
   within two years.
 - That any name, cause or culprit stays on its card or ribbon, whatever font shows it.

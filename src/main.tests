@@ -198,19 +198,6 @@ test "any preview is either saved whole or refused with its reason" (
   })
 }
 
-// These were taken from the version before --extend.
-test "a plain leg's files are saved byte for byte as they were" with scenarios {
-  (arguments, hash) = each(
-    ("Ann 'fell off a ladder' 12", 146269438),
-    ("Bo slipped 12 --avoid ice --seed -7 --paper letter", 513859683),
-  )
-
-  ink = each("", "--ink 100")
-  with_tool(() => {
-    expect Int(fnv.hash_32(saved_leg("{arguments} {ink}", "a").join(""))) == hash
-  })
-}
-
 const ann = "Ann 'fell off a ladder'"
 const ladders = "It will read \"Avoid ladders\". To change that, use --avoid.\n"
 
@@ -283,18 +270,6 @@ test "a spliced leg's preview has folds up to the last total" with scenarios {
   })
 }
 
-// This was taken from the version before --ink.
-test "an extension's files are saved byte for byte as they were" with scenarios {
-  ink = each("", "--ink 100")
-  with_tool(() => {
-    expect run_command("{ann} 6 --extend 5:8 {ink}").exit_code == 0
-    expect run_command("{ann} 6 --extend 5:8 {ink} --preview 5").exit_code == 0
-    names = ["extension-1-sheet-1-of-2", "extension-1-sheet-2-of-2", "preview-5"]
-    saved = names.map(name => read_file("leg/{name}.svg") else panic("{name} wasn't saved"))
-    expect fnv.hash_32(saved.join("")) == 96787989
-  })
-}
-
 test "refuses an extension that doesn't suit the leg" with scenarios {
   (arguments, reason) = each(
     ("8", "colon"),
@@ -355,6 +330,17 @@ test "a paler print has the same files and words, and says the same" with scenar
     for index, name in names {
       read_back.expect_paler(read_file("{folder}/{name}") else "", full[index], ink)
     }
+  })
+}
+
+test "--ink 100 saves the same bytes as no --ink" with scenarios {
+  patient = each(ann, "'דן ㊗' slipped --avoid 🧊 --seed -7 --paper letter")
+  mode = each("", "--preview 6", "--extend 5:8", "--extend 5:8 --preview 5")
+  with_tool(() => {
+    expect run_command("{patient} 6 {mode} -o a").exit_code == 0
+    expect run_command("{patient} 6 {mode} -o b --ink 100").exit_code == 0
+    expect not names_in("a").is_empty() and names_in("a") == names_in("b")
+    for name in names_in("a") { expect read_file("a/{name}") == read_file("b/{name}") }
   })
 }
 

@@ -392,3 +392,34 @@ test "every cut, fold, worker, report and lettering is as it was" with scenarios
 
   with_tool(() => { expect Int(drawn_by(arguments)) == hash })
 }
+
+// The words on a saved sheet that are on no piece, above its label.
+fn instructions_in(file: Str) -> Text {
+  read_back.read(read_file(file) else panic("{file} wasn't saved")).instructions()
+}
+
+test "the knee's card has the seed, on the first sheet and in a preview" with scenarios {
+  (mode, saved, file) = each(
+    ("", "4 sheets in leg", "leg/sheet-1-of-4.svg"),
+    ("--preview 6", "leg/preview-6.svg", "leg/preview-6.svg"),
+  )
+
+  with_tool(() => {
+    expect run_command("{ann} 6 --seed 7 {mode}").stdout == "Saved {saved}.\n{ladders}"
+    expect read_back.read(read_file(file) else "").card().any(element => element.text == "seed 7")
+  })
+}
+
+test "an extension's first sheet begins with what to check" with scenarios {
+  with_tool(() => {
+    said = "Saved 2 sheets in leg.\nUndo joint 5, and keep the foot and the lump. "
+      + "The new pleats are weeks 8 to 12.\n{ladders}"
+    expect run_command("{ann} 6 --seed 7 --extend 5:8 --extend 6:12")
+      == CommandResult { stdout: said }
+    words = instructions_in("leg/extension-2-sheet-1-of-2.svg")
+    check = words.cut_text("Undo joint").0
+    expect check.contains("card should show 6 weeks and seed 7.")
+    expect check.contains("should now end with week 8.") and check.contains("correct the command")
+    expect check.contains("no seed") and check.contains("label") and check.contains("teeth")
+  })
+}

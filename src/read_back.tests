@@ -135,13 +135,12 @@ pub fn expect_paler(pale_svg: Str, full_svg: Str, strength: Int) {
   (pale_page, full_page) = (read(pale_svg), read(full_svg))
   expect pale_svg.count("<") == full_svg.count("<")
   expect (pale_page.width, pale_page.height) == (full_page.width, full_page.height)
-  footer_top = full_page.height / 2 + 886
   (pales, fulls) = (pale_page.elements(), full_page.elements())
   for index, full in fulls {
     is_in_footer = not full_page.pieces.is_empty()
       and index < full_page.loose.size
       and full.is_text()
-      and full.anchor().y > footer_top
+      and full.anchor().y > full_page.footer_top()
     percent = if full.is_line() or is_in_footer { max(strength, 70) } else { strength }
 
     var restored = copy pales[index]
@@ -171,4 +170,13 @@ pub fn Sheet.card(self) -> List<Element> {
       and element.attribute("x").to_float() is some(x)
       and 50.0 <= x <= 570.0
   })
+}
+
+// The top of a sheet's label, below which is its footer.
+fn Sheet.footer_top(self) -> Int { @height / 2 + 886 }
+
+// The words that are on no piece and above the footer, with a space between each row and the next.
+pub fn Sheet.instructions(self) -> Text {
+  rows = @loose.filter(element => element.is_text() and element.anchor().y < @footer_top())
+  rows.map(row => row.text).join(" ")
 }

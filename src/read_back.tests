@@ -59,7 +59,12 @@ pub fn Bounds.is_clear_of(self, other: Bounds) -> Bool {
   @right < other.left or other.right < @left or @bottom < other.top or other.bottom < @top
 }
 
-// The room that a line takes with its white track, or a row of typewriter text with its tails.
+pub fn Bounds.is_inside(self, other: Bounds) -> Bool {
+  other.left <= @left and @right <= other.right and other.top <= @top and @bottom <= other.bottom
+}
+
+// The room that a rectangle takes, a line with its white track, or a row of typewriter text with
+// its tails.
 pub fn Element.bounds(self) -> Bounds {
   if @is_line() {
     xs = @corners().map(point => F64(point.x)).sorted()
@@ -68,10 +73,14 @@ pub fn Element.bounds(self) -> Bounds {
     return Bounds { left: xs[0] - 4.0, top: ys[0] - 4.0, right, bottom }
   }
 
-  (left, baseline) = (F64(@origin.x) + @number("x"), F64(@origin.y) + @number("y"))
+  (left, y) = (F64(@origin.x) + @number("x"), F64(@origin.y) + @number("y"))
+  if not @is_text() {
+    return Bounds { left, top: y, right: left + @number("width"), bottom: y + @number("height") }
+  }
+
   size = @number("font-size")
   width = @attribute("textLength").to_float() else (0.6 * size * F64(@text.char_count()))
-  Bounds { left, top: baseline - size, right: left + width, bottom: baseline + 0.3 * size }
+  Bounds { left, top: y - size, right: left + width, bottom: y + 0.3 * size }
 }
 
 // A tag that hasn't been closed yet, with what it passes on to those inside it.

@@ -1,7 +1,9 @@
 import fnv
 import unicode
 import ./legs { History, injury_with, spliced }
+import ./preview
 import ./read_back
+import ./reports
 
 fn all_sheets(weeks: layout.Weeks) -> List<Text> {
   injury = Injury("Ann", "fell off a ladder", weeks, 1)
@@ -256,10 +258,10 @@ test "any text stays on its card or ribbon, in whatever font it's shown" (words:
   }
 }
 
-// The row of text that names a seed, outside the pieces.
+// The last row of text that names a seed, outside the pieces.
 fn label_on(page: read_back.Sheet) -> List<read_back.Element> {
   texts = page.loose.filter(element => element.is_text())
-  seed = texts.first_where(element => element.text.contains("seed")) else return []
+  seed = texts.last_where(element => element.text.contains("seed")) else return []
   texts.filter(element => element.anchor().y == seed.anchor().y)
 }
 
@@ -367,4 +369,89 @@ test "a name that looks like a color or a footer is only words" {
   text = each("fill='#eeb287'", "<g class='label'>", "a > b='#")
   injury = Injury(text, text, 2, 1, text)
   read_back.expect_paler(sheet(injury, :a4, 1, 10), sheet(injury, :a4, 1), 10)
+}
+
+test "any knee's card has its whole seed, in a clear space" (sample: Sample, words: Text) {
+  (weeks, seed) = each((sample.weeks, sample.seed), (1_000_000_000, Int.min_value()))
+  injury = Injury("A{words}", "B{words}", weeks, seed)
+  for svg in [sheet(injury, sample.paper, 1), preview.draw(injury, weeks)] {
+    card = read_back.read(svg).card()
+    row = card.first_where(element => element.text == "seed {seed}") else panic("it has no seed")
+
+    // "1 to go." is printed at size 24.
+    expect row.number("font-size") >= 24.0
+    face = card.first_where(element => element.attribute("fill") == "#fff") else panic("no card")
+    expect row.bounds().is_inside(face.bounds())
+    others = card.filter(element => element.is_text() and element != row)
+    expect others.all(other => other.bounds().is_clear_of(row.bounds()))
+  }
+}
+
+fn words_of(elements: [read_back.Element]) -> Text {
+  elements.filter(element => element.is_text()).map(element => element.text).join(" ")
+}
+
+// What follows this phrase, up to the next full stop.
+fn phrase_after(words: Str, opening: Str) -> Text {
+  (_, some(rest)) = words.cut_text(opening) else return ""
+  "{rest.cut('.').0}"
+}
+
+// Whether a leg passes the check on an extension's first sheet, going by the words on its knee's
+// card and on its last strip. Those show until the last fold.
+fn passes_check(printed: Injury, first_sheet: read_back.Sheet) -> Bool {
+  check = first_sheet.instructions().cut_text("Undo joint").0
+  (weeks, some(seed)) = phrase_after(check, "card should show ").cut_text(" and ") else return false
+  last_week = phrase_after(check, "should now end with week ").to_int() else return false
+
+  original = Injury { ..printed, leg: Layout { weeks: printed.leg.original_weeks() } }
+  card = words_of(read_back.read(sheet(original, :a4, 1)).card())
+  strips = read_back.read(sheet(printed, :a4, strip_sheet_count(printed.leg))).pieces
+  card.ends_with("Sentence {weeks} {seed}")
+    and words_of(strips[strips.size - 1].elements)
+      .contains("{reports.heading(last_week)} The last one.")
+}
+
+test "an extension's check passes its own leg, and none with another seed, weeks or end" (
+  history: History,
+  seed: Int,
+) {
+  leg = history.leg(each(12, 1_000_000_000))
+  earlier = leg.splice?.earlier else panic("the leg is plain")
+  page = read_back.read(sheet(injury_with(leg, seed), :a4, 1))
+  expect passes_check(injury_with(earlier.value, seed), page)
+  expect not passes_check(injury_with(earlier.value, seed ^ 1), page)
+  expect not passes_check(injury_with(leg, seed), page)
+
+  // A plain leg of the original weeks, or of the last total, is right only for a first extension.
+  for weeks in [leg.original_weeks(), earlier.weeks] {
+    expect passes_check(injury_with(Layout { weeks }, seed), page) == (earlier.splice is none)
+  }
+}
+
+test "an extension's instructions are clear of each other, its strip and the margins" (
+  history: History,
+  any_seed: Int,
+  paper: Paper,
+) {
+  (leg, seed) = each(
+    (history.leg(), any_seed),
+    (spliced(999_999_999, [(999_999_997, 1_000_000_000)]), Int.min_value()),
+  )
+
+  page = read_back.read(sheet(injury_with(leg, seed), paper, 1))
+  lines = page.pieces[0].elements.filter(element => element.is_line())
+  label_row = label_on(page)
+  expect_room_of_its_own(label_row, page)
+  rows = page.loose.filter(element => element.is_text() and not label_row.has(element))
+  for index, row in rows {
+    // The tails of a paragraph's letters may hang into the top of its next row's room.
+    body = read_back.Bounds {
+      ..row.bounds(),
+      top: row.bounds().top + 0.2 * row.number("font-size"),
+    }
+
+    expect lines.all(line => line.bounds().is_clear_of(body))
+    expect rows[..index].all(other => other.bounds().is_clear_of(body))
+  }
 }

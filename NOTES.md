@@ -36,6 +36,8 @@
 13. The ink's strength changes no piece's shape, size or place, and no worker, report or lettering,
     so I can mix sheets of different strengths in one leg.
 14. `--ink 100` saves the same bytes as no `--ink`.
+15. With every folded week left folded, an extension's first sheet lets me check its weeks and seed
+    against my leg.
 
 ## Other rules
 - A recovery is any whole number of weeks from 1 to a billion.
@@ -57,6 +59,8 @@
   flaps.
 - New strips carry the remaining weeks in twos, with the last by itself. Weeks and joints are
   numbered on from the kept ones, the last tab says "foot", and "N to go" counts to TOTAL.
+- The knee's card has the whole seed, in type that's no smaller than that of "1 to go." An
+  extension's check words the weeks as that card does, with commas. Its other numbers have none.
 - A sheet's label is at least 8 mm from the paper's edges, and clear of the instructions, the
   sheet's number and the key. Its weeks, seed and extensions are always whole, with no commas in
   them, in one size of type that's no smaller than that of "1 to go." Its name stays on one row, and

@@ -14,7 +14,7 @@ are cuts, dashes are valley folds, and dashes with dots are mountain folds.
 
 Below its pieces, every sheet has a label such as `Ann, 6 weeks, seed 503505607`. Check that the
 labels agree before you cut. The seed is the one in use, whether you gave it or not, and adding it
-to the same command as `--seed` saves the same sheets.
+to the same command as `--seed` saves the same sheets. It's on the knee's card too.
 
     tmp/main Bob "it's a long story" 12 --avoid "Kevin" --paper letter --seed 7 --out bob
     tmp/main Ann "fell off a ladder" 6 --preview 6
@@ -63,6 +63,11 @@ every strip with a folded week's creases, the foot and the lump. The new strips 
 and the foot goes on last, whatever its number. The first sheet shows how. Print at the same scale
 as before. Nothing that you keep is reprinted, recut or unfolded, so it still counts down to the old
 total.
+
+Before you undo anything, do the check on that sheet. It says which weeks and seed the knee's card
+should show, and which week your leg should now end with. If any differs, correct the command. If
+your card is older and has no seed, compare an old label, or the new lower bone's teeth with the
+knee's.
 
 If it happens again, add another, up to four in all, oldest first. Only the last one's sheets are
 saved. Their label has them all, as in `Ann, 6 weeks, seed 503505607, extended 5:8 6:12`.
@@ -144,6 +149,8 @@ They take each leg's first sheet, its last two, and one more.
 - A piece's lines are painted after its picture, and the key calls each pattern what this page does.
 - Each tab has the number of its slit, and the joints count up from 1. An extension's count on from
   the kept ones, and its last tab says "foot".
+- The knee's card has the whole seed. An extension's check passes the leg that it was made for, and
+  fails one with another seed, other weeks or another last week.
 - A sheet is the same on either paper, apart from its margins.
 - At any `--ink`, a sheet or a preview differs only in its colors, and each is mixed as above.
 - For any name, the label is whole, inside the margins, and clear of the pieces and all other text.

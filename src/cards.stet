@@ -38,19 +38,24 @@ pub fn weekly(injury: Injury, week: Int, right: Int) -> List<Html> {
   parts + [paragraph(reports.report(injury, week), report, 33)]
 }
 
+// How the knee's card words its weeks and its seed. An extension's check quotes them.
+pub fn sentence(injury: Injury) -> Text { injury.leg.original_weeks().with_noun("week", "weeks") }
+
+pub fn seed(injury: Injury) -> Text { "seed {injury.seed}" }
+
 // The hospital's label, pinned to the pajamas.
 pub fn admission(injury: Injury) -> List<Html> {
-  var parts = card(Area { x: 50, y: 110, width: 520, height: 670 }, palette.faint_ink)
+  var parts = card(Area { x: 50, y: 110, width: 520, height: 710 }, palette.faint_ink)
   parts.push(rectangle(50, 140, 520, 62, palette.ink))
   parts.push(label(80, 184, 40, "ONE LEG, BROKEN", palette.white))
   for (y, room, title, answer) in [
     (250, 100, "Property of", "{injury.patient}"),
     (400, 180, "How it happened", "{injury.cause}"),
-    (635, 100, "Sentence", injury.leg.original_weeks().with_noun("week", "weeks")),
+    (635, 100, "Sentence", sentence(injury)),
   ] {
     parts.push(label(80, y, 26, title, palette.faint_ink))
     parts.push(paragraph(answer, Area { x: 80, y: y + 12, width: 460, height: room }, 62))
   }
 
-  parts
+  parts + [label(80, 782, 30, seed(injury))]
 }

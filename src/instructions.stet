@@ -1,8 +1,11 @@
 // What to do with the sheets, printed on the first and the last of them.
 import markup
+import ./cards
 import ./drawing { Area, moved, rectangle, shape, stroke }
+import ./injury { Injury }
 import ./lettering { label, paragraph }
 import ./palette
+import ./splicing { Splice }
 
 // Each diagram is 560 wide and 170 high. They have no black lines, so nobody cuts them out.
 fn snipping() -> List<Html> {
@@ -121,6 +124,26 @@ pub fn getting_started() -> List<Html> {
       week has no flaps, stack it on the week before, under the same ones. The last sheet says how it
       all ends.
       """)),
+  ]
+}
+
+// It goes above `extending`, and is 26 cm wide and 16 mm high. All that it asks about shows while
+// the folded weeks stay folded.
+pub fn checking(injury: Injury, splice: Splice) -> List<Html> {
+  card = "{cards.sentence(injury)} and {cards.seed(injury)}"
+  [
+    label(0, 36, 40, "First, check your leg"),
+    label(0, 85, 27, "The knee's card should show {card}."),
+    label(0, 116, 27, "The leg should now end with week {splice.earlier.weeks}."),
+    label(0, 147, 27, "If any of these differs, undo nothing, and correct the command."),
+    paragraph(
+      """
+        An older card has no seed. In that case, compare the seed with the label of an old sheet, or
+        compare the teeth of the new lower bone with the teeth on the knee. They have to match.
+        """,
+      Area { x: 1330, y: 58, width: 1255, height: 100 },
+      27,
+    ),
   ]
 }
 

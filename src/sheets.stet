@@ -195,10 +195,13 @@ pub fn sheet(
   })
 
   if number == 1 {
-    parts.push(moved(0, 1300, match injury.leg.splice {
-      some(splice) => instructions.extending(splice.joint)
-      none => instructions.getting_started()
-    }))
+    match injury.leg.splice {
+      some(splice) => {
+        parts.push(moved(0, 1095, instructions.checking(injury, splice)))
+        parts.push(moved(0, 1300, instructions.extending(splice.joint)))
+      }
+      none => parts.push(moved(0, 1300, instructions.getting_started()))
+    }
   }
 
   if number > strip_sheet_count(injury.leg) { parts.append(last_sheet(injury)) }

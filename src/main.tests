@@ -423,3 +423,26 @@ test "an extension's first sheet begins with what to check" with scenarios {
     expect check.contains("no seed") and check.contains("label") and check.contains("teeth")
   })
 }
+
+test "an extension's first sheet says which week its joint is in" with scenarios {
+  (arguments, count, joint, week, total) = each(
+    ("52 --extend 3:60", 15, 3, 5, 60),
+    ("6 --seed 7 --extend 5:8 --extend 6:12", 2, 5, 8, 12),
+    ("6 --extend 0:7 --ink 1", 3, 1, 1, 7),
+    (
+      "999999999 --seed -9223372036854775808 --extend 999999997:1000000000",
+      2,
+      500_000_000,
+      999_999_999,
+      1_000_000_000,
+    ),
+  )
+
+  with_tool(() => {
+    said = "Saved {count} sheets in leg.\nUndo joint {joint}, and keep the foot and the lump. "
+      + "The new pleats are weeks {week} to {total}.\n{ladders}"
+    expect run_command("{ann} {arguments}") == CommandResult { stdout: said }
+    words = instructions_in("leg/{names_in("leg")[0]}")
+    expect words.contains("at the start of week {week},") and not words.contains("Count")
+  })
+}

@@ -455,3 +455,22 @@ test "an extension's instructions are clear of each other, its strip and the mar
     expect rows[..index].all(other => other.bounds().is_clear_of(body))
   }
 }
+
+test "an extension's joint is at the start of the unfolded week that its sheet names" (
+  history: History,
+) {
+  leg = history.leg(each(12, 1_000_000_000))
+  splice = leg.splice else panic("the leg is plain")
+  page = read_back.read(sheet(injury_with(leg, 1), :a4, 1))
+  told = phrase_after(page.instructions(), "at the start of week ").cut(',').0
+  week = told.to_int() else panic("it names no week")
+  expect week > splice.folds
+
+  // On the leg as it is, that week's heading is the first one after the joint.
+  (earlier, joint) = (injury_with(splice.earlier.value, 1), lap_numbers(page.pieces[0])[0])
+  number = (joint - first_printed_strip(earlier.leg) + 3) / 2
+  old_strips = read_back.read(sheet(earlier, :a4, number)).pieces
+  undone = old_strips.filter(piece => lap_numbers(piece) == [joint])
+  expect undone.size == 1
+  expect "Week {phrase_after(words_of(undone[0].elements), "Week ")}." == reports.heading(week)
+}

@@ -88,8 +88,24 @@ def extend_options(extensions):
     return [word for folds, total in extensions for word in ("--extend", f"{folds}:{total}")]
 
 
+def joint_to_undo(first_sheet, pieces, folds):
+    """Finds a joint as an extension's first sheet says to, with these weeks left folded."""
+    told = re.search(r"start of week (\d+)", " ".join(" ".join(first_sheet.itertext()).split()))
+    assert told, "the sheet doesn't say where its joint is"
+    placed, _ = join(pieces)
+    pictures = [found for piece, x in placed for found in windows(piece, "week", x)]
+    start, end, _, _ = pictures[int(told[1]) - 1]
+    seams = [slits(piece, x)[0][0][0] for piece, x in placed[1:]]
+    (seam,) = [x for x in seams if start <= x < start + (end - start) / 4]
+
+    folded = [lines(piece, kind, x) for piece, x in placed for kind in ("valley", "mountain")]
+    creases = sorted({line[0][0] for found in folded for line in found})[: 2 * folds]
+    assert layers(lands(seam, creases), creases)[-1] == seam, "the joint is folded out of sight"
+    return 1 + seams.index(seam)
+
+
 def make_leg(command, extensions):
-    """Prints a leg, and splices in each extension at the joint that the program names.
+    """Prints a leg, and splices in each extension where its first sheet says to.
 
     Returns every sheet, the pieces from the knee to the foot, and the lump.
     """
@@ -100,13 +116,14 @@ def make_leg(command, extensions):
         said = run(*command, *options, "--out", folder)
         saved = read_sheets(folder)
         sheets.update(saved)
-        return said, cut_out(saved)
+        return said, next(iter(saved.values())), cut_out(saved)
 
-    _, pieces = print_sheets()
+    _, _, pieces = print_sheets()
     strips, (foot,), (lump,) = pieces["strip"], pieces["foot"], pieces["lump"]
     for count, (folds, _) in enumerate(extensions, 1):
-        said, new = print_sheets(*extend_options(extensions[:count]))
-        joint = int(re.search(r"Undo joint (\d+),", said)[1])
+        said, first_sheet, new = print_sheets(*extend_options(extensions[:count]))
+        joint = joint_to_undo(first_sheet, [*strips, foot], folds)
+        assert f"Undo joint {joint}," in said, "the sheet and the command name different joints"
         kept_weeks = [len(lines(strip, "valley")) for strip in strips[:joint]]
         assert sum(kept_weeks) >= folds, "a folded week is replaced"
         assert joint == 1 or sum(kept_weeks[:-1]) < folds, "an unfolded strip is kept"

@@ -37,7 +37,7 @@
     so I can mix sheets of different strengths in one leg.
 14. `--ink 100` saves the same bytes as no `--ink`.
 15. With every folded week left folded, an extension's first sheet lets me check its weeks and seed
-    against my leg.
+    against my leg, and find its joint.
 
 ## Other rules
 - A recovery is any whole number of weeks from 1 to a billion.

@@ -60,9 +60,9 @@ Add `--extend FOLDS:TOTAL` to the original command. With five weeks folded, and 
 
 That saves `extension-1-sheet-1-of-2.svg` and one more, and says which joint to undo. Keep the knee,
 every strip with a folded week's creases, the foot and the lump. The new strips replace the others,
-and the foot goes on last, whatever its number. The first sheet shows how. Print at the same scale
-as before. Nothing that you keep is reprinted, recut or unfolded, so it still counts down to the old
-total.
+and the foot goes on last, whatever its number. The first sheet shows how, and says where to find
+the joint, which is at the start of the first new week. Print at the same scale as before. Nothing
+that you keep is reprinted, recut or unfolded, so it still counts down to the old total.
 
 Before you undo anything, do the check on that sheet. It says which weeks and seed the knee's card
 should show, and which week your leg should now end with. If any differs, correct the command. If
@@ -111,8 +111,8 @@ edge, on paper that has no thickness and is folded exactly, a week at a time fro
 - Every week's mountain fold lands at two 6 mm flaps, which are snipped no deeper than the skin. A
   tucked flap lies on flat paper, which also fills its hole.
 - An extension moves no kept crease, slice of lettering or joint, and the joint to undo lies beyond
-  every folded week. That the kept strips' other cuts stay the same, and that no strip is kept
-  needlessly, is only tested.
+  every folded week, just inside the first new one. That the sheet names that week, that the kept
+  strips' other cuts stay the same, and that no strip is kept needlessly, is only tested.
 - Every strip has a place on exactly one sheet, at least 5 mm from any other strip. An extension's
   sheets have only its new strips.
 - On either paper, every cut and fold is at least 8 mm from the edge. So is the space for the label,
@@ -158,6 +158,7 @@ They take each leg's first sheet, its last two, and one more.
 test/fold.py joins and folds whole saved legs from their printed lines, for 1 to 20, 52 and 105
 weeks. It also splices 26 legs, with one to four extensions, from each command's own sheets, and
 checks them in the same way. slow/fold.sh does that for 90 more.
+- It finds each joint to undo from the words on the sheet, and the folds mustn't hide it.
 - It checks the teeth, each week, the scraps, the pennants and their gaps, the tabs and the lump,
   and that no two pieces overlap on a sheet.
 - No folded paper shows but the flaps, and no other week is covered but by them, after every fold.

@@ -148,11 +148,12 @@ pub fn checking(injury: Injury, splice: Splice) -> List<Html> {
 }
 
 // It takes the place of `getting_started` on an extension's first sheet.
-pub fn extending(joint: Int) -> List<Html> {
+pub fn extending(splice: Splice) -> List<Html> {
   [
-    moved(0, 0, step("1. Undo joint {joint}", undoing(), """
-      Count the joints from the knee. Leave every folded week folded. Lift the loose end of the leg,
-      curl in the ears of the tab behind it, and draw the tab back out of its slit. Do not cut it.
+    moved(0, 0, step("1. Undo joint {splice.joint}", undoing(), """
+      The joint is at the start of week {splice.first_week}, the first new week. Leave every folded
+      week folded. Lift the loose end of the leg, curl in the ears of the tab behind it, and draw the
+      tab back out of its slit. Do not cut it.
       """)),
     moved(665, 0, step("2. Keep", discarding(), """
       Keep the knee and all that is still joined to it, the foot and the lump. Take the foot off its

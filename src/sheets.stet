@@ -198,7 +198,7 @@ pub fn sheet(
     match injury.leg.splice {
       some(splice) => {
         parts.push(moved(0, 1095, instructions.checking(injury, splice)))
-        parts.push(moved(0, 1300, instructions.extending(splice.joint)))
+        parts.push(moved(0, 1300, instructions.extending(splice)))
       }
       none => parts.push(moved(0, 1300, instructions.getting_started()))
     }

@@ -446,3 +446,23 @@ test "an extension's first sheet says which week its joint is in" with scenarios
     expect words.contains("at the start of week {week},") and not words.contains("Count")
   })
 }
+
+test "a pale leg's instructions stop at 70%, and its joints' numbers don't pale" with scenarios {
+  with_tool(() => {
+    expect run_command("{ann} 6 --ink 10")
+      == CommandResult { stdout: "Saved 4 sheets in leg.\n{ladders}" }
+    expect run_command("{ann} 6 --ink 1 --extend 0:7").exit_code == 0
+    for (file, words, color) in [
+      ("sheet-1-of-4", "1. Cut", "#766e7f"),
+      ("sheet-1-of-4", "joint 1", "#77707f"),
+      ("sheet-1-of-4", "seed 503505607", "#ebeaed"),
+      ("sheet-4-of-4", "The lump.", "#766e7f"),
+      ("extension-1-sheet-1-of-3", "First, check your leg", "#766e7f"),
+      ("extension-1-sheet-3-of-3", "foot", "#77707f"),
+    ] {
+      elements = read_back.read(read_file("leg/{file}.svg") else "").elements()
+      rows = elements.filter(element => element.text == words)
+      expect rows.map(row => row.attribute("fill")) == [color]
+    }
+  })
+}

@@ -138,19 +138,29 @@ fn channels(color: Str) -> List<Int> {
   })
 }
 
+// Whether this prints on a printer that makes each dot black or white, whichever is nearer.
+pub fn Element.prints_without_grays(self) -> Bool {
+  rgb = channels(@attribute("fill"))
+  30 * rgb[0] + 59 * rgb[1] + 11 * rgb[2] < 12800
+}
+
 // Every color is mixed with white as README.md says, and nothing else differs. Lines, and whatever
-// lies in a sheet's footer, stop at 70%.
+// is on a sheet but on no piece, stop at 70%. The joints' names don't pale.
 pub fn expect_paler(pale_svg: Str, full_svg: Str, strength: Int) {
   (pale_page, full_page) = (read(pale_svg), read(full_svg))
   expect pale_svg.count("<") == full_svg.count("<")
   expect (pale_page.width, pale_page.height) == (full_page.width, full_page.height)
   (pales, fulls) = (pale_page.elements(), full_page.elements())
   for index, full in fulls {
-    is_in_footer = not full_page.pieces.is_empty()
-      and index < full_page.loose.size
-      and full.is_text()
-      and full.anchor().y > full_page.footer_top()
-    percent = if full.is_line() or is_in_footer { max(strength, 70) } else { strength }
+    is_on_piece = index >= full_page.loose.size
+    is_offcut = not is_on_piece and not full_page.pieces.is_empty()
+    percent = if is_on_piece and full.names_a_joint() {
+      100
+    } else if is_offcut or full.is_line() {
+      max(strength, 70)
+    } else {
+      strength
+    }
 
     var restored = copy pales[index]
     for paint in ["fill", "stroke"] {

@@ -352,7 +352,7 @@ test "the longest label has every extension, in the seed's size, in a clear spac
   expect_room_of_its_own(row, page)
 }
 
-test "a paler sheet differs only in its colors, and its lines and footer stop at 70%" (
+test "a paler sheet differs only in its colors, and what it takes to build stops at 70%" (
   sample: Sample,
   history: History,
   strength: Strength,
@@ -362,6 +362,23 @@ test "a paler sheet differs only in its colors, and its lines and footer stop at
   for number in Set.of([1, 1 + Int(sample.pick) % count, count]) {
     full = sheet(injury, sample.paper, number)
     read_back.expect_paler(sheet(injury, sample.paper, number, strength), full, strength)
+  }
+}
+
+test "at any ink, every word that it takes to build the leg prints without grays" (
+  sample: Sample,
+  history: History,
+  strength: Strength,
+) {
+  injury = each(sample.injury(), injury_with(history.leg(), sample.seed))
+  count = sheet_count(injury.leg)
+  for number in Set.of([1, 1 + Int(sample.pick) % count, count]) {
+    page = read_back.read(sheet(injury, sample.paper, number, strength))
+    joints =
+      page.pieces.flat_map(piece => piece.elements.filter(element => element.names_a_joint()))
+    expect not joints.is_empty() and joints.all(name => name.attribute("fill") == "#77707f")
+    words = joints + page.loose.filter(element => element.is_text())
+    expect words.all(row => row.prints_without_grays())
   }
 }
 

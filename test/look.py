@@ -14,7 +14,7 @@ from pathlib import Path
 from tempfile import mkdtemp
 from xml.etree.ElementTree import tostring
 
-from paper import find, join, lands, layers, lines, make_leg, read_sheets, run, snips
+from paper import find, join, lands, layers, lines, make_leg, read_sheets, run, snips, walk
 
 CHROMIUM = shutil.which("chromium") or shutil.which("chromium-browser")
 SKIN = (0xEE, 0xB2, 0x87)
@@ -284,6 +284,33 @@ def check_colors(strength, *options):
             assert abs(shown - (255 - (255 - value) * percent / 100)) <= 1, f"{was} shows as {now}"
 
 
+def through_letters(text):
+    """Yields a row of points through each letter of a text, as if it were flush left."""
+    size = float(text.get("font-size"))
+    width = float(text.get("textLength", 0.6 * size * len(text.text))) / len(text.text)
+    x, y = float(text.get("x")), round(float(text.get("y")) - size / 4)
+    for start in [x + n * width for n, letter in enumerate(text.text) if letter.isalnum()]:
+        yield [(round(start) + step, y) for step in range(int(width))]
+
+
+def needed_letters(file, sheet):
+    """Yields the points through each letter of the joints' names, and of all that's on no piece."""
+    pieces = [piece for kind in ("strip", "foot", "lump") for piece, _, _ in find(sheet, kind)]
+    on_pieces = {element for piece in pieces for element in piece.iter()}
+    for element, left, top in walk(sheet):
+        turned = re.match(r"translate\((\S+) (\S+)\) rotate\(-90\)", element.get("transform", ""))
+        if turned:
+            # A joint's name is centered, and runs up the page.
+            (name,) = element
+            half = round(0.3 * float(name.get("font-size")) * len(name.text))
+            baseline, start = left + int(turned[1]), top + int(turned[2]) + half
+            for row in through_letters(name):
+                yield [(file, baseline + y, start - x) for x, y in row]
+        elif element.tag.endswith("}text") and element not in on_pieces:
+            for row in through_letters(element):
+                yield [(file, left + x, top + y) for x, y in row]
+
+
 def check_without_grays(strength, *options):
     print("--ink", strength, *options, "without grays")
     folder = Path(mkdtemp(dir="."))
@@ -292,15 +319,8 @@ def check_without_grays(strength, *options):
     marks = [mark for file, sheet in sheets.items() for mark in marked(file, sheet)]
     assert {meaning for _, meaning in marks} == {"cut", "valley fold", "mountain fold"}
 
-    # A row of points through each letter of the label.
-    letters = []
-    for file, sheet in sheets.items():
-        ((label, left, top),) = find(sheet, "label")
-        for text in label.findall(".//{*}text"):
-            x, y = left + float(text.get("x")), round(top + float(text.get("y"))) - 7
-            width = float(text.get("textLength")) / len(text.text)
-            for start in [x + n * width for n, letter in enumerate(text.text) if letter.isalnum()]:
-                letters.append([(file, round(start) + step, y) for step in range(int(width))])
+    letters = [points for file, sheet in sheets.items() for points in needed_letters(file, sheet)]
+    assert len(letters) > 700
 
     rows = [points for points, _ in marks] + letters
     seen = colors(sheets, [point for points in rows for point in points])
@@ -309,7 +329,7 @@ def check_without_grays(strength, *options):
         assert look == meaning, f"the {meaning} from {points[0]} looks like {look}"
     for points in letters:
         shades = [shade_without_grays(seen[point]) for point in points]
-        assert "black" in shades, f"the label's letter at {points[0]} doesn't print"
+        assert "black" in shades, f"the letter at {points[0]} doesn't print"
 
 
 if not CHROMIUM:

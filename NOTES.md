@@ -1,11 +1,9 @@
 # Notes
 
 ## Open questions
-- Is 70% the right floor for the lines and the footer? The ticket for `--ink` pales every
-  color, but at `--ink 1` a cut would be `#fcfcfc` and the label as faint, against rules 5 and 9. So
-  those stop at 70%, where the label is still darker than mid-gray, and the lines darker than that.
-  It hasn't been tried on a printer. The instructions and the joints' numbers have no floor, so on
-  a very pale leg only the sheets' numbers give the strips' order. Should they have one too?
+- Should the knee's card and the weeks' headings have a floor of ink too? An extension's check and
+  its joint are read from them (rule 15), but the ticket has them pale with the pictures. So on a very
+  pale leg they may not print, and only an old label or the cut teeth are left to check against.
 
 ## What must always hold
 1. At the last fold, and no sooner, the teeth of the break meet exactly, for any seed and any length
@@ -38,6 +36,7 @@
 14. `--ink 100` saves the same bytes as no `--ink`.
 15. With every folded week left folded, an extension's first sheet lets me check its weeks and seed
     against my leg, and find its joint.
+16. At any ink, I can read the instructions and the joints' numbers on a black-and-white printer.
 
 ## Other rules
 - A recovery is any whole number of weeks from 1 to a billion.
@@ -66,8 +65,9 @@
   them, in one size of type that's no smaller than that of "1 to go." Its name stays on one row, and
   accents that are piled higher than the row are cropped.
 - `--ink N` shows each red, green or blue value `v` as `255 - (255 - v) * N / 100`, give or take
-  one, even in an emoji. Below 70, the cuts, the folds and the footer (the label, the sheet's number
-  and the key) stay as they are at 70. A preview has none of those, so all of it pales.
+  one, even in an emoji. Below 70, the cuts, the folds and all that's on no piece (the instructions,
+  their pictures and the footer) stay as they are at 70. The joints' numbers, and "foot" on a tab,
+  are `#77707f` at every strength. A preview has none of those, so all of it pales.
 - A row of text with an emoji is paled by a CSS filter. A viewer that lacks those shows it at full
   strength.
 - A sheet's file name has the number of sheets in it. An earlier leg's sheets are left in the

@@ -49,9 +49,11 @@ match. A preview pales in the same way, so you can choose before you print.
     tmp/main Ann "fell off a ladder" 6 --ink 80 --preview 0
     tmp/main Ann "fell off a ladder" 6 --ink 80
 
-The cuts, the folds and the footer, with its label, sheet number and key, pale no further than 70%,
-so that you can still cut out and identify any sheet. The lines that the instructions call black are
-then dark gray. All else keeps fading, including the instructions and the joints' numbers.
+The cuts, the folds, the instructions with their pictures, and the footer, with its label, sheet
+number and key, pale no further than 70%. The joints' numbers don't pale at all. So you can still
+identify, cut out and join any sheet. The lines that the instructions call black are then dark gray.
+All else keeps fading, including the knee's card and the weeks' headings, which you'll need to read
+if you add weeks.
 
 ## If the doctor adds more weeks
 Add `--extend FOLDS:TOTAL` to the original command. With five weeks folded, and now eight in all:
@@ -152,7 +154,8 @@ They take each leg's first sheet, its last two, and one more.
 - The knee's card has the whole seed. An extension's check passes the leg that it was made for, and
   fails one with another seed, other weeks or another last week.
 - A sheet is the same on either paper, apart from its margins.
-- At any `--ink`, a sheet or a preview differs only in its colors, and each is mixed as above.
+- At any `--ink`, a sheet or a preview differs only in its colors, and each is mixed as above. The
+  words of the instructions, the joints' numbers and the footer stay darker than mid-gray.
 - For any name, the label is whole, inside the margins, and clear of the pieces and all other text.
 
 test/fold.py joins and folds whole saved legs from their printed lines, for 1 to 20, 52 and 105
@@ -174,7 +177,8 @@ there's no Chromium.
 - On five more, with long or odd names or four extensions, the label's ink is inside the margins and
   touches nothing.
 - At four strengths of ink, each flat color shows within one of its mix, even an emoji's. At 1 and
-  69, with every dot made black or white, each line looks like its kind and the label's letters show.
+  69, with every dot made black or white, each line looks like its kind, and every letter of the
+  instructions, the joints' numbers and the footer shows.
 
 Other tests cover:
 - That nothing but a cut or a fold is pure black or dashed.

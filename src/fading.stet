@@ -7,10 +7,10 @@ pub type Strength = Int where 1 <= it <= 100
 
 pub const full_strength = 100
 
-// At this strength the label is still darker than mid-gray, and the lines are darker than that.
+// At this strength words are still darker than mid-gray, and the lines are darker than that.
 const least_legible = 70
 
-// How strongly to print what has to show on any sheet: the lines and the footer.
+// How strongly to print what has to show on any sheet: the lines, instructions and footer.
 pub fn legible(strength: Strength) -> Strength {
   claim result >= 70
   claim if strength >= 70 { result == strength } else { result == 70 }
@@ -46,7 +46,8 @@ fn may_be_emoji(letter: Char) -> Bool {
   Int(letter) is 0x2300..=0x2bff | 0xfe0f | 0x1f000..=0x1faff
 }
 
-// Takes an SVG file, or a part that cuts no tag in two. What's between the tags isn't changed.
+// Takes an SVG file, or a part that cuts no tag in two. What's between the tags isn't changed, and
+// nor is a tag whose class is `indelible`.
 pub fn faded(take svg: Text, strength: Strength) -> Text {
   claim if strength == 100 { result == old svg }
 
@@ -59,7 +60,9 @@ pub fn faded(take svg: Text, strength: Strength) -> Text {
       continue
     }
 
-    if tag.starts_with("text ") and text.chars.any(may_be_emoji) {
+    if tag.contains(" class='indelible'") {
+      pale.add(tag)
+    } else if tag.starts_with("text ") and text.chars.any(may_be_emoji) {
       // An emoji ignores its fill, so the viewer has to mix this row's colors.
       pale.add("{tag} style='filter: invert(1) brightness({strength}%) invert(1)'")
     } else {

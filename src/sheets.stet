@@ -130,9 +130,11 @@ pub proof fn strips_are_apart(leg: Layout, fracture: Fracture, number: Int) {
   }
 }
 
-// A joint has the same number on its tab and on its lap, and both are hidden once it's made.
+// A joint has the same number on its tab and on its lap, and both are hidden once it's made. Its
+// gray is already as pale as will print in black and white.
 fn joint_label(x: Int, name: Str) -> Html {
-  text = label(0, 0, 30, name, palette.faint_ink)
+  text: Html =
+    "<text x='0' y='0' font-size='30' fill='{palette.faint_ink}' class='indelible'>{name}</text>"
   "<g transform='translate({x} {strip_height / 2}) rotate(-90)' text-anchor='middle'>{text}</g>"
 }
 
@@ -148,7 +150,7 @@ fn draw_strip(injury: Injury, strip: Strip) -> Html {
   "<g class='strip'>{parts}</g>"
 }
 
-fn last_sheet(injury: Injury) -> List<Html> {
+fn foot_and_lump(injury: Injury) -> List<Html> {
   var rng = injury.dice(:sock)
   foot_parts = foot.picture(edit rng)
     + [joint_label(-40, "joint {strip_count(injury.leg)}")]
@@ -157,8 +159,6 @@ fn last_sheet(injury: Injury) -> List<Html> {
   [
     moved(foot_at.x, foot_at.y, ["<g class='foot'>{foot_parts}</g>"]),
     moved(lump_at.x, lump_at.y, ["<g class='lump'>{lump_parts}</g>"]),
-    label(2195, 1270, 36, "The lump."),
-    moved(2010, 330, instructions.finishing()),
   ]
 }
 
@@ -171,11 +171,25 @@ fn whose_leg(injury: Injury) -> Html {
   "<g class='label'>{name_tag(injury.patient, details, label_area, 28)}</g>\n"
 }
 
-// The footer has to be read on any sheet. It's drawn last, and begins with the label.
+// The first sheet says how to begin, and the foot's says how to finish.
+fn instructions_on(injury: Injury, number: Int) -> List<Html> {
+  if number > strip_sheet_count(injury.leg) {
+    return [label(2195, 1270, 36, "The lump."), moved(2010, 330, instructions.finishing())]
+  }
+
+  if number > 1 { return [] }
+  splice = injury.leg.splice else return [moved(0, 1300, instructions.getting_started())]
+  [
+    moved(0, 1095, instructions.checking(injury, splice)),
+    moved(0, 1300, instructions.extending(splice)),
+  ]
+}
+
+// The notes have to be read at any strength. They're all that is on no piece, and are drawn last.
 fn faded_sheet(take svg: Text, strength: Strength) -> Text {
   if strength == full_strength { return svg }
-  footer = svg.find_bytes("<g class='label'>") else panic("every sheet has a label")
-  faded(svg[..footer], strength) + faded(svg[footer..], legible(strength))
+  notes = svg.find_bytes("<g class='notes'>") else panic("every sheet has notes")
+  faded(svg[..notes], strength) + faded(svg[notes..], legible(strength))
 }
 
 // Sheets are numbered from 1.
@@ -194,20 +208,9 @@ pub fn sheet(
     moved(placed.at.x, placed.at.y, [draw_strip(injury, placed.strip)])
   })
 
-  if number == 1 {
-    match injury.leg.splice {
-      some(splice) => {
-        parts.push(moved(0, 1095, instructions.checking(injury, splice)))
-        parts.push(moved(0, 1300, instructions.extending(splice)))
-      }
-      none => parts.push(moved(0, 1300, instructions.getting_started()))
-    }
-  }
-
-  if number > strip_sheet_count(injury.leg) { parts.append(last_sheet(injury)) }
-  parts.push(whose_leg(injury))
-  parts.push(label(0, title_y, 28, title))
-  parts.push(moved(1330, title_y, marks.key()))
+  if number > strip_sheet_count(injury.leg) { parts.append(foot_and_lump(injury)) }
+  footer = [whose_leg(injury), label(0, title_y, 28, title), moved(1330, title_y, marks.key())]
+  parts.push("<g class='notes'>{instructions_on(injury, number)}{footer}</g>")
   corner = paper.corner()
   faded_sheet(
     document(title, paper.width, paper.height, [moved(corner.x, corner.y, parts)]),

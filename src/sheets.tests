@@ -383,7 +383,13 @@ test "at any ink, every word that it takes to build the leg prints without grays
 }
 
 test "a name that looks like a color or a footer is only words" {
-  text = each("fill='#eeb287'", "<g class='label'>", "a > b='#")
+  text = each(
+    "fill='#eeb287'",
+    "<g class='label'>",
+    "<g class='notes'>",
+    "a class='indelible'",
+    "a > b='#",
+  )
   injury = Injury(text, text, 2, 1, text)
   read_back.expect_paler(sheet(injury, :a4, 1, 10), sheet(injury, :a4, 1), 10)
 }

@@ -14,7 +14,9 @@ from pathlib import Path
 from tempfile import mkdtemp
 from xml.etree.ElementTree import tostring
 
-from paper import find, join, lands, layers, lines, make_leg, read_sheets, run, snips, walk
+from paper import (
+    find, join, joint_names, lands, layers, lines, make_leg, read_sheets, run, snips, walk,
+)
 
 CHROMIUM = shutil.which("chromium") or shutil.which("chromium-browser")
 SKIN = (0xEE, 0xB2, 0x87)
@@ -267,21 +269,40 @@ def check_labels(name, weeks, *options):
             assert 80 <= left and right <= width - 80 and lowest_cut < top and bottom <= height - 80
 
 
+def part_of(sheet, part):
+    """The sheet showing just its "pictures", or just its "notes", which are all that's on no piece.
+
+    Neither has the joints' names. A preview is all pictures.
+    """
+    page = deepcopy(sheet)
+    pieces = [piece for kind in ("strip", "foot", "lump") for piece, _, _ in find(page, kind)]
+    if pieces:
+        page[-1].set("visibility", "visible" if part == "notes" else "hidden")
+    for piece in pieces:
+        piece.set("visibility", "hidden" if part == "notes" else "visible")
+        for name in piece.findall(".//{*}text"):
+            if joint_names(name):
+                name.set("visibility", "hidden")
+    return tostring(page)
+
+
 def check_colors(strength, *options):
     print("--ink", strength, *options)
     folders = [Path(mkdtemp(dir=".")) for _ in range(2)]
     for folder, ink in zip(folders, [100, strength]):
         run("Ann", "slipped", 2, "--avoid", "🟥", *options, "--ink", ink, "--out", folder)
-    full, pale = map(read_sheets, folders)
-    size = [int(length) for length in next(iter(full.values())).get("viewBox").split()[2:]]
-    images = "".join(image(file.read_bytes()) for pair in zip(full, pale) for file in pair)
-    seen = ask_chromium(f"const size = {size};{FLAT}", images)
-    pairs = [[tuple(color.to_bytes(4, "little")[:3]) for color in pair] for pair in seen]
-    assert SKIN in [was for was, _ in pairs] and len(pairs) > 20
-    for was, now in pairs:
-        percent = max(strength, 70) if was == (0, 0, 0) else strength
-        for value, shown in zip(was, now):
-            assert abs(shown - (255 - (255 - value) * percent / 100)) <= 1, f"{was} shows as {now}"
+    full, pale = (list(read_sheets(folder).values()) for folder in folders)
+    size = [int(length) for length in full[0].get("viewBox").split()[2:]]
+    for part in ["pictures"] if "--preview" in options else ["pictures", "notes"]:
+        images = "".join(image(part_of(sheet, part)) for pair in zip(full, pale) for sheet in pair)
+        seen = ask_chromium(f"const size = {size};{FLAT}", images)
+        pairs = [[tuple(color.to_bytes(4, "little")[:3]) for color in pair] for pair in seen]
+        assert SKIN in [was for was, _ in pairs] and len(pairs) > (5 if part == "notes" else 20)
+        for was, now in pairs:
+            percent = max(strength, 70) if was == (0, 0, 0) or part == "notes" else strength
+            for value, shown in zip(was, now):
+                mixed = 255 - (255 - value) * percent / 100
+                assert abs(shown - mixed) <= 1, f"{was} shows as {now} in the {part}"
 
 
 def through_letters(text):

@@ -466,3 +466,13 @@ test "a pale leg's instructions stop at 70%, and its joints' numbers don't pale"
     }
   })
 }
+
+test "a Hebrew name and cause run from right to left, and the lettering doesn't" with scenarios {
+  with_tool(() => {
+    expect run_command("'דן Cohen הבן' 'נפלתי מסולם!' 6 --avoid ladders")
+      == CommandResult { stdout: "Saved 4 sheets in leg.\nIt will read \"Avoid ladders\".\n" }
+    elements = read_back.read(read_file("leg/sheet-1-of-4.svg") else "").elements()
+    turned = elements.filter(element => element.attribute("direction") == "rtl")
+    expect turned.map(row => row.text) == ["דן Cohen הבן", "דן Cohen הבן", "נפלתי מסולם!"]
+  })
+}

@@ -497,3 +497,29 @@ test "an extension's joint is at the start of the unfolded week that its sheet n
   expect undone.size == 1
   expect "Week {phrase_after(words_of(undone[0].elements), "Week ")}." == reports.heading(week)
 }
+
+fn runs_right_to_left(row: read_back.Element) -> Bool { row.attribute("direction") == "rtl" }
+
+test "all of a name's or a cause's rows run the way of its first letter, and no other row turns" (
+  words: Text,
+  times: u8,
+  pick: u8,
+) {
+  (name, cause) = each(("דן", "fell"), ("Ann", "3 سلالم"), ("(𞤀)", "٣ cats"))
+  rest = " {words} Cohen הבן".repeat(Int(times) % 8)
+  injury = Injury(name + rest, cause + rest, 62, Int(pick), "סולמות")
+  for number in [1, 1 + Int(pick) % sheet_count(injury.leg)] {
+    page = read_back.read(sheet(injury, :a4, number))
+    var expected = if name == "Ann" { List<read_back.Element>() } else { [label_on(page)[0]] }
+    var heading = ""
+    for row in page.card() {
+      if row.attribute("textLength") == "" {
+        heading = row.text
+      } else if heading == if name == "Ann" { "How it happened" } else { "Property of" } {
+        expected.push(row)
+      }
+    }
+
+    expect page.elements().filter(runs_right_to_left) == expected
+  }
+}

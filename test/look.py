@@ -1,12 +1,7 @@
 #!/usr/bin/env python3
 """Has Chromium draw the saved sheets, ten pixels to the millimeter, and looks at the pixels."""
 import json
-import os
 import re
-import shutil
-import subprocess
-import sys
-from base64 import b64encode
 from copy import deepcopy
 from itertools import groupby
 from math import dist
@@ -14,11 +9,11 @@ from pathlib import Path
 from tempfile import mkdtemp
 from xml.etree.ElementTree import tostring
 
+from browser import ask_chromium, image, skip_without_chromium
 from paper import (
     find, join, joint_names, lands, layers, lines, make_leg, read_sheets, run, snips, walk,
 )
 
-CHROMIUM = shutil.which("chromium") or shutil.which("chromium-browser")
 SKIN = (0xEE, 0xB2, 0x87)
 
 # It replaces the page with the color at each point of each sheet.
@@ -94,23 +89,6 @@ onload = () => {
   document.body.textContent = `[${[...found]}]`;
 };
 """
-
-
-def ask_chromium(script, body):
-    """Runs the script on a page with this body, and returns the JSON that it leaves there."""
-    page = Path("page.html").resolve()
-    page.write_text(f"<meta charset='utf-8'><script>{script}</script><body>{body}</body>", "utf-8")
-
-    # Chromium's sandbox can't start as root, and the page holds only this program's own sheets.
-    flags = ["--headless", "--no-sandbox", "--user-data-dir=profile", "--dump-dom"]
-    shown = subprocess.run(
-        [CHROMIUM, *flags, page.as_uri()], check=True, capture_output=True, timeout=300
-    )
-    return json.loads(re.search(r"<body>(.*)</body>", shown.stdout.decode())[1])
-
-
-def image(svg):
-    return f"<img src='data:image/svg+xml;base64,{b64encode(svg).decode()}'>"
 
 
 def colors(sheets, points):
@@ -353,9 +331,7 @@ def check_without_grays(strength, *options):
         assert "black" in shades, f"the letter at {points[0]} doesn't print"
 
 
-if not CHROMIUM:
-    Path(os.environ["SKIP_FILE"]).write_text("Chromium isn't installed")
-    sys.exit()
+skip_without_chromium()
 
 check("Bo", "slipped", 1, "--paper", "letter")
 check("Ann", "fell off a ladder", 2)

@@ -1,0 +1,34 @@
+"""Has Chromium draw a page, for the scripts beside it."""
+import json
+import os
+import re
+import shutil
+import subprocess
+import sys
+from base64 import b64encode
+from pathlib import Path
+
+CHROMIUM = shutil.which("chromium") or shutil.which("chromium-browser")
+
+
+def skip_without_chromium():
+    if not CHROMIUM:
+        Path(os.environ["SKIP_FILE"]).write_text("Chromium isn't installed")
+        sys.exit()
+
+
+def ask_chromium(script, body):
+    """Runs the script on a page with this body, and returns the JSON that it leaves there."""
+    page = Path("page.html").resolve()
+    page.write_text(f"<meta charset='utf-8'><script>{script}</script><body>{body}</body>", "utf-8")
+
+    # Chromium's sandbox can't start as root, and the page holds only this program's own sheets.
+    flags = ["--headless", "--no-sandbox", "--user-data-dir=profile", "--dump-dom"]
+    shown = subprocess.run(
+        [CHROMIUM, *flags, page.as_uri()], check=True, capture_output=True, timeout=300
+    )
+    return json.loads(re.search(r"<body>(.*)</body>", shown.stdout.decode())[1])
+
+
+def image(svg):
+    return f"<img src='data:image/svg+xml;base64,{b64encode(svg).decode()}'>"

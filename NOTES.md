@@ -43,6 +43,9 @@
 - Every pleat shows all three jobs. The clot gives way to callus and then to bone as the weeks pass.
 - A name, a cause or a thing to avoid may be any text but a blank. Long text shrinks to fit.
   Letters that the typewriter font lacks are squeezed or stretched to its spacing.
+- If a name's or a cause's first letter is right-to-left, all its rows run that way, on the card and
+  in the label. Digits and signs aren't letters. The rows are still flush left, and the reports and
+  the lettering always run from left to right.
 - If the guess finds no thing in the cause, as in "fell over", the advice is "Avoid gravity".
 - A few common culprits, such as "ladder" and "accident", take their plural with or without an "a".
 - A cause that's all in capitals gets its thing to avoid in capitals.

@@ -180,6 +180,9 @@ there's no Chromium.
   69, with every dot made black or white, each line looks like its kind, and every letter of the
   instructions, the joints' numbers and the footer shows.
 
+test/words.py has Chromium show names and causes, and is skipped in the same way.
+- Their rows run the way of their first letter and stay in their space, on the card and in the label.
+
 Other tests cover:
 - That nothing but a cut or a fold is pure black or dashed.
 - That the same command saves the same bytes, on every sheet of four legs, and that one command's

@@ -2,7 +2,7 @@
 import markup
 import ./drawing { Area, rectangle }
 import ./injury { Injury }
-import ./lettering { label, paragraph }
+import ./lettering { Direction, label, paragraph }
 import ./palette
 import ./reports
 import ./scraps
@@ -54,7 +54,8 @@ pub fn admission(injury: Injury) -> List<Html> {
     (635, 100, "Sentence", sentence(injury)),
   ] {
     parts.push(label(80, y, 26, title, palette.faint_ink))
-    parts.push(paragraph(answer, Area { x: 80, y: y + 12, width: 460, height: room }, 62))
+    area = Area { x: 80, y: y + 12, width: 460, height: room }
+    parts.push(paragraph(answer, area, 62, Direction.of(answer)))
   }
 
   parts + [label(80, 782, 30, seed(injury))]

@@ -17,6 +17,20 @@ pub fn label(x: Int, y: Int, size: Int, text: Str, color: Str = palette.ink) -> 
   "<text x='{x}' y='{y}' font-size='{size}' fill='{color}'>{text}</text>"
 }
 
+pub type Direction = left_to_right | right_to_left
+
+// The blocks that Unicode keeps for scripts such as Hebrew, Arabic, Thaana and Adlam.
+fn is_right_to_left(letter: Char) -> Bool {
+  Int(letter) is 0x590..=0x8ff | 0xfb1d..=0xfdff | 0xfe70..=0xfeff | 0x10800..=0x10fff
+    | 0x1e800..=0x1efff
+}
+
+// The way of the text's first letter. All of its rows run so, whatever each of them begins with.
+pub fn Direction.of(text: Str) -> Direction {
+  first = text.chars.first_where(unicode.is_letter) else return :left_to_right
+  if is_right_to_left(first) { :right_to_left } else { :left_to_right }
+}
+
 data Block { size: F64, rows: List<Text> }
 
 fn columns(text: Str) -> F64 { F64(unicode.display_width(text)) }
@@ -63,23 +77,42 @@ fn fit(text: Str, area: Area, largest: Int) -> Block {
   }
 }
 
-// The text runs from x for exactly this width, whatever the font.
-fn measured(text: Str, x: F64, baseline: F64, size: F64, width: F64) -> Html {
+// The text lies from x for exactly this width, whatever the font, and whichever way it runs.
+fn measured(
+  text: Str,
+  x: F64,
+  baseline: F64,
+  size: F64,
+  width: F64,
+  direction: Direction = :left_to_right,
+) -> Html {
+  // A row that runs to the left has its end at x. Any other is written without these attributes.
+  (way, anchor): (Str?, Str?) = if direction == :right_to_left {
+    ("rtl", "end")
+  } else {
+    (none, none)
+  }
+
   """
     <text x='{x.to_fixed(1)}' y='{baseline.to_fixed(1)}' font-size='{size.to_fixed(2)}'
-      textLength='{width.to_fixed(1)}' lengthAdjust='spacingAndGlyphs' fill='{palette.ink}'>{text}</text>
+      textLength='{width.to_fixed(1)}' lengthAdjust='spacingAndGlyphs' fill='{palette.ink}' direction='{way}' text-anchor='{anchor}'>{text}</text>
     """
 }
 
-fn Block.draw_row(self, area: Area, row: Int, x: F64, width: F64) -> Html {
-  "{measured(@rows[row], x, @baseline(area, row), @size, width)}\n"
+fn Block.draw_row(self, area: Area, row: Int, x: F64, width: F64, direction: Direction) -> Html {
+  "{measured(@rows[row], x, @baseline(area, row), @size, width, direction)}\n"
 }
 
 // Flush left in the area, at the largest size that fits.
-pub fn paragraph(text: Str, area: Area, largest: Int) -> Html {
+pub fn paragraph(
+  text: Str,
+  area: Area,
+  largest: Int,
+  direction: Direction = :left_to_right,
+) -> Html {
   block = fit(text, area, largest)
   Html.join(List.filled_by(block.rows.size, row => {
-    block.draw_row(area, row, F64(area.x), block.row_width(block.rows[row]))
+    block.draw_row(area, row, F64(area.x), block.row_width(block.rows[row]), direction)
   }))
 }
 
@@ -89,7 +122,7 @@ pub fn headline(text: Str, area: Area, largest: Int) -> List<Html> {
   widest = block.width()
   List.filled_by(block.rows.size, row => {
     width = F64(area.width) * block.row_width(block.rows[row]) / widest
-    block.draw_row(area, row, F64(area.x) + (F64(area.width) - width) / 2.0, width)
+    block.draw_row(area, row, F64(area.x) + (F64(area.width) - width) / 2.0, width, :left_to_right)
   })
 }
 
@@ -109,7 +142,7 @@ pub fn name_tag(name: Str, details: Str, area: Area, largest: Int) -> List<Html>
   // Accents can be piled up to any height, so the name is cropped to its part of the area.
   window = Area { ..area, width: width.ceil().to_int() else panic("a name's width is finite") }
   [
-    cropped(window, [measured(spaced, left, baseline, size * scale, width)]),
+    cropped(window, [measured(spaced, left, baseline, size * scale, width, Direction.of(name))]),
     measured(details, left + width, baseline, size, details_width),
   ]
 }

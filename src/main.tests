@@ -476,3 +476,18 @@ test "a Hebrew name and cause run from right to left, and the lettering doesn't"
     expect turned.map(row => row.text) == ["דן Cohen הבן", "דן Cohen הבן", "נפלתי מסולם!"]
   })
 }
+
+test "an emoji pales with no U+FE0F after it, on the card and in the lettering" with scenarios {
+  emoji = each("㊗", "㊙", "〽", "〰")
+  (mode, file) = each(("", "sheet-1-of-4"), ("--preview 6", "preview-6"))
+  with_tool(() => {
+    command = "'Ann {emoji}' 'fell off a ladder' 6 --ink 30"
+    expect run_command(command) == CommandResult { stdout: "Saved 4 sheets in leg.\n{ladders}" }
+    expect run_command("{command} --avoid {emoji} {mode}").exit_code == 0
+    page = read_back.read(read_file("leg/{file}.svg") else "")
+    lettering = page.elements().filter(element => element.text == "Avoid {emoji}")
+    name = page.card().filter(element => element.text == "Ann {emoji}")
+    expect not lettering.is_empty() and not name.is_empty()
+    expect (name + lettering).all(row => row.attribute("style").contains("brightness(30%)"))
+  })
+}

@@ -1,3 +1,5 @@
+import unicode
+
 test paler_color {
   "eeb287", 80 => "f1c19f"
   "de8078", 80 => "e59993"
@@ -16,4 +18,14 @@ test "a row with an emoji is paled by the viewer, and not twice" {
   filter = "filter: invert(1) brightness(5%) invert(1)"
   expect faded("<text fill='#3b3048'>A {emoji}</text>", 5)
     == "<text fill='#3b3048' style='{filter}'>A {emoji}</text>"
+}
+
+test "all that Unicode calls an emoji is paled by the viewer, but for ASCII's digits and signs" {
+  ranges = unicode.property_ranges("Emoji") else panic("there's no such property")
+  for range in ranges.chunks(2) {
+    for code in range[0]..=range[1] {
+      emoji = Char.of(u32(code)) else panic("{code} isn't a character")
+      expect faded("<text fill='#3b3048'>{emoji}</text>", 5).contains("filter") == (code > 127)
+    }
+  }
 }

@@ -1,11 +1,13 @@
 #!/usr/bin/env python3
 """Has Chromium show names and causes in many scripts, and looks at how they come out."""
+import re
+import subprocess
 import sys
 import unicodedata
 from itertools import groupby
 from pathlib import Path
 
-from browser import ask_chromium, skip_without_chromium
+from browser import ask_chromium, image, skip_without_chromium
 from paper import run
 
 # Each sheet is in a div, whose class is the way that its name and cause should run. It replaces the
@@ -42,9 +44,22 @@ onload = () => document.body.textContent = JSON.stringify(
   }));
 """
 
+# Its image is a grid of cells. It replaces the page with the least red, green or blue in each.
+DARKEST = """
+onload = () => {
+  const [grid] = document.images, darkest = [];
+  const context = new OffscreenCanvas(grid.width, grid.height).getContext("2d");
+  context.drawImage(grid, 0, 0);
+  for (let y = 0; y < grid.height; y += cell) for (let x = 0; x < grid.width; x += cell) {
+    darkest.push(context.getImageData(x, y, cell, cell).data.reduce((a, b) => Math.min(a, b)));
+  }
+  document.body.textContent = JSON.stringify(darkest);
+};
+"""
 
-def first_sheet(name, cause):
-    run(name, cause, 1, "--avoid", "ice")
+
+def first_sheet(name, cause, *options):
+    run(name, cause, 1, "--avoid", "ice", *options)
     return Path("leg/sheet-1-of-3.svg").read_text("utf-8")
 
 
@@ -68,6 +83,30 @@ def letters_at_the_turns():
         yield from (same_way[0], same_way[-1])
 
 
+def colored_characters():
+    """Yields every character that this machine has in a font of its own colors."""
+    listed = subprocess.run(["fc-list", ":color=true", "charset"], check=True, capture_output=True)
+    for first, last in re.findall(r"[= ](\w+)(?:-(\w+))?", listed.stdout.decode()):
+        yield from map(chr, range(int(first, 16), int(last or first, 16) + 1))
+
+
+def check_paled(names):
+    """At 30%, nothing in a name on the card may be darker than black is."""
+    cell, columns = 120, 40
+    rows = []
+    for index, name in enumerate(names):
+        row = re.search(r"Property of</text>(.*?</text>)", first_sheet(name, "ice", "--ink", 30), re.S)
+        x, y = index % columns * cell - 70, index // columns * cell - 250
+        rows.append(f"<g transform='translate({x} {y})'>{row[1]}</g>")
+    size = f"width='{columns * cell}' height='{(len(names) // columns + 1) * cell}'"
+    grid = f"""<svg xmlns='http://www.w3.org/2000/svg' {size} font-family='Courier New, monospace'>
+        <rect {size} fill='#fff'/>{"".join(rows)}</svg>"""
+    darkest = ask_chromium(f"const cell = {cell};{DARKEST}", image(grid.encode()))
+    assert darkest[0] < 255, "the grid is blank"
+    strong = [name for name, value in zip(names, darkest) if value < 255 * 0.7 - 1]
+    assert strong == [], f"these don't pale: {ascii(strong)}"
+
+
 skip_without_chromium()
 
 check_order([
@@ -85,3 +124,6 @@ check_order([
     "דן Cohen! " * 30,
 ])
 check_order([f"{letter} b דן!" for letter in letters_at_the_turns()])
+
+# Each emoji by itself, since one that's known would pale its whole row. A keycap needs its digit.
+check_paled(["A", "1\u20e3", *sorted(set(colored_characters()) - {" "})])

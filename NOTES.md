@@ -72,7 +72,7 @@
   their pictures and the footer) stay as they are at 70. The joints' numbers, and "foot" on a tab,
   are `#77707f` at every strength. A preview has none of those, so all of it pales.
 - A row of text with an emoji is paled by a CSS filter. A viewer that lacks those shows it at full
-  strength.
+  strength. Signs such as © and ™ count, since Unicode lists them as emoji.
 - A sheet's file name has the number of sheets in it. An earlier leg's sheets are left in the
   folder if it had another number of them.
 - A preview is built in memory, at about 45 KB for each unfolded week. Sheets are saved one by one.

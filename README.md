@@ -182,6 +182,7 @@ there's no Chromium.
 
 test/words.py has Chromium show names and causes, and is skipped in the same way.
 - Their rows run the way of their first letter and stay in their space, on the card and in the label.
+- Every character of the machine's color fonts pales with `--ink`.
 
 Other tests cover:
 - That nothing but a cut or a fold is pure black or dashed.

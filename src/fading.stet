@@ -1,6 +1,7 @@
 // Mixes a drawing's colors with white, to save ink. It rewrites the colors of the finished SVG, as
 // browsers round an opacity too coarsely to show them within one.
 import codec
+import unicode
 
 // How strongly something is printed, in percent.
 pub type Strength = Int where 1 <= it <= 100
@@ -41,9 +42,16 @@ fn paler_color(digits: Str, strength: Strength) -> Text {
   codec.hex(values.map(value => paler(value, strength)))
 }
 
-// The blocks of symbols and pictographs, and the mark that turns a character into an emoji.
+// The first and the last code of each range.
+const emoji_ranges = unicode.property_ranges("Emoji") else panic("Unicode has that property")
+
+// Besides Unicode's emoji, a font may color the other symbols and pictographs in their blocks. A
+// digit, # or * is an emoji only with a keycap or U+FE0F after it.
 fn may_be_emoji(letter: Char) -> Bool {
-  Int(letter) is 0x2300..=0x2bff | 0xfe0f | 0x1f000..=0x1faff
+  code = Int(letter)
+  if code < 128 { return false }
+  code is 0x20e3 | 0x2300..=0x2bff | 0xfe0f | 0x1f000..=0x1faff
+    or emoji_ranges.chunks(2).any(range => range[0] <= code <= range[1])
 }
 
 // Takes an SVG file, or a part that cuts no tag in two. What's between the tags isn't changed, and

@@ -1,5 +1,3 @@
-import unicode
-
 test paler_color {
   "eeb287", 80 => "f1c19f"
   "de8078", 80 => "e59993"
@@ -14,7 +12,7 @@ test "only colors change, and not words or links that look like them" {
 }
 
 test "a row with an emoji is paled by the viewer, and not twice" {
-  emoji = each("🪜", "⚽", "1\u{fe0f}\u{20e3}")
+  emoji = each("🪜", "⚽", "1\u{fe0f}\u{20e3}", "\u{20e3}")
   filter = "filter: invert(1) brightness(5%) invert(1)"
   expect faded("<text fill='#3b3048'>A {emoji}</text>", 5)
     == "<text fill='#3b3048' style='{filter}'>A {emoji}</text>"

@@ -2,8 +2,11 @@
 
 ## Open questions
 - Should the knee's card and the weeks' headings have a floor of ink too? An extension's check and
-  its joint are read from them (rule 15), but the ticket has them pale with the pictures. So on a very
-  pale leg they may not print, and only an old label or the cut teeth are left to check against.
+  its joint are read from them (rule 15), but the ticket has them pale with the pictures. So on a
+  very pale leg they may not print, and only an old label or the teeth are left to check against.
+- Should the check cover an earlier extension's FOLDS? After `6 --extend 3:12`, the mistaken
+  `6 --extend 1:12 --extend 6:20` has the right weeks, seed and last week, and its teeth miss by
+  12 mm. Only an old label shows the mistake.
 
 ## What must always hold
 1. At the last fold, and no sooner, the teeth of the break meet exactly, for any seed and any length

@@ -31,6 +31,7 @@ to the same command as `--seed` saves the same sheets. It's on the knee's card t
 
 The guess at what to avoid knows only simple English phrases, and can be wrong. Read it before you
 print, and use `--avoid` if need be. For example, "a bad fall" needs it, as the guess is "bads".
+`--avoid` is taken as written, so leave out the word "Avoid".
 
 A preview can show at most 5200 unfolded weeks, that is, WEEKS or the last TOTAL, less its folds. A
 larger one is refused as a wrong command line, and no folder or file is made. Sheets are made for up
@@ -66,13 +67,17 @@ and the foot goes on last, whatever its number. The first sheet shows how, and s
 the joint, which is at the start of the first new week. Print at the same scale as before. Nothing
 that you keep is reprinted, recut or unfolded, so it still counts down to the old total.
 
+An extension needs the original `--seed` and `--avoid`, if you gave them. The label doesn't give the
+lettering away, so it won't show that you forgot `--avoid`.
+
 Before you undo anything, do the check on that sheet. It says which weeks and seed the knee's card
 should show, and which week your leg should now end with. If any differs, correct the command. If
 your card is older and has no seed, compare an old label, or the new lower bone's teeth with the
 knee's.
 
 If it happens again, add another, up to four in all, oldest first. Only the last one's sheets are
-saved. Their label has them all, as in `Ann, 6 weeks, seed 503505607, extended 5:8 6:12`.
+saved. Their label has them all, as in `Ann, 6 weeks, seed 503505607, extended 5:8 6:12`. Give
+the earlier ones just as you did before, since the check can't tell if their FOLDS are wrong.
 
     tmp/main Ann "fell off a ladder" 6 --extend 5:8 --extend 6:12
 
@@ -81,8 +86,9 @@ until then. TOTAL has to be above those weeks, and at most a billion. With `--pr
 spliced leg, after any number of folds up to the last TOTAL.
 
 An extension adds no slices of lettering, and pleats with no slice between them share their flaps.
-So a long or late one may stack more than 18 pleats under one pair of flaps. The sheets are still
-made, but those pleats may outgrow the flaps.
+So a long or late one may stack more than 18 pleats under one pair of flaps. For example,
+`6 --extend 5:26` stacks 21. The sheets are still made, with no warning, but those pleats may
+outgrow the flaps.
 
 A recovery that's cut short needs no new paper. Just fold ahead.
 
@@ -181,7 +187,7 @@ there's no Chromium.
   instructions, the joints' numbers and the footer shows.
 
 test/words.py has Chromium show names and causes, and is skipped in the same way.
-- Their rows run the way of their first letter and stay in their space, on the card and in the label.
+- Their rows run the way of their first letter, and stay in their space on the card and the label.
 - Every character of the machine's color fonts pales with `--ink`.
 
 Other tests cover:

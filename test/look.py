@@ -248,7 +248,7 @@ def check_labels(name, weeks, *options):
 
 
 def part_of(sheet, part):
-    """The sheet showing just its "pictures", or just its "notes", which are all that's on no piece.
+    """The sheet showing just its "pictures", or just its "notes", which are on no piece.
 
     Neither has the joints' names. A preview is all pictures.
     """

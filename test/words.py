@@ -95,7 +95,8 @@ def check_paled(names):
     cell, columns = 120, 40
     rows = []
     for index, name in enumerate(names):
-        row = re.search(r"Property of</text>(.*?</text>)", first_sheet(name, "ice", "--ink", 30), re.S)
+        sheet = first_sheet(name, "ice", "--ink", 30)
+        row = re.search(r"Property of</text>(.*?</text>)", sheet, re.S)
         x, y = index % columns * cell - 70, index // columns * cell - 250
         rows.append(f"<g transform='translate({x} {y})'>{row[1]}</g>")
     size = f"width='{columns * cell}' height='{(len(names) // columns + 1) * cell}'"

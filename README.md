@@ -119,7 +119,7 @@ edge, on paper that has no thickness and is folded exactly, a week at a time fro
 - Every week's mountain fold lands at two 6 mm flaps, which are snipped no deeper than the skin. A
   tucked flap lies on flat paper, which also fills its hole.
 - An extension moves no kept crease, slice of lettering or joint, and the joint to undo lies beyond
-  every folded week, just inside the first new one. That the sheet names that week, that the kept
+  every folded week, 12 mm into the first new one. That the sheet names that week, that the kept
   strips' other cuts stay the same, and that no strip is kept needlessly, is only tested.
 - Every strip has a place on exactly one sheet, at least 5 mm from any other strip. An extension's
   sheets have only its new strips.

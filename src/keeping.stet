@@ -2,7 +2,7 @@
 // None of this is built into the program.
 import ./folding
 import ./layout { Layout }
-import ./pieces { Strip, lap_length, strip_count, week_margin }
+import ./pieces { Strip, lap_length, strip_count }
 import ./splicing { Splice }
 
 // A kept week's creases and its scrap of lettering are where they were, and so is the start of the
@@ -38,9 +38,9 @@ pub proof fn nothing_is_unfolded(splice: Splice, week: Int) {
   folding.weeks_are_apart(earlier, week, splice.first_week)
 }
 
-// The joint that's undone is just inside the first new week, which isn't folded yet.
+// The joint that's undone is 12 mm into the first new week, which isn't folded yet.
 pub proof fn joint_starts_the_first_new_week(splice: Splice) {
   spec earlier = splice.earlier.value
-  claim Strip(earlier, splice.joint).from == earlier.pleat(splice.first_week).start + week_margin
+  claim Strip(earlier, splice.joint).from == earlier.pleat(splice.first_week).start + 120
   claim splice.folds < splice.first_week
 }

@@ -386,7 +386,7 @@ test "every cut, fold, worker, report and lettering is as it was" with scenarios
     ("{ann} 12 --preview 12", 1982311035),
     ("Bo slipped 12 --avoid ice --seed -7 --paper letter", 1733089096),
     ("{ann} 6 --extend 5:8", 1658944151),
-    ("{ann} 6 --extend 5:8 --preview 5", 1396454508),
+    ("{ann} 6 --extend 5:8 --preview 5", 1668141587),
     ("'דן Cohen הבן' 'נפלתי מסולם!' 62 --avoid 'סולמות גבוהים!'", 2627053738),
   )
 

@@ -180,15 +180,12 @@ pub fn expect_paler(pale_svg: Str, full_svg: Str, strength: Int) {
 
 pub fn Sheet.elements(self) -> List<Element> { @loose + @pieces.flat_map(piece => piece.elements) }
 
-// The rectangles and the words of the knee's card, if this page has it.
+// The knee's card, if this page has it: three rectangles, its heading, and the words after that.
 pub fn Sheet.card(self) -> List<Element> {
   elements = @elements()
-  heading = elements.first_where(element => element.text == "ONE LEG, BROKEN") else return []
-  elements.filter(element => {
-    element.origin == heading.origin
-      and element.attribute("x").to_float() is some(x)
-      and 50.0 <= x <= 570.0
-  })
+  heading = elements.find_where(element => element.text == "ONE LEG, BROKEN") else return []
+  rows = elements[heading..].find_where(element => not element.is_text()) else panic("it's last")
+  copy elements[heading - 3..heading + rows]
 }
 
 // The top of a sheet's label, below which is its footer.

@@ -1,45 +1,30 @@
 # Notes
 
-## Open questions
-- Should the knee's card and the weeks' headings have a floor of ink too? An extension's check and
-  its joint are read from them (rule 15), but the ticket has them pale with the pictures. So on a
-  very pale leg they may not print, and only an old label or the teeth are left to check against.
-- Should the check cover an earlier extension's FOLDS? After `6 --extend 3:12`, the mistaken
-  `6 --extend 1:12 --extend 6:20` has the right weeks, seed and last week, and its teeth miss by
-  12 mm. Only an old label shows the mistake.
-
 ## What must always hold
 1. At the last fold, and no sooner, the teeth of the break meet exactly, for any seed and any length
-   of recovery. The tab then reaches from one slit to the other.
+   of recovery. The lump then reaches from one bone's slit to the other's, and the scraps of
+   lettering join up in order, with nothing missing or repeated.
 2. Each fold puts all of its own week out of sight, front and back, across the whole width of the
    leg, and hides nothing of any other week. The lower bone and its pennants are meant to show.
-   The corner flaps are the catch, and not part of a week. They, the corners that they cover and
-   what their holes show are allowed, so long as all of it is plain skin and the outline is
-   unchanged.
-3. After the last fold the scraps of lettering join up in order, with nothing missing or repeated.
-4. I can build it with scissors alone: every piece fits on its sheet, every tab has a slit, and no
+   The flaps aren't part of a week. They, the corners that they cover and what their holes show are
+   allowed, so long as all of it is plain skin and the outline is unchanged.
+3. I can build it with scissors alone: every piece fits on its sheet, every tab has a slit, and no
    joint gets in the way of a fold. I never have to trim anything or make an extra fold. Real paper
-   has to work for up to two years. Longer legs are still made, and exact on paper of no thickness.
-   So is an extension that stacks more than 18 pleats under one pair of flaps.
-5. I can tell a cut from a fold, and one kind of fold from the other, on a black-and-white printer.
-6. The same command makes the same leg, so I can print a lost sheet again.
-7. The preview has the outline that the paper has after the same folds.
-8. Pieces that I printed with an earlier version fit those that the same command prints now, so no
-   cut, fold, worker, report or lettering changes. Versions from before this rule needn't fit.
-9. From any one sheet I can read whose leg it is, its weeks and its seed, and that label never lies
-   on a piece. An extension's label has the original weeks and every extension.
-10. A preview is either saved whole or refused with a reason, for any weeks and folds.
-11. An extension never needs a kept piece to be reprinted, recut or unfolded, even one that an
-    earlier version printed. I keep the knee, every strip with a folded week's creases, the foot and
-    the lump.
-12. Kept and new pieces make one leg that keeps every rule of a plain one, for any seed, weeks and
-    extensions.
-13. The ink's strength changes no piece's shape, size or place, and no worker, report or lettering,
-    so I can mix sheets of different strengths in one leg.
-14. `--ink 100` saves the same bytes as no `--ink`.
-15. With every folded week left folded, an extension's first sheet lets me check its weeks and seed
-    against my leg, and find its joint.
-16. At any ink, I can read the instructions and the joints' numbers on a black-and-white printer.
+   has to work for up to two years. A longer leg, or an extension that stacks more than 18 pleats
+   under one pair of flaps, is made too, and has to be exact on paper of no thickness.
+4. On a black-and-white printer, at any ink, I can tell a cut from a fold and one kind of fold from
+   the other, and I can read the instructions and the joints' numbers.
+5. I can print a lost sheet again, and it fits the pieces that I have. The same command makes the
+   same leg, and `--ink 100` saves the same bytes as no `--ink`. Another ink or a later version
+   changes no cut, fold, worker, report or lettering. Versions older than commit bbd5bb5 needn't fit.
+6. From any one sheet I can read whose leg it is, its original weeks, its seed and every extension
+   so far, and that label never lies on a piece.
+7. A preview is either saved whole or refused with a reason, for any weeks and folds. It has the
+   outline that the paper has after the same folds.
+8. An extension never needs a kept piece to be reprinted, recut or unfolded, even one that an
+   earlier version printed. I keep the knee, every strip with a folded week's creases, the foot and
+   the lump. With those weeks left folded, the first new sheet lets me check its weeks and seed
+   against my leg, and find its joint. Kept and new pieces make one leg that keeps all these rules.
 
 ## Other rules
 - A recovery is any whole number of weeks from 1 to a billion.

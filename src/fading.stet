@@ -13,7 +13,6 @@ const least_legible = 70
 
 // How strongly to print what has to show on any sheet: the lines, instructions and footer.
 pub fn legible(strength: Strength) -> Strength {
-  claim result >= 70
   claim if strength >= 70 { result == strength } else { result == 70 }
 
   max(strength, least_legible)

@@ -18,7 +18,7 @@ pub const length = shin_length + sole_x
 
 // How far the toes reach above the strip, and the heel below it.
 pub const rise = 880
-pub const drop = 60
+const drop = 60
 
 const cuff_x = 430
 

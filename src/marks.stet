@@ -17,7 +17,8 @@ table meaning(kind: LineKind) -> Str {
   :mountain => "mountain fold"
 }
 
-pub fn along_path(kind: LineKind, path: Str) -> Html {
+pub fn draw(line: Line) -> Html {
+  (kind, path) = (line.kind, through(line.points))
   width = if kind == :cut { 4 } else { 3 }
   """
     <g fill='none' stroke-linejoin='round'><path d='{path}' stroke='#fff' stroke-width='{width + 4}'/>
@@ -25,8 +26,6 @@ pub fn along_path(kind: LineKind, path: Str) -> Html {
 
     """
 }
-
-pub fn draw(line: Line) -> Html { along_path(line.kind, through(line.points)) }
 
 // A sample of each line with its meaning, in a row 13 cm long.
 pub fn key() -> List<Html> {

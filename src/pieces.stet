@@ -14,10 +14,10 @@ pub const tab_length = 120
 
 // A joint lies this far inside a week, where it's clear of the folds. Nothing to be read is drawn
 // in that margin.
-pub const week_margin = 120
+const week_margin = 120
 
 // From the last mountain to the foot's joint. It's more than the widest scrap.
-pub const ankle_length = 460
+const ankle_length = 460
 
 const joint_top = 240
 const joint_bottom = 640

@@ -2,7 +2,7 @@
 // by side, and as the weeks pass the bone takes over from the clot.
 import markup
 import random
-import ./drawing { moved, rectangle, shape, stroke }
+import ./drawing { moved, rectangle, stroke }
 import ./fracture { bone_bottom }
 import ./layout { Layout }
 import ./lettering { label }

@@ -4,7 +4,7 @@
 import ./folding { lands }
 import ./fracture { Fracture }
 import ./layout { Layout, strip_height }
-import ./pieces { Strip, catches, has_own_catches, strip_count }
+import ./pieces { Strip, catches, has_own_catches }
 import ./shin
 
 const flap_size = 60

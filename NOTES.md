@@ -42,10 +42,10 @@
 - An extension's first report begins "Sentence extended to 8 weeks.", with no commas in its TOTAL.
   If that's week three, it keeps the ceiling, and no report announces the extension.
 - The works and the reports carry on from the last kept week, so the new bone never shrinks.
-- There are at most eight slices of lettering, so that none is too thin to fold. In a recovery of
+- There are at most eight scraps of lettering, so that none is too thin to fold. In a recovery of
   more than seven weeks, some pleats therefore stack on the one before, and share its flaps.
-- An extension adds no slices. Those that aren't kept divide the new weeks into stacks that differ
-  by at most one pleat, with the last slice after the last week. So the last pleat may share its
+- An extension adds no scraps. Those that aren't kept divide the new weeks into stacks that differ
+  by at most one pleat, with the last scrap after the last week. So the last pleat may share its
   flaps.
 - New strips carry the remaining weeks in twos, with the last by itself. Weeks and joints are
   numbered on from the kept ones, the last tab says "foot", and "N to go" counts to TOTAL.

@@ -85,7 +85,7 @@ FOLDS can be from 0, or from the previous extension's, to one less than the week
 until then. TOTAL has to be above those weeks, and at most a billion. With `--preview`, you get the
 spliced leg, after any number of folds up to the last TOTAL.
 
-An extension adds no slices of lettering, and pleats with no slice between them share their flaps.
+An extension adds no scraps of lettering, and pleats with no scrap between them share their flaps.
 So a long or late one may stack more than 18 pleats under one pair of flaps. For example,
 `6 --extend 5:26` stacks 21. The sheets are still made, with no warning, but those pleats may
 outgrow the flaps.
@@ -95,8 +95,8 @@ A recovery that's cut short needs no new paper. Just fold ahead.
 ## How the paper works
 - Strips join by an eared tab through a slit.
 - Each week is a Z-shaped pleat. Its corners tuck under two snipped flaps, which hold it shut.
-- The slivers left between the pleats carry most of the lettering.
-- The lower bone is a tongue, cut out of the last pleat. The last fold slides it over the slivers to
+- The scraps left between the pleats carry most of the lettering.
+- The lower bone is a tongue, cut out of the last pleat. The last fold slides it over the scraps to
   the upper bone, and the pennants that hang from it fill the gaps in the lettering.
 - The last pleat is the deepest, so the shin keeps its full width past it, onto the foot's piece.
 
@@ -110,7 +110,7 @@ edge, on paper that has no thickness and is folded exactly, a week at a time fro
 - No folded pleat sticks out at the ankle. Apart from the lower bone, each lies under what follows
   it, and ends at least 4 mm before the foot's piece narrows. That the strips keep their full width
   is only tested.
-- After the last fold, the slices of lettering lie in order, with no gap or overlap, and the
+- After the last fold, the scraps of lettering lie in order, with no gap or overlap, and the
   pennants arrive at their places.
 - No strip is longer than 26 cm, and no crease runs through a joint or through the teeth.
 - Each bone has a slit, at least 4 mm from its teeth and its sides. After the last fold the lump
@@ -118,7 +118,7 @@ edge, on paper that has no thickness and is folded exactly, a week at a time fro
   back out.
 - Every week's mountain fold lands at two 6 mm flaps, which are snipped no deeper than the skin. A
   tucked flap lies on flat paper, which also fills its hole.
-- An extension moves no kept crease, slice of lettering or joint, and the joint to undo lies beyond
+- An extension moves no kept crease, scrap of lettering or joint, and the joint to undo lies beyond
   every folded week, 12 mm into the first new one. That the sheet names that week, that the kept
   strips' other cuts stay the same, and that no strip is kept needlessly, is only tested.
 - Every strip has a place on exactly one sheet, at least 5 mm from any other strip. An extension's
@@ -198,7 +198,7 @@ Other tests cover:
 - That three legs, an extension and two previews have the workers, reports, lettering and other
   pictures that earlier versions drew, apart from the knee's card and the joints' numbers.
 - That `--ink 100` saves the same bytes as no `--ink`.
-- That an extension spreads its slices evenly, its new bone never shrinks, and no report repeats
+- That an extension spreads its scraps evenly, its new bone never shrinks, and no report repeats
   within two years.
 - That any name, cause or culprit stays on its card or ribbon, whatever font shows it.
 - That in the last weeks of a recovery of any length, the preview runs unbroken from thigh to ankle.

@@ -11,7 +11,7 @@ pub const bone_bottom = 540
 // No tooth reaches farther than this from the middle of the break.
 pub const tooth_reach = 70
 
-// Each bone has a slit for the locking tab, this far from the middle of the break.
+// Each bone has a slit for the lump, this far from the middle of the break.
 pub const slit_distance = 150
 
 // The corners are about 4 mm apart, which scissors can follow.

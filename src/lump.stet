@@ -1,4 +1,4 @@
-// The bone-colored tab that locks the break. Its two heads go down the slits in the two bones, and
+// The bone-colored lump that locks the break. Its two heads go down the slits in the two bones, and
 // its back bulges over the edge of the shin. It's measured like the leg, with the break at x = 0.
 import markup
 import ./drawing { Point, curve, ellipse, points, shape, stroke, through }
@@ -13,7 +13,7 @@ import ./pieces { Line, Strip, lock_bottom, lock_slit, lock_top, neck_clearance,
 const neck_top = lock_top + neck_clearance
 const neck_bottom = lock_bottom - neck_clearance
 
-// The right half of the cut edge, from top to bottom. The neck is exactly at the slit, so the tab
+// The right half of the cut edge, from top to bottom. The neck is exactly at the slit, so the lump
 // leaves the teeth no room to part.
 fn half() -> List<Point> {
   x = slit_distance
@@ -35,8 +35,8 @@ pub fn outline() -> Line {
   }
 }
 
-// Whether a slit at x would hold the tab. Its neck has to fill the slit to within half a millimeter
-// of each end, and the head beyond has to be more than 2 mm wider on each side.
+// Whether a slit at x would hold the lump. Its neck has to fill the slit to within half a
+// millimeter of each end, and the head beyond has to be more than 2 mm wider on each side.
 fn locks_at(edge: [Point], x: Int) -> Bool {
   slit = lock_slit(x).points
   (top, bottom) = (slit[0].y, slit[1].y)
@@ -49,7 +49,7 @@ fn locks_at(edge: [Point], x: Int) -> Bool {
     and head.any(point => point.y > bottom + 20)
 }
 
-// The farthest apart that two slits can be and still hold the tab.
+// The farthest apart that two slits can be and still hold the lump.
 fn find_necks(edge: [Point]) -> (Int?, Int?) {
   places = edge.map(point => point.x).filter(x => locks_at(edge, x))
   (places.min(), places.max())
@@ -58,7 +58,7 @@ fn find_necks(edge: [Point]) -> (Int?, Int?) {
 // These are measured from the line that's printed, so the proof follows any change to the drawing.
 const necks = find_necks(outline().points)
 
-// Each bone has a slit, and after the last fold the two lie exactly at the tab's two necks.
+// Each bone has a slit, and after the last fold the two lie exactly at the lump's two necks.
 pub proof fn reaches_both_slits(leg: Layout, edge: Fracture) {
   spec last = Strip(leg, strip_count(leg) - 1)
   spec (upper_x, lower_x) = (break_x - slit_distance, lower_break_x(leg) + slit_distance)

@@ -22,14 +22,14 @@ const ankle_length = 460
 const joint_top = 240
 const joint_bottom = 640
 
-// The ends of the slits for the locking tab. They're off center, so most of the teeth still show.
+// The ends of the slits for the lump. They're off center, so most of the teeth still show.
 pub const lock_top = 270
 pub const lock_bottom = 370
 
 // A tab's neck is this much short of each end of its slit.
 pub const neck_clearance = 3
 
-const catch_size = 60
+const flap_side = 60
 
 pub type LineKind = cut | valley | mountain
 pub data Line { kind: LineKind, points: List<Point> }
@@ -168,7 +168,7 @@ fn upright(kind: LineKind, x: Int, top: Int, bottom: Int) -> Line {
 // The slit at the start of a piece, which takes the tab of the piece before.
 pub fn joint_slit() -> Line { upright(:cut, 0, joint_top, joint_bottom) }
 
-// A slit in a bone, which takes one head of the locking tab.
+// A slit in a bone, which takes one head of the lump.
 pub fn lock_slit(x: Int) -> Line { upright(:cut, x, lock_top, lock_bottom) }
 
 // The start of a piece, from bottom to top.
@@ -194,11 +194,11 @@ fn Strip.outline(self) -> Line {
   Line { kind: :cut, points: start + end + [start[0]] }
 }
 
-// Two slanted snips, like photo corners, which hold down the folds that land at x.
-pub fn catches(x: Int) -> List<Line> {
+// The slanted cuts of two flaps, like photo corners, which hold down the folds that land at x.
+pub fn flap_cuts(x: Int) -> List<Line> {
   [
-    line(:cut, [(x + catch_size, 0), (x, catch_size)]),
-    line(:cut, [(x + catch_size, strip_height), (x, strip_height - catch_size)]),
+    line(:cut, [(x + flap_side, 0), (x, flap_side)]),
+    line(:cut, [(x + flap_side, strip_height), (x, strip_height - flap_side)]),
   ]
 }
 
@@ -255,32 +255,32 @@ fn Strip.pleat_lines(self, leg: Layout, fracture: Fracture) -> List<Line> {
   lines
 }
 
-// A week with no scrap before it lands on the same spot as the last, and shares its catches.
-pub spec fn has_own_catches(leg: Layout, week: Int) -> Bool {
+// A week with no scrap before it lands on the same spot as the last, and shares its flaps.
+pub spec fn has_own_flaps(leg: Layout, week: Int) -> Bool {
   1 <= week <= leg.weeks and leg.scrap_after(week - 1).width() > 0
 }
 
 // The start of a week is on the strip before its joint, if it has one.
-pub spec fn Strip.has_its_catches(self, leg: Layout, lines: [Line]) -> Bool {
+pub spec fn Strip.has_its_flaps(self, leg: Layout, lines: [Line]) -> Bool {
   if not @is_part_of(leg) { return false }
   every week in @first_week + 1..@next_week + 1 {
-    if has_own_catches(leg, week) {
-      every snip in catches(leg.pleat(week).start - @from) { lines.has(snip) }
+    if has_own_flaps(leg, week) {
+      every cut in flap_cuts(leg.pleat(week).start - @from) { lines.has(cut) }
     }
   }
 }
 
-fn Strip.snips(self, leg: Layout) -> List<Line> {
+fn Strip.flap_lines(self, leg: Layout) -> List<Line> {
   require @is_part_of(leg)
   claim every mark in result { @has_room_for(mark) }
-  claim @has_its_catches(leg, result)
+  claim @has_its_flaps(leg, result)
 
   var lines = List<Line>()
   for week in @first_week + 1..min(@next_week, leg.weeks) + 1 {
     invariant every mark in lines { @has_room_for(mark) }
 
     if leg.scrap_after(week - 1).width() > 0 {
-      lines.append(catches(leg.pleat(week).start - @from))
+      lines.append(flap_cuts(leg.pleat(week).start - @from))
     }
   }
 
@@ -296,9 +296,9 @@ pub fn Strip.lines(self, leg: Layout, fracture: Fracture) -> List<Line> {
     result.has(lock_slit(lower_break_x(leg) + slit_distance - @from))
   }
 
-  claim @has_its_catches(leg, result)
+  claim @has_its_flaps(leg, result)
 
   slit = if @number == 0 { lock_slit(break_x - slit_distance) } else { joint_slit() }
   edges: List<Line> = [@outline(), slit]
-  edges + @pleat_lines(leg, fracture) + @snips(leg)
+  edges + @pleat_lines(leg, fracture) + @flap_lines(leg)
 }

@@ -1,6 +1,6 @@
-// The advice, lettered on one ribbon. A scrap is a slice of that ribbon, cut through the letters.
+// The advice, lettered on one ribbon. A scrap is a part of that ribbon, cut through the letters.
 //
-// Slices alone would spell the advice out week by week. So a few triangles are missing from them,
+// Scraps alone would spell the advice out week by week. So a few triangles are missing from them,
 // and hang from the lower bone like pennants, until the last fold slides them into their gaps.
 import markup
 import ./drawing { Area, Point, cropped, moved, rectangle, shape, through }

@@ -5,7 +5,7 @@ import ./fracture { Fracture, bone_bottom, bone_top, tooth_reach }
 import ./layout { break_x, strip_height }
 import ./palette
 
-// Each layer's depth below the surface. The catches are cut in the skin, so nothing else shows when
+// Each layer's depth below the surface. The flaps are cut in the skin, so nothing else shows when
 // a fold is tucked under one.
 pub const layers: List<(Int, Text)> = [(0, palette.skin), (60, palette.fat), (80, palette.muscle)]
 

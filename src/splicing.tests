@@ -36,7 +36,7 @@ test "just the knee and the strips with a folded week are kept, line for line" (
   }
 }
 
-test "the slices that weren't kept divide the new weeks evenly" (history: History) {
+test "the scraps that weren't kept divide the new weeks evenly" (history: History) {
   leg = history.leg(each(9, 200))
   var stacks = List<Int>(), pleats = 0
   for week in splice_of(leg).first_week..=leg.weeks {

@@ -14,8 +14,8 @@ from tempfile import mkdtemp
 from xml.etree import ElementTree
 
 from paper import (
-    assert_locks, corners, extend_options, find, join, lands, layers, lines, make_leg, moved, run,
-    slits, snips, windows,
+    assert_locks, corners, extend_options, find, flap_cuts, join, lands, layers, lines, make_leg,
+    moved, run, slits, windows,
 )
 
 # The lines along the leg on which it's looked at, from above the toes to below the thigh. They
@@ -60,7 +60,7 @@ def covered(parts):
 def fold(paper, pleats):
     """Folds these pleats, checks that they're out of sight, and returns the shape that's left.
 
-    A pleat is its start, its valley and its mountain. The corner flaps are left to `tuck`.
+    A pleat is its start, its valley and its mountain. The flaps are left to `tuck`.
     """
     creases = [crease for pleat in pleats for crease in pleat[1:]]
     place = cache(lambda x: lands(x, creases))
@@ -84,9 +84,9 @@ def fold(paper, pleats):
     return shape
 
 
-def tuck(catches, creases, paper, shape):
+def tuck(flaps, creases, paper, shape):
     """Lifts each flap of a folded week to the top of its pile, and checks what it lies on."""
-    for (tip, edge), (hinge, inner) in catches:
+    for (tip, edge), (hinge, inner) in flaps:
         if not creases or hinge >= creases[-1]:
             continue
         left, right = lands(hinge, creases), lands(tip, creases)
@@ -96,7 +96,7 @@ def tuck(catches, creases, paper, shape):
         piles = [layers(x, creases) for x in (left + 1, right - 1)]
         start, end = piles[0][-1] - 1, piles[1][-1] + 1
         assert start in creases[1::2] and end - start == tip - hinge, "a flap holds nothing down"
-        assert not any(start <= other <= end for _, (other, _) in catches)
+        assert not any(start <= other <= end for _, (other, _) in flaps)
 
         # Paper fills the hole that it leaves, and it doesn't stick out, so the outline is the same.
         for row in ROWS[bisect(ROWS, min(edge, inner)) : bisect(ROWS, max(edge, inner))]:
@@ -172,15 +172,15 @@ def check(advice, name, cause, original_weeks, *options, extensions=()):
     assert creases == sorted(creases), "valleys and mountains have to take turns"
     assert not any(left <= crease <= right for left, right in doubled for crease in creases)
 
-    # Each fold covers exactly its own week's picture, and lands where two catches can hold it.
-    catches = everywhere(snips)
+    # Each fold covers exactly its own week's picture, and lands where two flaps can hold it.
+    flaps = everywhere(flap_cuts)
     pictures = everywhere(windows, "week")
     assert len(pictures) == weeks
     for week, (left, right, _, words) in enumerate(pictures, 1):
         assert (f"{to_go[week - 1]} to go." if week < weeks else "The last one.") in words
         done = creases[: 2 * week]
         assert right == mountains[week - 1] and lands(right, done) == lands(left, done)
-        assert sum(lands(snip[1][0], done) == lands(right, done) for snip in catches) == 2
+        assert sum(lands(cut[1][0], done) == lands(right, done) for cut in flaps) == 2
 
     # Across the whole width of the leg, each fold puts its own week out of sight, and no other.
     flat = covered(lines(piece, "cut", x)[:1] for piece, x in placed)
@@ -188,7 +188,7 @@ def check(advice, name, cause, original_weeks, *options, extensions=()):
     folder = Path(mkdtemp(dir="."))
     for folds in range(weeks + 1):
         shape = fold(flat, pleats[:folds])
-        tuck(catches, creases[: 2 * folds], flat, shape)
+        tuck(flaps, creases[: 2 * folds], flat, shape)
 
         # The preview has that shape. A long leg's previews are large, so only some are read.
         if weeks <= 8 or folds in (0, 1, weeks // 2, weeks - 1, weeks):
@@ -223,7 +223,7 @@ def check(advice, name, cause, original_weeks, *options, extensions=()):
     ((left, right, part, words),) = everywhere(windows, "pennants")
     assert left - slide == origin + part and words == advice
 
-    # Every slice is level with the rest, and has the same ribbon, letter for letter.
+    # Every scrap is level with the rest, and has the same ribbon, letter for letter.
     ((pennants, x, level),) = everywhere(find, "pennants")
     ribbon = [ElementTree.tostring(part) for part in pennants[0]]
     zigzag = [(x - slide, y) for x, y in tongue[1 + len(upper_teeth) : -1]]

@@ -11,7 +11,7 @@ from xml.etree.ElementTree import tostring
 
 from browser import ask_chromium, image, skip_without_chromium
 from paper import (
-    find, join, joint_names, lands, layers, lines, make_leg, read_sheets, run, snips, walk,
+    find, flap_cuts, join, joint_names, lands, layers, lines, make_leg, read_sheets, run, walk,
 )
 
 SKIN = (0xEE, 0xB2, 0x87)
@@ -151,9 +151,9 @@ def marked(file, sheet):
             yield list(along(file, line)), name
 
 
-def inside_flap(snip):
+def inside_flap(cut):
     """Yields each point of a flap that's clear of the lines, measured from its hinge."""
-    (tip, edge), (hinge, inner) = snip
+    (tip, edge), (hinge, inner) = cut
     size, depth = tip - hinge, abs(inner - edge)
     for past in range(6, size, 2):
         for down in range(6, depth * (size - past - 9) // size, 2):
@@ -171,8 +171,8 @@ def at_flaps(sheets, pieces):
     folded = [lines(piece, kind, x) for piece, x in placed for kind in ("valley", "mountain")]
     creases = sorted({line[0][0] for found in folded for line in found})
 
-    for snip in [snip for piece, x in placed for snip in snips(piece, x)]:
-        hinge, stretches = snip[1][0], set()
+    for cut in [cut for piece, x in placed for cut in flap_cuts(piece, x)]:
+        hinge, stretches = cut[1][0], set()
         for done in (creases[:count] for count in range(2, len(creases) + 1, 2)):
             if hinge < done[-1]:
                 # The flap goes on top of the pile, and its hole shows the layer that was next.
@@ -184,7 +184,7 @@ def at_flaps(sheets, pieces):
         for start, direction in stretches:
             piece, place = [found for found in placed if found[1] < start + direction][-1]
             file, left, top = printed_at[piece]
-            for past, y in inside_flap(snip):
+            for past, y in inside_flap(cut):
                 yield file, left + start + direction * past - place, top + y
 
 

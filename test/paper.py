@@ -46,7 +46,7 @@ def slits(piece, x):
     return [cut for cut in lines(piece, "cut", x) if len(cut) == 2 and cut[0][0] == cut[1][0]]
 
 
-def snips(piece, x):
+def flap_cuts(piece, x):
     """Each runs from the edge of the strip to the inner end of its flap's hinge."""
     return [cut for cut in lines(piece, "cut", x) if len(cut) == 2 and cut[0][0] != cut[1][0]]
 

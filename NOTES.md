@@ -34,7 +34,7 @@
 - If a name's or a cause's first letter is right-to-left, all its rows run that way, on the card and
   in the label. Digits and signs aren't letters. The rows are still flush left, and the reports and
   the lettering always run from left to right.
-- If the guess finds no thing in the cause, as in "fell over", the advice is "Avoid gravity".
+- If the guess finds no thing in the cause, as in "fell over", the lettering is "Avoid gravity".
 - A few common culprits, such as "ladder" and "accident", take their plural with or without an "a".
 - A cause that's all in capitals gets its thing to avoid in capitals.
 - Week three's report is always the ceiling, unless it's the last week. No report repeats within two

@@ -2,7 +2,7 @@
 import markup
 import ./drawing { Area, rectangle }
 import ./injury { Injury }
-import ./lettering { Direction, label, paragraph }
+import ./typesetting { Direction, text_at, paragraph }
 import ./palette
 import ./reports
 import ./scraps
@@ -26,7 +26,7 @@ pub fn weekly(injury: Injury, week: Int, right: Int) -> List<Html> {
     paragraph(reports.heading(week), Area { x: 165, y: top + 15, width: 295, height: 125 }, 54)
   )
   parts.push(
-    label(
+    text_at(
       165,
       top + 175,
       24,
@@ -43,20 +43,20 @@ pub fn sentence(injury: Injury) -> Text { injury.leg.original_weeks().with_noun(
 
 pub fn seed(injury: Injury) -> Text { "seed {injury.seed}" }
 
-// The hospital's label, pinned to the pajamas.
-pub fn admission(injury: Injury) -> List<Html> {
+// It's pinned to the pajamas, and says whose leg this is.
+pub fn knee_card(injury: Injury) -> List<Html> {
   var parts = card(Area { x: 50, y: 110, width: 520, height: 710 }, palette.faint_ink)
   parts.push(rectangle(50, 140, 520, 62, palette.ink))
-  parts.push(label(80, 184, 40, "ONE LEG, BROKEN", palette.white))
+  parts.push(text_at(80, 184, 40, "ONE LEG, BROKEN", palette.white))
   for (y, room, title, answer) in [
     (250, 100, "Property of", "{injury.patient}"),
     (400, 180, "How it happened", "{injury.cause}"),
     (635, 100, "Sentence", sentence(injury)),
   ] {
-    parts.push(label(80, y, 26, title, palette.faint_ink))
+    parts.push(text_at(80, y, 26, title, palette.faint_ink))
     area = Area { x: 80, y: y + 12, width: 460, height: room }
     parts.push(paragraph(answer, area, 62, Direction.of(answer)))
   }
 
-  parts + [label(80, 782, 30, seed(injury))]
+  parts + [text_at(80, 782, 30, seed(injury))]
 }

@@ -1,7 +1,7 @@
 // All that a leg is made from.
 import fnv
 import random
-import ./advice
+import ./guessing
 import ./fracture { Fracture }
 import ./layout { Layout, Weeks }
 
@@ -16,11 +16,12 @@ pub fn Injury.new(
   avoid: Str? = none,
 ) -> Injury {
   chosen_seed = seed else Int(fnv.hash_32("{patient}\n{cause}"))
-  culprit = if avoid is some(given) { "{given}" } else { advice.thing_to_avoid(cause) }
+  culprit = if avoid is some(given) { "{given}" } else { guessing.culprit_in(cause) }
   Injury { patient, cause, culprit, leg: Layout { weeks }, seed: chosen_seed }
 }
 
-pub fn Injury.advice(self) -> Text { "Avoid {@culprit}" }
+// What the scraps read after the last fold.
+pub fn Injury.lettering(self) -> Text { "Avoid {@culprit}" }
 
 // Each part has its own random numbers, so it comes out the same on whichever sheet it's drawn.
 pub type Part = fracture | pajamas | sock | reports | rota | site(week: Int)

@@ -3,7 +3,7 @@ import markup
 import ./cards
 import ./drawing { Area, moved, rectangle, shape, stroke }
 import ./injury { Injury }
-import ./lettering { label, paragraph }
+import ./typesetting { text_at, paragraph }
 import ./palette
 import ./splicing { Splice }
 
@@ -56,7 +56,7 @@ fn discarding() -> List<Html> {
 fn refitting() -> List<Html> {
   others: List<Html> = [
     shape("M225 80H305V96L309 82L385 100V135L309 153L305 139V155H225Z", palette.yellow),
-    label(312, 125, 26, "foot"),
+    text_at(312, 125, 26, "foot"),
     stroke("M465 45H395M413 28L393 45L413 62", 8, palette.ink),
   ]
 
@@ -69,8 +69,8 @@ fn pleating() -> List<Html> {
     stroke("M5 145H130M210 65H540", 11, palette.skin),
     stroke("M130 145H340L210 65", 11, palette.clot),
     stroke("M185 62Q130 66 128 120M112 102L128 122L146 104", 7, palette.ink),
-    label(160, 42, 26, "mountain"),
-    label(360, 153, 26, "valley"),
+    text_at(160, 42, 26, "mountain"),
+    text_at(360, 153, 26, "valley"),
   ]
 }
 
@@ -95,7 +95,7 @@ fn locking() -> List<Html> {
 
 fn step(title: Str, diagram: [Html], text: Str) -> List<Html> {
   [
-    label(0, 36, 40, title),
+    text_at(0, 36, 40, title),
     moved(0, 55, diagram),
     paragraph(text, Area { x: 0, y: 235, width: 590, height: 270 }, 27),
   ]
@@ -132,10 +132,10 @@ pub fn getting_started() -> List<Html> {
 pub fn checking(injury: Injury, splice: Splice) -> List<Html> {
   card = "{cards.sentence(injury)} and {cards.seed(injury)}"
   [
-    label(0, 36, 40, "First, check your leg"),
-    label(0, 85, 27, "The knee's card should show {card}."),
-    label(0, 116, 27, "The leg should now end with week {splice.earlier.weeks}."),
-    label(0, 147, 27, "If any of these differs, undo nothing, and correct the command."),
+    text_at(0, 36, 40, "First, check your leg"),
+    text_at(0, 85, 27, "The knee's card should show {card}."),
+    text_at(0, 116, 27, "The leg should now end with week {splice.earlier.weeks}."),
+    text_at(0, 147, 27, "If any of these differs, undo nothing, and correct the command."),
     paragraph(
       """
         An older card has no seed. In that case, compare the seed with the label of an old sheet, or

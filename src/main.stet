@@ -101,7 +101,7 @@ fn run(options: Options, leg: Layout) {
   }
 
   hint = if options.avoid is none { " To change that, use --avoid." } else { "" }
-  Console.print("It will read \"{printf.replace_control_chars(injury.advice())}\".{hint}")
+  Console.print("It will read \"{printf.replace_control_chars(injury.lettering())}\".{hint}")
 }
 
 fn main() -> u8 {

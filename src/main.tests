@@ -17,7 +17,7 @@ test "saves numbered sheets in ./leg" with scenarios {
   })
 }
 
-test "the advice can be given, and markup in it stays text" with scenarios {
+test "the lettering can be given, and markup in it stays text" with scenarios {
   with_tool(() => {
     expect run_command("Ann ladders 6 --avoid '<b> & co'").stdout.ends_with("\"Avoid <b> & co\".\n")
     expect (read_file("leg/sheet-1-of-4.svg") else "").contains("&lt;b&gt; &amp; co")
@@ -357,7 +357,7 @@ test "refuses an ink that isn't a whole number from 1 to 100" with scenarios {
 }
 
 // A hash of all that a command draws on its pieces, or in its preview, apart from the knee's card
-// and the joints' names.
+// and the joints' numbers.
 fn drawn_by(arguments: Str) -> u32 {
   expect run_command(arguments).exit_code == 0
   var listing = ""
@@ -370,7 +370,9 @@ fn drawn_by(arguments: Str) -> u32 {
       page.pieces.flat_map(piece => piece.elements)
     }
 
-    for element in drawn.filter(element => not card.has(element) and not element.names_a_joint()) {
+    for element in drawn.filter(
+      element => not card.has(element) and not element.is_joint_number()
+    ) {
       listing.add("{name} {element.origin.x} {element.origin.y} {element.tag} {element.text}\n")
     }
   }

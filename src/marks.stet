@@ -2,7 +2,7 @@
 // white track, so it shows on any background.
 import markup
 import ./drawing { Point, moved, through }
-import ./lettering { label }
+import ./typesetting { text_at }
 import ./pieces { Line, LineKind }
 
 table dashes(kind: LineKind) -> Str {
@@ -31,6 +31,6 @@ pub fn draw(line: Line) -> Html {
 pub fn key() -> List<Html> {
   [(LineKind.cut, 0), (LineKind.valley, 330), (LineKind.mountain, 800)].map(((kind, x)) => {
     sample = Line { kind, points: [Point { x: 0, y: -8 }, Point { x: 214, y: -8 }] }
-    moved(x, 0, [draw(sample), label(230, 0, 28, meaning(kind))])
+    moved(x, 0, [draw(sample), text_at(230, 0, 28, meaning(kind))])
   })
 }

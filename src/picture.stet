@@ -19,7 +19,7 @@ fn upper_leg(injury: Injury, end_x: Int) -> List<Html> {
     + knee.pajamas(edit rng)
     + [shin.gap(break_x - fracture.tooth_reach, end_x)]
     + shin.upper_bone(injury.fracture())
-    + cards.admission(injury)
+    + cards.knee_card(injury)
 }
 
 // It's cropped to its own pleat, so whatever is drawn here, its own fold hides it.
@@ -51,13 +51,13 @@ pub fn on_strip(injury: Injury, strip: Strip) -> Html {
 
     scrap = leg.scrap_after(week)
     if scrap.width() > 0 {
-      parts.push(scraps.draw(injury.advice(), leg, scrap, scrap.x - from))
+      parts.push(scraps.draw(injury.lettering(), leg, scrap, scrap.x - from))
     }
   }
 
   if strip.first_week == leg.weeks {
     parts.append(shin.lower_bone(injury.fracture(), lower_break_x(leg) - from, foot_x(leg) - from))
-    parts.push(scraps.draw_pennants(injury.advice(), leg, lower_break_x(leg) - from))
+    parts.push(scraps.draw_pennants(injury.lettering(), leg, lower_break_x(leg) - from))
   }
 
   height = strip_height + 2 * knee.overhang

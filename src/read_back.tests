@@ -25,7 +25,7 @@ pub fn Element.is_line(self) -> Bool { ["cut", "valley", "mountain"].has(@attrib
 pub fn Element.is_text(self) -> Bool { @tag.starts_with("text ") }
 
 // Whether this element of a piece is what a tab or a lap says.
-pub fn Element.names_a_joint(self) -> Bool {
+pub fn Element.is_joint_number(self) -> Bool {
   @text == "foot" or @text.strip_prefix("joint ")?.to_int() is not none
 }
 
@@ -145,7 +145,7 @@ pub fn Element.prints_without_grays(self) -> Bool {
 }
 
 // Every color is mixed with white as README.md says, and nothing else differs. Lines, and whatever
-// is on a sheet but on no piece, stop at 70%. The joints' names don't pale.
+// is on a sheet but on no piece, stop at 70%. The joints' numbers don't pale.
 pub fn expect_paler(pale_svg: Str, full_svg: Str, strength: Int) {
   (pale_page, full_page) = (read(pale_svg), read(full_svg))
   expect pale_svg.count("<") == full_svg.count("<")
@@ -154,7 +154,7 @@ pub fn expect_paler(pale_svg: Str, full_svg: Str, strength: Int) {
   for index, full in fulls {
     is_on_piece = index >= full_page.loose.size
     is_offcut = not is_on_piece and not full_page.pieces.is_empty()
-    percent = if is_on_piece and full.names_a_joint() {
+    percent = if is_on_piece and full.is_joint_number() {
       100
     } else if is_offcut or full.is_line() {
       max(strength, 70)

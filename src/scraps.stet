@@ -1,12 +1,13 @@
-// The advice, lettered on one ribbon. A scrap is a part of that ribbon, cut through the letters.
+// The lettering, such as "Avoid ladders", on one ribbon. A scrap is a part of that ribbon, cut
+// through the letters.
 //
-// Scraps alone would spell the advice out week by week. So a few triangles are missing from them,
+// Scraps alone would spell it out week by week. So a few triangles are missing from them,
 // and hang from the lower bone like pennants, until the last fold slides them into their gaps.
 import markup
 import ./drawing { Area, Point, cropped, moved, rectangle, shape, through }
 import ./fracture { bone_bottom, lower_break_x, tooth_reach }
 import ./layout { Layout, Scrap, lettering_width }
-import ./lettering { headline }
+import ./typesetting { headline }
 import ./palette
 
 // The ribbon runs along the calf, just below the bone.
@@ -40,7 +41,7 @@ pub fn pennant_edge(leg: Layout, x: Int) -> List<Point> {
   })
 }
 
-fn ribbon(advice: Str) -> List<Html> {
+fn ribbon(lettering: Str) -> List<Html> {
   height = bottom - top
   letters = Area {
     x: margin,
@@ -54,23 +55,23 @@ fn ribbon(advice: Str) -> List<Html> {
     rectangle(0, top, lettering_width, height - 10, palette.yellow, 16),
   ]
 
-  backing + headline(advice, Area { ..letters, y: letters.y - 5 }, 150)
+  backing + headline(lettering, Area { ..letters, y: letters.y - 5 }, 150)
 }
 
 // Draws the scrap with its left edge at x.
-pub fn draw(advice: Str, leg: Layout, scrap: Scrap, x: Int) -> Html {
+pub fn draw(lettering: Str, leg: Layout, scrap: Scrap, x: Int) -> Html {
   gaps = shape(through(pennant_edge(leg, 0)), palette.muscle)
   area = Area { x: scrap.from, y: top, width: scrap.width(), height: bottom - top }
-  moved(x - scrap.from, 0, ["<g class='scrap'>{cropped(area, ribbon(advice) + [gaps])}</g>"])
+  moved(x - scrap.from, 0, ["<g class='scrap'>{cropped(area, ribbon(lettering) + [gaps])}</g>"])
 }
 
 // Draws the pennants under a lower bone whose break is at x.
-pub fn draw_pennants(advice: Str, leg: Layout, x: Int) -> Html {
+pub fn draw_pennants(lettering: Str, leg: Layout, x: Int) -> Html {
   end = pennants_end(leg)
 
   // This runs past the cropped area, so that no hairline of ribbon shows at its edge.
   border = "h10V{bottom + 10}H{pennants_start - 10}V{bone_bottom}Z"
   surroundings = shape(through(pennant_edge(leg, 0)) + border, palette.muscle)
   area = Area { x: pennants_start, y: top, width: end - pennants_start, height: bottom - top }
-  moved(x, 0, ["<g class='pennants'>{cropped(area, ribbon(advice))}{surroundings}</g>"])
+  moved(x, 0, ["<g class='pennants'>{cropped(area, ribbon(lettering))}{surroundings}</g>"])
 }

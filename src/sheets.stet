@@ -8,7 +8,7 @@ import ./injury { Injury }
 import ./instructions
 import ./knee
 import ./layout { Layout, strip_height }
-import ./lettering { label, name_tag }
+import ./typesetting { text_at, label_row }
 import ./lump
 import ./marks
 import ./palette
@@ -132,7 +132,7 @@ pub proof fn strips_are_apart(leg: Layout, fracture: Fracture, number: Int) {
 
 // A joint has the same number on its tab and on its lap, and both are hidden once it's made. Its
 // gray is already as pale as will print in black and white.
-fn joint_label(x: Int, name: Str) -> Html {
+fn joint_number(x: Int, name: Str) -> Html {
   text: Html =
     "<text x='0' y='0' font-size='30' fill='{palette.faint_ink}' class='indelible'>{name}</text>"
   "<g transform='translate({x} {strip_height / 2}) rotate(-90)' text-anchor='middle'>{text}</g>"
@@ -144,8 +144,8 @@ fn draw_strip(injury: Injury, strip: Strip) -> Html {
   // A kept foot still has the number of its first joint.
   meets_kept_foot = injury.leg.splice is not none and strip.first_week == injury.leg.weeks
   tab_name = if meets_kept_foot { "foot" } else { "joint {strip.number + 1}" }
-  parts.push(joint_label(strip.to - strip.from + 70, tab_name))
-  if strip.number > 0 { parts.push(joint_label(-40, "joint {strip.number}")) }
+  parts.push(joint_number(strip.to - strip.from + 70, tab_name))
+  if strip.number > 0 { parts.push(joint_number(-40, "joint {strip.number}")) }
   parts.append(strip.lines(injury.leg, injury.fracture()).map(marks.draw))
   "<g class='strip'>{parts}</g>"
 }
@@ -153,7 +153,7 @@ fn draw_strip(injury: Injury, strip: Strip) -> Html {
 fn foot_and_lump(injury: Injury) -> List<Html> {
   var rng = injury.dice(:sock)
   foot_parts = foot.picture(edit rng)
-    + [joint_label(-40, "joint {strip_count(injury.leg)}")]
+    + [joint_number(-40, "joint {strip_count(injury.leg)}")]
     + foot.lines().map(marks.draw)
   lump_parts = lump.picture(injury.fracture()) + [marks.draw(lump.outline())]
   [
@@ -163,18 +163,18 @@ fn foot_and_lump(injury: Injury) -> List<Html> {
 }
 
 // The numbers are written as the command takes them, with no commas.
-fn whose_leg(injury: Injury) -> Html {
+fn label(injury: Injury) -> Html {
   weeks = injury.leg.original_weeks()
   var details = ", {weeks} {if weeks == 1 { "week" } else { "weeks" }}, seed {injury.seed}"
   if injury.leg.splice is not none { details.add(", extended") }
   for extension in splicing.extensions(injury.leg) { details.add(" {extension}") }
-  "<g class='label'>{name_tag(injury.patient, details, label_area, 28)}</g>\n"
+  "<g class='label'>{label_row(injury.patient, details, label_area, 28)}</g>\n"
 }
 
 // The first sheet says how to begin, and the foot's says how to finish.
 fn instructions_on(injury: Injury, number: Int) -> List<Html> {
   if number > strip_sheet_count(injury.leg) {
-    return [label(2195, 1270, 36, "The lump."), moved(2010, 330, instructions.finishing())]
+    return [text_at(2195, 1270, 36, "The lump."), moved(2010, 330, instructions.finishing())]
   }
 
   if number > 1 { return [] }
@@ -209,7 +209,7 @@ pub fn sheet(
   })
 
   if number > strip_sheet_count(injury.leg) { parts.append(foot_and_lump(injury)) }
-  footer = [whose_leg(injury), label(0, title_y, 28, title), moved(1330, title_y, marks.key())]
+  footer = [label(injury), text_at(0, title_y, 28, title), moved(1330, title_y, marks.key())]
   parts.push("<g class='notes'>{instructions_on(injury, number)}{footer}</g>")
   corner = paper.corner()
   faded_sheet(

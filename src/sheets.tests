@@ -375,7 +375,7 @@ test "at any ink, every word that it takes to build the leg prints without grays
   for number in Set.of([1, 1 + Int(sample.pick) % count, count]) {
     page = read_back.read(sheet(injury, sample.paper, number, strength))
     joints =
-      page.pieces.flat_map(piece => piece.elements.filter(element => element.names_a_joint()))
+      page.pieces.flat_map(piece => piece.elements.filter(element => element.is_joint_number()))
     expect not joints.is_empty() and joints.all(name => name.attribute("fill") == "#77707f")
     words = joints + page.loose.filter(element => element.is_text())
     expect words.all(row => row.prints_without_grays())

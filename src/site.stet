@@ -5,7 +5,7 @@ import random
 import ./drawing { moved, rectangle, stroke }
 import ./fracture { bone_bottom }
 import ./layout { Layout }
-import ./lettering { label }
+import ./typesetting { text_at }
 import ./palette
 import ./workers {
   Job, blood_cell, brick, brick_height, brick_width, cushion, cushion_height, cushion_width, worker,
@@ -102,12 +102,12 @@ fn notice(x: Int, text: Str) -> Html {
   moved(x - width / 2, 0, [
     stroke("M20 84V130M{width - 20} 84V130", 5, palette.fat),
     rectangle(0, 122, width, 52, palette.overalls, 8),
-    label(15, 157, 25, text, palette.white),
+    text_at(15, 157, 25, text, palette.white),
   ])
 }
 
 fn caption(x: Int, text: Str) -> Html {
-  "<g text-anchor='middle'>{label(x, ground + 25, 23, text)}</g>"
+  "<g text-anchor='middle'>{text_at(x, ground + 25, 23, text)}</g>"
 }
 
 // Goes round the list from a seeded start, so that two weeks in a row are never alike.

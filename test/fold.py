@@ -154,7 +154,7 @@ def countdowns(weeks, extensions):
     return [total - week for held, total in strips for week in held]
 
 
-def check(advice, name, cause, original_weeks, *options, extensions=()):
+def check(lettering, name, cause, original_weeks, *options, extensions=()):
     print(name, cause, original_weeks, *options, *extensions)
     command = [name, cause, original_weeks, *options]
     _, pieces, lump = make_leg(command, extensions)
@@ -215,13 +215,13 @@ def check(advice, name, cause, original_weeks, *options, extensions=()):
     scraps = everywhere(windows, "scrap")
     origin = reached = scraps[0][0]
     for left, right, part, words in scraps:
-        assert words == advice
+        assert words == lettering
         assert not any(left < end and start < right for start, end, _, _ in pictures)
         assert lands(left, creases) == reached == origin + part
         reached = lands(right, creases)
     assert reached - origin == int(find(placed[0][0], "scrap")[0][0][0][0].get("width"))
     ((left, right, part, words),) = everywhere(windows, "pennants")
-    assert left - slide == origin + part and words == advice
+    assert left - slide == origin + part and words == lettering
 
     # Every scrap is level with the rest, and has the same ribbon, letter for letter.
     ((pennants, x, level),) = everywhere(find, "pennants")

@@ -11,7 +11,7 @@ from xml.etree.ElementTree import tostring
 
 from browser import ask_chromium, image, skip_without_chromium
 from paper import (
-    find, flap_cuts, join, joint_names, lands, layers, lines, make_leg, read_sheets, run, walk,
+    find, flap_cuts, join, joint_numbers, lands, layers, lines, make_leg, read_sheets, run, walk,
 )
 
 SKIN = (0xEE, 0xB2, 0x87)
@@ -250,7 +250,7 @@ def check_labels(name, weeks, *options):
 def part_of(sheet, part):
     """The sheet showing just its "pictures", or just its "notes", which are on no piece.
 
-    Neither has the joints' names. A preview is all pictures.
+    Neither has the joints' numbers. A preview is all pictures.
     """
     page = deepcopy(sheet)
     pieces = [piece for kind in ("strip", "foot", "lump") for piece, _, _ in find(page, kind)]
@@ -259,7 +259,7 @@ def part_of(sheet, part):
     for piece in pieces:
         piece.set("visibility", "hidden" if part == "notes" else "visible")
         for name in piece.findall(".//{*}text"):
-            if joint_names(name):
+            if joint_numbers(name):
                 name.set("visibility", "hidden")
     return tostring(page)
 
@@ -293,13 +293,13 @@ def through_letters(text):
 
 
 def needed_letters(file, sheet):
-    """Yields the points through each letter of the joints' names, and of all that's on no piece."""
+    """Yields the points through each letter of the joints' numbers, and of all that's on no piece."""
     pieces = [piece for kind in ("strip", "foot", "lump") for piece, _, _ in find(sheet, kind)]
     on_pieces = {element for piece in pieces for element in piece.iter()}
     for element, left, top in walk(sheet):
         turned = re.match(r"translate\((\S+) (\S+)\) rotate\(-90\)", element.get("transform", ""))
         if turned:
-            # A joint's name is centered, and runs up the page.
+            # A joint's number is centered, and runs up the page.
             (name,) = element
             half = round(0.3 * float(name.get("font-size")) * len(name.text))
             baseline, start = left + int(turned[1]), top + int(turned[2]) + half

@@ -79,7 +79,7 @@ def cut_out(sheets):
     return pieces
 
 
-def joint_names(piece):
+def joint_numbers(piece):
     """What a strip's tab says, and then its lap."""
     return [text for text in piece.itertext() if re.fullmatch(r"joint \d+|foot", text)]
 
@@ -129,9 +129,9 @@ def make_leg(command, extensions):
         assert joint == 1 or sum(kept_weeks[:-1]) < folds, "an unfolded strip is kept"
 
         strips = strips[:joint] + new["strip"]
-        assert new["foot"] == new["lump"] == [] and joint_names(strips[-1])[0] == "foot"
+        assert new["foot"] == new["lump"] == [] and joint_numbers(strips[-1])[0] == "foot"
         for number, (before, after) in enumerate(zip(strips, strips[1:]), 1):
-            assert joint_names(before)[0] == joint_names(after)[1] == f"joint {number}"
+            assert joint_numbers(before)[0] == joint_numbers(after)[1] == f"joint {number}"
     return sheets, [*strips, foot], lump
 
 

@@ -110,7 +110,7 @@ fn phrases(cause: Str) -> List<Phrase> {
   found.filter(phrase => not phrase.words.is_empty())
 }
 
-fn Phrase.as_advice(self) -> Text {
+fn Phrase.as_culprit(self) -> Text {
   if definite.has(@article) { return "the {@words.join(" ")}" }
 
   var words = copy @words
@@ -126,18 +126,18 @@ fn Phrase.as_advice(self) -> Text {
 }
 
 // The first thing with an "a" or a "the", or else the first thing at all. If the cause names
-// nothing, as in "fell over", the advice has to be general.
+// nothing, as in "fell over", the guess has to be general.
 fn guess(cause: Str) -> Text {
   things = phrases(cause)
   thing = things.first_where(phrase => not phrase.article.is_empty())
     else things.first()
     else return "gravity"
-  thing.as_advice()
+  thing.as_culprit()
 }
 
 // A cause that's all in capitals is answered in capitals. In any other they may be initials, which
 // take a small ending, as in "SUVs".
-pub fn thing_to_avoid(cause: Str) -> Text {
+pub fn culprit_in(cause: Str) -> Text {
   lower = unicode.lower(cause)
   is_in_capitals = cause != lower and cause == unicode.upper(cause)
   if is_in_capitals { unicode.upper(guess(lower)) } else { guess(cause) }

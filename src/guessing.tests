@@ -27,11 +27,11 @@ const known_causes: List<(Text, Text)> = [
 ]
 
 test "finds the culprit" {
-  for (cause, expected) in known_causes { expect thing_to_avoid(cause) == expected }
+  for (cause, expected) in known_causes { expect culprit_in(cause) == expected }
 }
 
 test "there is always something to avoid" (cause: Text) {
-  expect not unicode.trim(thing_to_avoid(cause)).is_empty()
+  expect not unicode.trim(culprit_in(cause)).is_empty()
 }
 
 test "an accident is counted wherever a ladder would be" {
@@ -39,8 +39,8 @@ test "an accident is counted wherever a ladder would be" {
   article = each("", "a ", "another ", "the ", "my ")
   kind = each("", "car ", "skiing ", "freak DIY ")
   ending = each("", "s", ".", " at work", " of sorts", " with a goat")
-  with_ladder = thing_to_avoid("{opening}{article}{kind}ladder{ending}")
-  expect thing_to_avoid("{opening}{article}{kind}accident{ending}")
+  with_ladder = culprit_in("{opening}{article}{kind}ladder{ending}")
+  expect culprit_in("{opening}{article}{kind}accident{ending}")
     == with_ladder.replace("ladder", "accident")
 }
 
@@ -56,7 +56,7 @@ test "the plural goes on the word, and not on the punctuation after it" {
     ("fell off a 'ladder'", "'ladders'"),
   )
 
-  expect thing_to_avoid(cause) == expected
+  expect culprit_in(cause) == expected
 }
 
 fn bare_words(text: Str) -> List<Text> {
@@ -66,22 +66,22 @@ fn bare_words(text: Str) -> List<Text> {
     .map(word => "{word}")
 }
 
-test "no punctuation or symbol after a cause changes the words of its advice" {
+test "no punctuation or symbol after a cause changes the words of its guess" {
   cause = each("fell off a ladder", "ladder", "hit by a bus", "chased by a goose", "a bag of ice")
   space = each("", " ")
-  expected = bare_words(thing_to_avoid(cause))
+  expected = bare_words(culprit_in(cause))
   for code in u32(0)..0x20000 {
     if Char.of(code) is some(mark) and unicode.is_punctuation_or_symbol(mark) {
-      expect (mark, bare_words(thing_to_avoid("{cause}{space}{mark}"))) == (mark, expected)
+      expect (mark, bare_words(culprit_in("{cause}{space}{mark}"))) == (mark, expected)
     }
   }
 }
 
-test "no quotes or brackets around a thing change the words of its advice" {
+test "no quotes or brackets around a thing change the words of its guess" {
   (open, close) = each(("\"", "\""), ("'", "'"), ("“", "”"), ("‘", "’"), ("[", "]"), ("*", "*"))
   (opening, thing) = (each("", "hit by a "), each("ladder", "bus", "goose", "parked pony"))
-  expect bare_words(thing_to_avoid("{opening}{open}{thing}{close}"))
-    == bare_words(thing_to_avoid("{opening}{thing}"))
+  expect bare_words(culprit_in("{opening}{open}{thing}{close}"))
+    == bare_words(culprit_in("{opening}{thing}"))
 }
 
 test "capitals don't spoil the plural" {
@@ -92,10 +92,10 @@ test "capitals don't spoil the plural" {
     ("hit by an SUV", "SUVs"),
   )
 
-  expect thing_to_avoid(cause) == expected
+  expect culprit_in(cause) == expected
 }
 
-test "whichever words have a capital, the advice has the same words" (are_capital: [Bool; 12]) {
+test "whichever words have a capital, the guess has the same words" (are_capital: [Bool; 12]) {
   for (cause, expected) in known_causes {
     var words = word_list(cause)
     for index, edit word in words {
@@ -103,7 +103,7 @@ test "whichever words have a capital, the advice has the same words" (are_capita
       if are_capital[index] { word = "{first.upper_ascii()}{word[first.size..]}" }
     }
 
-    expect unicode.lower(thing_to_avoid(words.join(" "))) == unicode.lower(expected)
+    expect unicode.lower(culprit_in(words.join(" "))) == unicode.lower(expected)
   }
 }
 
@@ -117,7 +117,7 @@ const vocabulary = indefinite
   + odd_plurals.keys()
   + word_list("of of of bus box tripped parked speed donkey ice ladder,")
 
-test "a cause in capitals gets the same advice, in capitals" (first: u8, rest: List<u8>) {
+test "a cause in capitals gets the same guess, in capitals" (first: u8, rest: List<u8>) {
   cause = ([first] + rest).map(pick => vocabulary[Int(pick) % vocabulary.size]).join(" ")
-  expect thing_to_avoid(unicode.upper(cause)) == unicode.upper(thing_to_avoid(cause))
+  expect culprit_in(unicode.upper(cause)) == unicode.upper(culprit_in(cause))
 }

@@ -13,7 +13,7 @@ const row_height = 1.15
 // Below this size, it's better to break a word than to shrink it any more.
 const smallest_whole_word = 22.0
 
-pub fn label(x: Int, y: Int, size: Int, text: Str, color: Str = palette.ink) -> Html {
+pub fn text_at(x: Int, y: Int, size: Int, text: Str, color: Str = palette.ink) -> Html {
   "<text x='{x}' y='{y}' font-size='{size}' fill='{color}'>{text}</text>"
 }
 
@@ -128,7 +128,7 @@ pub fn headline(text: Str, area: Area, largest: Int) -> List<Html> {
 
 // One row, flush left in the area. The name shrinks to fit, and the details after it never do.
 // They're separate texts, so a name that's written from right to left can't reorder the details.
-pub fn name_tag(name: Str, details: Str, area: Area, largest: Int) -> List<Html> {
+pub fn label_row(name: Str, details: Str, area: Area, largest: Int) -> List<Html> {
   (left, size) = (F64(area.x), F64(largest))
   baseline = Block { size, rows: [details] }.baseline(area, 0)
   details_width = columns(details) * letter_width * size

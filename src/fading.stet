@@ -1,6 +1,14 @@
 // Mixes a drawing's colors with white, to save ink. It rewrites the colors of the finished SVG, as
-// browsers round an opacity too coarsely to show them within one.
+// browsers round an opacity too coarsely to show them within one. So whatever has to show on a pale
+// sheet is marked as it's drawn, with one of the three markers below.
+//
+//   What                  Its marker        How far it pales
+//   a joint's number      `indelible_text`  not at all
+//   a cut or a fold       `line_color`      to `legible`
+//   a sheet's notes       `as_notes`        to `legible`
+//   all other pictures                      to the strength that was asked for
 import codec
+import markup
 import unicode
 
 // How strongly something is printed, in percent.
@@ -11,11 +19,38 @@ pub const full_strength = 100
 // At this strength words are still darker than mid-gray, and the lines are darker than that.
 const least_legible = 70
 
-// How strongly to print what has to show on any sheet: the lines, instructions and footer.
-pub fn legible(strength: Strength) -> Strength {
+// How strongly to print what has to show on any sheet: the cuts, the folds and the notes.
+fn legible(strength: Strength) -> Strength {
   claim if strength >= 70 { result == strength } else { result == 70 }
 
   max(strength, least_legible)
+}
+
+// Pure black marks a cut or a fold, so nothing else may have this color.
+const line_digits = "000"
+pub const line_color = "#{line_digits}"
+
+const notes_class = "notes"
+const indelible_class = "indelible"
+
+// The notes are all that is on a sheet but on no piece. They have to be the last thing on it.
+pub fn as_notes(parts: [Html]) -> Html { "<g class='{notes_class}'>{parts}</g>" }
+
+// A row of text at (0, 0) that keeps its color at any strength.
+pub fn indelible_text(size: Int, text: Str, color: Str) -> Html {
+  "<text x='0' y='0' font-size='{size}' fill='{color}' class='{indelible_class}'>{text}</text>"
+}
+
+// How those two markers are found in the finished SVG. A name can't pass for either, since its "<"
+// is escaped, and so it's never part of a tag.
+const notes_tag = "<g class='{notes_class}'>"
+const indelible_attribute = " class='{indelible_class}'"
+
+// Takes a whole sheet. A preview has no notes, and goes to `faded`.
+pub fn faded_sheet(take svg: Text, strength: Strength) -> Text {
+  if strength == full_strength { return svg }
+  notes = svg.find_bytes(notes_tag) else panic("every sheet has notes")
+  faded(svg[..notes], strength) + faded(svg[notes..], legible(strength))
 }
 
 // A red, green or blue value, mixed with white and rounded to the nearest.
@@ -33,10 +68,10 @@ fn line_gray(strength: Strength) -> u8 {
   paler(0, legible(strength))
 }
 
-// Takes a color's hex digits. Only cuts and folds are pure black.
+// Takes a color's hex digits.
 fn paler_color(digits: Str, strength: Strength) -> Text {
   if digits == "fff" { return digits }
-  if digits == "000" { return Int(line_gray(strength)).hex(2).repeat(3) }
+  if digits == line_digits { return Int(line_gray(strength)).hex(2).repeat(3) }
   values = codec.from_hex(digits) else panic("any other color has six hex digits")
   codec.hex(values.map(value => paler(value, strength)))
 }
@@ -53,8 +88,7 @@ fn may_be_emoji(letter: Char) -> Bool {
     or emoji_ranges.chunks(2).any(range => range[0] <= code <= range[1])
 }
 
-// Takes an SVG file, or a part that cuts no tag in two. What's between the tags isn't changed, and
-// nor is a tag whose class is `indelible`.
+// Takes an SVG file, or a part that cuts no tag in two. What's between the tags isn't changed.
 pub fn faded(take svg: Text, strength: Strength) -> Text {
   claim if strength == 100 { result == old svg }
 
@@ -67,7 +101,7 @@ pub fn faded(take svg: Text, strength: Strength) -> Text {
       continue
     }
 
-    if tag.contains(" class='indelible'") {
+    if tag.contains(indelible_attribute) {
       pale.add(tag)
     } else if tag.starts_with("text ") and text.chars.any(may_be_emoji) {
       // An emoji ignores its fill, so the viewer has to mix this row's colors.

@@ -3,6 +3,7 @@
 import markup
 import ./drawing { Point, moved, through }
 import ./typesetting { text_at }
+import ./fading { line_color }
 import ./pieces { Line, LineKind }
 
 table dashes(kind: LineKind) -> Str {
@@ -22,7 +23,7 @@ pub fn draw(line: Line) -> Html {
   width = if kind == :cut { 4 } else { 3 }
   """
     <g fill='none' stroke-linejoin='round'><path d='{path}' stroke='#fff' stroke-width='{width + 4}'/>
-    <path class='{kind.name}' d='{path}' stroke='#000' stroke-width='{width}' stroke-dasharray='{dashes(kind)}'/></g>
+    <path class='{kind.name}' d='{path}' stroke='{line_color}' stroke-width='{width}' stroke-dasharray='{dashes(kind)}'/></g>
 
     """
 }

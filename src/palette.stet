@@ -1,4 +1,4 @@
-// Pure black is kept for cuts and folds, so nothing in the pictures can be taken for one.
+// Pure black is `fading.line_color`. It isn't here, so no picture can be taken for a cut or a fold.
 
 pub const ink = "#3b3048"
 pub const faint_ink = "#77707f"

@@ -1,7 +1,7 @@
 // Puts the pieces on sheets of paper.
 import markup
 import ./drawing { Area, Point, document, moved }
-import ./fading { Strength, faded, full_strength, legible }
+import ./fading { Strength, as_notes, faded_sheet, full_strength, indelible_text }
 import ./foot
 import ./fracture { Fracture }
 import ./injury { Injury }
@@ -133,8 +133,7 @@ pub proof fn strips_are_apart(leg: Layout, fracture: Fracture, number: Int) {
 // A joint has the same number on its tab and on its lap, and both are hidden once it's made. Its
 // gray is already as pale as will print in black and white.
 fn joint_number(x: Int, name: Str) -> Html {
-  text: Html =
-    "<text x='0' y='0' font-size='30' fill='{palette.faint_ink}' class='indelible'>{name}</text>"
+  text = indelible_text(30, name, palette.faint_ink)
   "<g transform='translate({x} {strip_height / 2}) rotate(-90)' text-anchor='middle'>{text}</g>"
 }
 
@@ -185,13 +184,6 @@ fn instructions_on(injury: Injury, number: Int) -> List<Html> {
   ]
 }
 
-// The notes have to be read at any strength. They're all that is on no piece, and are drawn last.
-fn faded_sheet(take svg: Text, strength: Strength) -> Text {
-  if strength == full_strength { return svg }
-  notes = svg.find_bytes("<g class='notes'>") else panic("every sheet has notes")
-  faded(svg[..notes], strength) + faded(svg[notes..], legible(strength))
-}
-
 // Sheets are numbered from 1.
 pub fn sheet(
   injury: Injury,
@@ -210,7 +202,7 @@ pub fn sheet(
 
   if number > strip_sheet_count(injury.leg) { parts.append(foot_and_lump(injury)) }
   footer = [label(injury), text_at(0, title_y, 28, title), moved(1330, title_y, marks.key())]
-  parts.push("<g class='notes'>{instructions_on(injury, number)}{footer}</g>")
+  parts.push(as_notes(instructions_on(injury, number) + footer))
   corner = paper.corner()
   faded_sheet(
     document(title, paper.width, paper.height, [moved(corner.x, corner.y, parts)]),

@@ -2,10 +2,10 @@
 import markup
 import ./drawing { Area, rectangle }
 import ./injury { Injury }
-import ./typesetting { Direction, text_at, paragraph }
 import ./palette
 import ./reports
 import ./scraps
+import ./typesetting { Direction, paragraph, text_at }
 
 const top = scraps.top
 const height = scraps.bottom - scraps.top

@@ -1,8 +1,8 @@
 // All that a leg is made from.
 import fnv
 import random
-import ./guessing
 import ./fracture { Fracture }
+import ./guessing
 import ./layout { Layout, Weeks }
 
 pub data Injury { patient: Text, cause: Text, culprit: Text, leg: Layout, seed: Int }

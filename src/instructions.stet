@@ -3,9 +3,9 @@ import markup
 import ./cards
 import ./drawing { Area, moved, rectangle, shape, stroke }
 import ./injury { Injury }
-import ./typesetting { text_at, paragraph }
 import ./palette
 import ./splicing { Splice }
+import ./typesetting { paragraph, text_at }
 
 // Each diagram is 560 wide and 170 high. They have no black lines, so nobody cuts them out.
 fn snipping() -> List<Html> {

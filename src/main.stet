@@ -6,8 +6,9 @@ import unicode
 import ./fading { Strength, full_strength }
 import ./injury { Injury }
 import ./layout { Layout, Weeks }
+import ./placing { Paper }
 import ./preview { max_unfolded_weeks }
-import ./sheets { Paper }
+import ./sheets
 import ./splicing { Extension }
 
 const command = "fold-once-a-week"
@@ -65,7 +66,7 @@ fn Options.checked_leg(self) -> Layout {
 // A file's name has the number of sheets in it, so that what's left of an earlier, longer leg can't
 // be taken for part of this one.
 fn save_sheets(injury: Injury, paper: Paper, strength: Strength, folder: Path) {
-  count = sheets.sheet_count(injury.leg)
+  count = placing.sheet_count(injury.leg)
   extensions = splicing.extensions(injury.leg).size
   series = if extensions == 0 { "" } else { "extension-{extensions}-" }
   for number in 1..=count {

@@ -2,9 +2,9 @@
 // white track, so it shows on any background.
 import markup
 import ./drawing { Point, moved, through }
-import ./typesetting { text_at }
 import ./fading { line_color }
 import ./pieces { Line, LineKind }
+import ./typesetting { text_at }
 
 table dashes(kind: LineKind) -> Str {
   :cut      => "none"

@@ -7,8 +7,8 @@ import markup
 import ./drawing { Area, Point, cropped, moved, rectangle, shape, through }
 import ./fracture { bone_bottom, lower_break_x, tooth_reach }
 import ./layout { Layout, Scrap, lettering_width }
-import ./typesetting { headline }
 import ./palette
+import ./typesetting { headline }
 
 // The ribbon runs along the calf, just below the bone.
 pub const top = 575

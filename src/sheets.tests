@@ -1,6 +1,10 @@
 import fnv
 import unicode
+import ./drawing { Point }
+import ./layout { Layout }
 import ./legs { History, injury_with, spliced }
+import ./pieces { Line }
+import ./placing { sheet_of_strip }
 import ./preview
 import ./read_back
 import ./reports
@@ -429,7 +433,8 @@ fn passes_check(printed: Injury, first_sheet: read_back.Sheet) -> Bool {
 
   original = Injury { ..printed, leg: Layout { weeks: printed.leg.original_weeks() } }
   card = words_of(read_back.read(sheet(original, :a4, 1)).card())
-  strips = read_back.read(sheet(printed, :a4, strip_sheet_count(printed.leg))).pieces
+  last_sheet = sheet_of_strip(printed.leg, strip_count(printed.leg) - 1)
+  strips = read_back.read(sheet(printed, :a4, last_sheet)).pieces
   card.ends_with("Sentence {weeks} {seed}")
     and words_of(strips[strips.size - 1].elements)
       .contains("{reports.heading(last_week)} The last one.")
@@ -491,7 +496,7 @@ test "an extension's joint is at the start of the unfolded week that its sheet n
 
   // On the leg as it is, that week's heading is the first one after the joint.
   (earlier, joint) = (injury_with(splice.earlier.value, 1), lap_numbers(page.pieces[0])[0])
-  number = (joint - first_printed_strip(earlier.leg) + 3) / 2
+  number = sheet_of_strip(earlier.leg, joint)
   old_strips = read_back.read(sheet(earlier, :a4, number)).pieces
   undone = old_strips.filter(piece => lap_numbers(piece) == [joint])
   expect undone.size == 1

@@ -5,8 +5,8 @@ import random
 import ./drawing { moved, rectangle, stroke }
 import ./fracture { bone_bottom }
 import ./layout { Layout }
-import ./typesetting { text_at }
 import ./palette
+import ./typesetting { text_at }
 import ./workers {
   Job, blood_cell, brick, brick_height, brick_width, cushion, cushion_height, cushion_width, worker,
 }

@@ -3,7 +3,7 @@ import fnv
 import random
 import ./fracture { Fracture }
 import ./guessing
-import ./layout { Layout, Weeks }
+import ./layout { Layout }
 
 pub data Injury { patient: Text, cause: Text, culprit: Text, leg: Layout, seed: Int }
 
@@ -11,13 +11,13 @@ pub data Injury { patient: Text, cause: Text, culprit: Text, leg: Layout, seed: 
 pub fn Injury.new(
   patient: Str,
   cause: Str,
-  weeks: Weeks,
+  take leg: Layout,
   seed: Int?,
   avoid: Str? = none,
 ) -> Injury {
   chosen_seed = seed else Int(fnv.hash_32("{patient}\n{cause}"))
   culprit = if avoid is some(given) { "{given}" } else { guessing.culprit_in(cause) }
-  Injury { patient, cause, culprit, leg: Layout { weeks }, seed: chosen_seed }
+  Injury { patient, cause, culprit, leg, seed: chosen_seed }
 }
 
 // What the scraps read after the last fold.

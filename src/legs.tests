@@ -1,11 +1,13 @@
-// Makes spliced legs for other tests.
+// Makes legs for other tests.
 import ./injury { Injury }
 import ./layout { Layout, Weeks }
 import ./splicing { Extension }
 
+pub fn plain(weeks: Weeks) -> Layout { Layout { weeks } }
+
 // Each pair is an extension's FOLDS and TOTAL.
 pub fn spliced(weeks: Weeks, pairs: [(Int, Int)]) -> Layout {
-  var leg = Layout { weeks }
+  var leg = plain(weeks)
   for (folds, total) in pairs {
     leg = splicing.extend(leg, Extension { folds, total }) catch _ { panic("it was refused") }
   }
@@ -13,8 +15,8 @@ pub fn spliced(weeks: Weeks, pairs: [(Int, Int)]) -> Layout {
   leg
 }
 
-pub fn injury_with(leg: Layout, seed: Int) -> Injury {
-  Injury { ..Injury("Ann", "fell off a ladder", leg.original_weeks(), seed), leg }
+pub fn injury_with(leg: Layout, seed: Int?) -> Injury {
+  Injury("Ann", "fell off a ladder", leg, seed)
 }
 
 pub data Checkup { folded: u32, added: u32 }

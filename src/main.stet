@@ -40,14 +40,19 @@ Options is cli.Cli {
   preview as "--preview FOLDS"
 }
 
-// The leg after every extension, if the extensions and the preview suit it.
-fn Options.checked_leg(self) -> Layout {
+// The leg after every extension, if each of them suits it.
+fn Options.leg(self) -> Layout {
   var leg = Layout { weeks: @weeks }
   for extension in @extend {
     leg = splicing.extend(leg, extension) catch e { fail cli.invalid(command, e.message) }
   }
 
-  folds = @preview else return leg
+  leg
+}
+
+fn check_preview(leg: Layout, folds: Int) {
+  claim if succeeds { leg.weeks - folds <= max_unfolded_weeks }
+
   if folds < 0 or folds > leg.weeks {
     if leg.splice is none {
       fail cli.invalid(command, "--preview must be from 0 to WEEKS")
@@ -59,18 +64,12 @@ fn Options.checked_leg(self) -> Layout {
   if leg.weeks - folds > max_unfolded_weeks {
     fail cli.invalid(command, "--preview can show at most 5200 unfolded weeks")
   }
-
-  leg
 }
 
-// A file's name has the number of sheets in it, so that what's left of an earlier, longer leg can't
-// be taken for part of this one.
 fn save_sheets(injury: Injury, paper: Paper, strength: Strength, folder: Path) {
   count = placing.sheet_count(injury.leg)
-  extensions = splicing.extensions(injury.leg).size
-  series = if extensions == 0 { "" } else { "extension-{extensions}-" }
   for number in 1..=count {
-    name = "{series}sheet-{number.zero_pad("{count}".size)}-of-{count}.svg"
+    name = sheets.file_name(injury.leg, number)
     io.save("{folder}/{name}", sheets.sheet(injury, paper, number, strength), durable: false)
   }
 
@@ -92,8 +91,7 @@ fn save_preview(injury: Injury, folds: Int, strength: Strength, folder: Path) {
 fn run(options: Options, leg: Layout) {
   proved require if options.preview is some(folds) { leg.weeks - folds <= max_unfolded_weeks }
 
-  original = Injury(options.name, options.cause, options.weeks, options.seed, options.avoid)
-  injury = Injury { ..original, leg }
+  injury = Injury(options.name, options.cause, leg, options.seed, options.avoid)
   folder: Path = if options.out is some(out) { out.path() } else { "leg" }
   io.make_folders(folder)
   match options.preview {
@@ -113,7 +111,11 @@ fn main() -> u8 {
   claim never uses files except [io.make_folders, io.save]
 
   options = cli.read<Options>(command) catch e { return cli.report(e) }
-  leg = options.checked_leg() catch e { return cli.report(e) }
+  leg = options.leg() catch e { return cli.report(e) }
+  if options.preview is some(folds) {
+    check_preview(leg, folds) catch e { return cli.report(e) }
+  }
+
   run(options, leg) catch e { return io.report(1, "fold-once-a-week: {e}") }
   0
 }

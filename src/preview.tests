@@ -1,4 +1,4 @@
-import ./legs { History, injury_with }
+import ./legs { History, injury_with, plain }
 import ./pieces { strip_count }
 import ./read_back
 
@@ -30,7 +30,7 @@ test "the strips in view are just those with a part that shows" {
 
 test "the lump appears only after the last fold" {
   folds = each(0..=3)
-  expect draw(Injury("Ann", "ladders", 3, 1), folds).contains("id='lump'") == (folds == 3)
+  expect draw(Injury("Ann", "ladders", plain(3), 1), folds).contains("id='lump'") == (folds == 3)
 }
 
 fn whole_number(text: Str) -> Int { text.to_int() else panic("{text} isn't a number") }
@@ -50,7 +50,7 @@ test "near the end of any recovery, the preview is drawn in time, from thigh to 
   weeks: layout.Weeks,
   pick: u8,
 ) {
-  injury = Injury("Ann", "ladders", weeks, 1)
+  injury = Injury("Ann", "ladders", plain(weeks), 1)
   folds = max(weeks - Int(pick) % 4, 0)
   var reached = 0
   for (left, right) in windows(draw(injury, folds)) {
@@ -74,6 +74,6 @@ test "a spliced leg's preview runs unbroken from thigh to ankle" (history: Histo
 }
 
 test "a paler preview is the same picture, paler all over" (strength: Strength, seed: Int) {
-  (injury, folds) = (Injury("Ann", "ladders", 3, seed), each(0, 3))
+  (injury, folds) = (Injury("Ann", "ladders", plain(3), seed), each(0, 3))
   read_back.expect_paler(draw(injury, folds, strength), draw(injury, folds), strength)
 }

@@ -1,8 +1,8 @@
 import ./layout { Weeks }
-import ./legs { History, injury_with, spliced }
+import ./legs { History, injury_with, plain, spliced }
 
 fn all_reports(weeks: Weeks, seed: Int) -> List<Text> {
-  injury = Injury("Ann", "fell off a ladder", weeks, seed)
+  injury = injury_with(plain(weeks), seed)
   List.filled_by(weeks, index => report(injury, index + 1))
 }
 
@@ -21,7 +21,7 @@ test "the culprit is named" {
 }
 
 test "any week of any recovery has a report" (weeks: Weeks, pick: u32, seed: Int) {
-  expect report(Injury("Ann", "ladders", weeks, seed), Int(pick) % weeks + 1).size > 10
+  expect report(Injury("Ann", "ladders", plain(weeks), seed), Int(pick) % weeks + 1).size > 10
 }
 
 test "no report repeats within two years, counting kept weeks" (history: History, seed: Int) {

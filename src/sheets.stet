@@ -4,7 +4,7 @@ import ./drawing { document, moved }
 import ./fading { Strength, faded_sheet, full_strength, indelible_text }
 import ./foot
 import ./injury { Injury }
-import ./layout { strip_height }
+import ./layout { Layout, strip_height }
 import ./lump
 import ./marks
 import ./notes
@@ -45,6 +45,20 @@ fn foot_and_lump(injury: Injury) -> List<Html> {
   ]
 }
 
+// Such as "sheet 3 of 4", or "extension 1, sheet 2 of 2".
+fn sheet_name(leg: Layout, number: Str) -> Text {
+  extensions = splicing.extensions(leg).size
+  series = if extensions == 0 { "" } else { "extension {extensions}, " }
+  "{series}sheet {number} of {sheet_count(leg)}"
+}
+
+// Such as "extension-1-sheet-02-of-12.svg". It has the number of sheets in it, so that what's left
+// of an earlier, longer leg can't be taken for part of this one.
+pub fn file_name(leg: Layout, number: Int) -> Text {
+  padded = number.zero_pad("{sheet_count(leg)}".size)
+  sheet_name(leg, padded).replace(",", "").replace(" ", "-") + ".svg"
+}
+
 // Sheets are numbered from 1.
 pub fn sheet(
   injury: Injury,
@@ -54,9 +68,7 @@ pub fn sheet(
 ) -> Text {
   require 1 <= number <= sheet_count(injury.leg)
 
-  extensions = splicing.extensions(injury.leg).size
-  series = if extensions == 0 { "" } else { "extension {extensions}, " }
-  title = "Fold Once a Week, {series}sheet {number} of {sheet_count(injury.leg)}"
+  title = "Fold Once a Week, {sheet_name(injury.leg, "{number}")}"
   var parts = strips_on(injury.leg, number).map(placed => {
     moved(placed.at.x, placed.at.y, [draw_strip(injury, placed.strip)])
   })

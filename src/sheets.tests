@@ -1,8 +1,8 @@
 import fnv
 import unicode
 import ./drawing { Point }
-import ./layout { Layout }
-import ./legs { History, injury_with, spliced }
+import ./layout
+import ./legs { History, injury_with, plain, spliced }
 import ./pieces { Line }
 import ./placing { sheet_of_strip }
 import ./preview
@@ -10,7 +10,7 @@ import ./read_back
 import ./reports
 
 fn all_sheets(weeks: layout.Weeks) -> List<Text> {
-  injury = Injury("Ann", "fell off a ladder", weeks, 1)
+  injury = injury_with(plain(weeks), 1)
   List.filled_by(sheet_count(injury.leg), index => sheet(injury, :a4, index + 1))
 }
 
@@ -46,7 +46,7 @@ test "black is used only for cuts and folds" {
 // Any leg on either paper, and one of its sheets.
 data Sample { weeks: layout.Weeks, seed: Int, paper: Paper, pick: u32 }
 
-fn Sample.injury(self) -> Injury { Injury("Ann", "fell off a ladder", @weeks, @seed) }
+fn Sample.injury(self) -> Injury { injury_with(plain(@weeks), @seed) }
 
 fn Sample.read(self, number: Int) -> read_back.Sheet {
   read_back.read(sheet(@injury(), @paper, number))
@@ -183,7 +183,7 @@ test "a lost sheet can be printed again on the other paper" (sample: Sample) {
 
 // A hash of the kind and the place of every cut and fold on a leg's pieces.
 fn fingerprint(weeks: layout.Weeks, seed: Int?) -> u32 {
-  injury = Injury("Ann", "fell off a ladder", weeks, seed)
+  injury = injury_with(plain(weeks), seed)
   var listing = ""
   for number in 1..=sheet_count(injury.leg) {
     for piece in read_back.read(sheet(injury, :a4, number)).pieces {
@@ -248,7 +248,7 @@ fn background(text: read_back.Element, earlier: [read_back.Element]) -> (F64, F6
 test "any text stays on its card or ribbon, in whatever font it's shown" (words: Text, pick: u8) {
   // In 62 weeks, every report that names the culprit comes up.
   text = "ᐊᓂ{words}"
-  injury = Injury(text, text, 62, Int(pick), text)
+  injury = Injury(text, text, plain(62), Int(pick), text)
   for number in [1, 1 + Int(pick) % sheet_count(injury.leg)] {
     for piece in read_back.read(sheet(injury, :a4, number)).pieces {
       for index, element in piece.elements {
@@ -294,7 +294,7 @@ test "any one sheet gives its leg's name, weeks and seed, in a clear space" (
   times: u8,
 ) {
   name = "A" + words.repeat(Int(times))
-  injury = Injury(name, "ladders", sample.weeks, sample.seed)
+  injury = Injury(name, "ladders", plain(sample.weeks), sample.seed)
   written: Html = "{unicode.words(name).join(" ")}"
   details = ", {sample.weeks} week{if sample.weeks > 1 { "s" } else { "" }}, seed {sample.seed}"
   for number in sample.sheet_numbers() {
@@ -344,7 +344,7 @@ test "the longest label has every extension, in the seed's size, in a clear spac
   (a, b, c, d) = (999_999_997, 999_999_998, 999_999_999, 1_000_000_000)
   leg = spliced(a - 1, [(a - 2, a), (a - 1, b), (a, c), (b, d)])
   name = each("Ann", "W".repeat(300))
-  injury = Injury { ..injury_with(leg, Int.min_value()), patient: name }
+  injury = Injury(name, "fell off a ladder", leg, Int.min_value())
   page = read_back.read(sheet(injury, each(Paper.all), each(1, 2)))
   row = label_on(page)
   expect row.map(part => part.text) == [
@@ -394,13 +394,13 @@ test "a name that looks like a color or a footer is only words" {
     "a class='indelible'",
     "a > b='#",
   )
-  injury = Injury(text, text, 2, 1, text)
+  injury = Injury(text, text, plain(2), 1, text)
   read_back.expect_paler(sheet(injury, :a4, 1, 10), sheet(injury, :a4, 1), 10)
 }
 
 test "any knee's card has its whole seed, in a clear space" (sample: Sample, words: Text) {
   (weeks, seed) = each((sample.weeks, sample.seed), (1_000_000_000, Int.min_value()))
-  injury = Injury("A{words}", "B{words}", weeks, seed)
+  injury = Injury("A{words}", "B{words}", plain(weeks), seed)
   for svg in [sheet(injury, sample.paper, 1), preview.draw(injury, weeks)] {
     card = read_back.read(svg).card()
     row = card.first_where(element => element.text == "seed {seed}") else panic("it has no seed")
@@ -431,7 +431,7 @@ fn passes_check(printed: Injury, first_sheet: read_back.Sheet) -> Bool {
   (weeks, some(seed)) = phrase_after(check, "card should show ").cut_text(" and ") else return false
   last_week = phrase_after(check, "should now end with week ").to_int() else return false
 
-  original = Injury { ..printed, leg: Layout { weeks: printed.leg.original_weeks() } }
+  original = Injury { ..printed, leg: plain(printed.leg.original_weeks()) }
   card = words_of(read_back.read(sheet(original, :a4, 1)).card())
   last_sheet = sheet_of_strip(printed.leg, strip_count(printed.leg) - 1)
   strips = read_back.read(sheet(printed, :a4, last_sheet)).pieces
@@ -453,7 +453,7 @@ test "an extension's check passes its own leg, and none with another seed, weeks
 
   // A plain leg of the original weeks, or of the last total, is right only for a first extension.
   for weeks in [leg.original_weeks(), earlier.weeks] {
-    expect passes_check(injury_with(Layout { weeks }, seed), page) == (earlier.splice is none)
+    expect passes_check(injury_with(plain(weeks), seed), page) == (earlier.splice is none)
   }
 }
 
@@ -512,7 +512,7 @@ test "all of a name's or a cause's rows run the way of its first letter, and no 
 ) {
   (name, cause) = each(("דן", "fell"), ("Ann", "3 سلالم"), ("(𞤀)", "٣ cats"))
   rest = " {words} Cohen הבן".repeat(Int(times) % 8)
-  injury = Injury(name + rest, cause + rest, 62, Int(pick), "סולמות")
+  injury = Injury(name + rest, cause + rest, plain(62), Int(pick), "סולמות")
   for number in [1, 1 + Int(pick) % sheet_count(injury.leg)] {
     page = read_back.read(sheet(injury, :a4, number))
     var expected = if name == "Ann" { List<read_back.Element>() } else { [label_on(page)[0]] }

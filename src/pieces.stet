@@ -38,29 +38,37 @@ pub data Line { kind: LineKind, points: List<Point> }
 // but not including, `next_week`. The knee's strip has the number 0, and no creases.
 pub data Strip { number: Int, from: Int, to: Int, first_week: Int, next_week: Int }
 
-// The number and the first week of the strip from which the weeks were last counted off in twos.
-pub fn pairs_start(leg: Layout) -> (Int, Int) {
-  if leg.splice is some(splice) { (splice.joint, splice.first_week) } else { (1, 1) }
+// A joint has the number of the strip after it, and lies in that strip's first week.
+pub data Joint { number: Int, week: Int }
+
+// The joint from which the strips have the weeks in twos. It's the knee's, or else the one at which
+// the last extension was spliced in.
+pub fn pairs_start(leg: Layout) -> Joint {
+  splice = leg.splice else return Joint { number: 1, week: 1 }
+  Joint { number: splice.joint, week: splice.first_week }
 }
 
 // The knee and any other kept strips, then the weeks in twos, and then the last week by itself. The
 // foot isn't a strip.
 pub fn strip_count(leg: Layout) -> Int {
-  (joint, first_week) = pairs_start(leg)
-  joint + (leg.weeks - first_week + 1) / 2 + 1
+  start = pairs_start(leg)
+  start.number + (leg.weeks - start.week + 1) / 2 + 1
 }
 
 fn first_week_of(leg: Layout, number: Int) -> Int {
   require 0 <= number <= strip_count(leg)
   claim number <= result <= leg.weeks + 1
   claim if number <= 1 { result == number }
-  claim if number <= pairs_start(leg).0 { result <= pairs_start(leg).1 }
+  claim if number <= pairs_start(leg).number { result <= pairs_start(leg).week }
   claim (result == leg.weeks) == (number == strip_count(leg) - 1)
   claim (result == leg.weeks + 1) == (number == strip_count(leg))
 
   if number == strip_count(leg) { return leg.weeks + 1 }
-  (joint, first_week) = pairs_start(leg)
-  if number >= joint { return min(first_week + 2 * (number - joint), leg.weeks) }
+  start = pairs_start(leg)
+  if number >= start.number {
+    return min(start.week + 2 * (number - start.number), leg.weeks)
+  }
+
   if leg.splice is some(splice) { first_week_of(splice.earlier.value, number) } else { 0 }
 }
 
@@ -81,8 +89,8 @@ fn strip_number_of(leg: Layout, week: Int) -> Int {
   claim first_week_of(leg, result) <= week < first_week_of(leg, result + 1)
 
   if week == leg.weeks { return strip_count(leg) - 1 }
-  (joint, first_week) = pairs_start(leg)
-  if week >= first_week { return joint + (week - first_week) / 2 }
+  start = pairs_start(leg)
+  if week >= start.week { return start.number + (week - start.week) / 2 }
   if leg.splice is some(splice) { strip_number_of(splice.earlier.value, week) } else { 0 }
 }
 

@@ -1,7 +1,7 @@
 // Adds weeks to a leg that's already printed. It's undone at one joint, and new strips take the
 // place of those between that joint and the foot.
 import ./layout { Layout, Weeks }
-import ./pieces { Strip, pairs_start }
+import ./pieces { pairs_start }
 
 const max_extensions = 4
 
@@ -37,9 +37,9 @@ pub type Splice {
 
 // Whether one of the strips that were printed last for this leg has this number and first week.
 spec fn is_latest_joint(leg: Layout, joint: Int, week: Int) -> Bool {
-  (first_joint, first_week) = pairs_start(leg)
-  in_twos = first_week + 2 * (joint - first_joint)
-  first_week <= in_twos <= leg.weeks + 1 and week == min(in_twos, leg.weeks)
+  start = pairs_start(leg)
+  in_twos = start.week + 2 * (joint - start.number)
+  start.week <= in_twos <= leg.weeks + 1 and week == min(in_twos, leg.weeks)
 }
 
 // What the last extension kept is still kept, and so is each later strip with a folded week's
@@ -47,14 +47,14 @@ spec fn is_latest_joint(leg: Layout, joint: Int, week: Int) -> Bool {
 fn Splice.new(earlier: Layout, folds: Int) -> Splice {
   require 0 <= folds < earlier.weeks
 
-  (joint, week) = pairs_start(earlier)
-  more_kept = if folds < week { 0 } else { (folds - week) / 2 + 1 }
+  start = pairs_start(earlier)
+  more_kept = if folds < start.week { 0 } else { (folds - start.week) / 2 + 1 }
   Splice {
     earlier: Frozen.of(earlier),
     original_weeks: earlier.original_weeks(),
     folds,
-    joint: joint + more_kept,
-    first_week: min(week + 2 * more_kept, earlier.weeks),
+    joint: start.number + more_kept,
+    first_week: min(start.week + 2 * more_kept, earlier.weeks),
   }
 }
 

@@ -1,7 +1,7 @@
 import random
 import ./fracture { Fracture }
 import ./legs { History, spliced }
-import ./pieces { strip_count }
+import ./pieces { Strip, strip_count }
 
 // The joint to undo, and the first week of each new strip.
 fn new_strips(weeks: Weeks, pairs: [(Int, Int)]) -> (Int, List<Int>) {

@@ -364,12 +364,7 @@ fn drawn_by(arguments: Str) -> u32 {
   for name in names_in("leg") {
     page = read_back.read(read_file("leg/{name}") else "")
     card = page.card()
-    drawn = if page.pieces.is_empty() {
-      page.loose
-    } else {
-      page.pieces.flat_map(piece => piece.elements)
-    }
-
+    drawn = page.artwork()
     for element in drawn.filter(
       element => not card.has(element) and not element.is_joint_number()
     ) {

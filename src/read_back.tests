@@ -1,13 +1,21 @@
-// Reads a sheet back from its SVG text, for tests of legs that are too long to save. It knows
-// nothing of the layout.
+// Reads a sheet or a preview back from its SVG text, for tests of legs that are too long to save.
+// It knows nothing of the layout.
 import ./drawing { Point }
 
 // `origin` is where the element's (0, 0) lies on the paper.
 pub data Element { tag: Text, text: Text, origin: Point, is_cropped: Bool }
 
-// Elements are in the order that they're painted in. Those in no piece are `loose`.
+// Elements are in the order that they're painted in.
 pub data Piece { kind: Text, elements: List<Element> }
-pub data Sheet { width: Int, height: Int, pieces: List<Piece>, loose: List<Element> }
+
+// A sheet has pieces, and its notes are all that is on none of them. A preview has neither.
+pub data Page {
+  width: Int,
+  height: Int,
+  pieces: List<Piece> = [],
+  notes: List<Element> = [],
+  preview: List<Element> = [],
+}
 
 fn numbers(text: Str) -> List<Int> {
   text.replace("L", " ").words().map(word => word.to_int() else panic("{word} isn't a number"))
@@ -95,9 +103,9 @@ fn Group.inner(self, tag: Str) -> Group {
   }
 }
 
-pub fn read(svg: Str) -> Sheet {
+pub fn read(svg: Str) -> Page {
   view = numbers(between(svg, "viewBox='", "'"))
-  var sheet = Sheet { width: view[2], height: view[3], pieces: [], loose: [] }
+  var page = Page { width: view[2], height: view[3] }
   var open: List<Group> = [
     Group { origin: Point { x: 0, y: 0 }, is_cropped: false, is_in_piece: false },
   ]
@@ -113,19 +121,20 @@ pub fn read(svg: Str) -> Sheet {
     group = outer.inner(tag)
     if not tag.ends_with("/") { open.push(group) }
     if group.is_in_piece and not outer.is_in_piece {
-      sheet.pieces.push(Piece { kind: between(tag, " class='", "'"), elements: [] })
+      page.pieces.push(Piece { kind: between(tag, " class='", "'"), elements: [] })
     }
 
     if ["g", "svg", "style", "title"].has(tag.cut(' ').0) { continue }
     element = Element { tag, text, origin: group.origin, is_cropped: group.is_cropped }
     if group.is_in_piece {
-      sheet.pieces[sheet.pieces.size - 1].elements.push(element)
+      page.pieces[page.pieces.size - 1].elements.push(element)
     } else {
-      sheet.loose.push(element)
+      page.notes.push(element)
     }
   }
 
-  sheet
+  if page.pieces.is_empty() { swap(edit page.notes, edit page.preview) }
+  page
 }
 
 // The red, green and blue of a color such as #fff or #eeb287.
@@ -144,19 +153,19 @@ pub fn Element.prints_without_grays(self) -> Bool {
   30 * rgb[0] + 59 * rgb[1] + 11 * rgb[2] < 12800
 }
 
-// Every color is mixed with white as README.md says, and nothing else differs. Lines, and whatever
-// is on a sheet but on no piece, stop at 70%. The joints' numbers don't pale.
+// Every color is mixed with white as README.md says, and nothing else differs. Lines and notes stop
+// at 70%. The joints' numbers don't pale.
 pub fn expect_paler(pale_svg: Str, full_svg: Str, strength: Int) {
   (pale_page, full_page) = (read(pale_svg), read(full_svg))
   expect pale_svg.count("<") == full_svg.count("<")
   expect (pale_page.width, pale_page.height) == (full_page.width, full_page.height)
   (pales, fulls) = (pale_page.elements(), full_page.elements())
   for index, full in fulls {
-    is_on_piece = index >= full_page.loose.size
-    is_offcut = not is_on_piece and not full_page.pieces.is_empty()
+    is_note = index < full_page.notes.size
+    is_on_piece = not is_note and not full_page.pieces.is_empty()
     percent = if is_on_piece and full.is_joint_number() {
       100
-    } else if is_offcut or full.is_line() {
+    } else if is_note or full.is_line() {
       max(strength, 70)
     } else {
       strength
@@ -178,10 +187,13 @@ pub fn expect_paler(pale_svg: Str, full_svg: Str, strength: Int) {
   }
 }
 
-pub fn Sheet.elements(self) -> List<Element> { @loose + @pieces.flat_map(piece => piece.elements) }
+pub fn Page.elements(self) -> List<Element> { @notes + @artwork() }
+
+// All but the notes.
+pub fn Page.artwork(self) -> List<Element> { @preview + @pieces.flat_map(piece => piece.elements) }
 
 // The knee's card, if this page has it: three rectangles, its heading, and the words after that.
-pub fn Sheet.card(self) -> List<Element> {
+pub fn Page.card(self) -> List<Element> {
   elements = @elements()
   heading = elements.find_where(element => element.text == "ONE LEG, BROKEN") else return []
   rows = elements[heading..].find_where(element => not element.is_text()) else panic("it's last")
@@ -189,10 +201,10 @@ pub fn Sheet.card(self) -> List<Element> {
 }
 
 // The top of a sheet's label, below which is its footer.
-fn Sheet.footer_top(self) -> Int { @height / 2 + 886 }
+fn Page.footer_top(self) -> Int { @height / 2 + 886 }
 
-// The words that are on no piece and above the footer, with a space between each row and the next.
-pub fn Sheet.instructions(self) -> Text {
-  rows = @loose.filter(element => element.is_text() and element.anchor().y < @footer_top())
+// The words of the notes above the footer, with a space between each row and the next.
+pub fn Page.instructions(self) -> Text {
+  rows = @notes.filter(element => element.is_text() and element.anchor().y < @footer_top())
   rows.map(row => row.text).join(" ")
 }

@@ -48,7 +48,7 @@ data Sample { weeks: layout.Weeks, seed: Int, paper: Paper, pick: u32 }
 
 fn Sample.injury(self) -> Injury { injury_with(plain(@weeks), @seed) }
 
-fn Sample.read(self, number: Int) -> read_back.Sheet {
+fn Sample.read(self, number: Int) -> read_back.Page {
   read_back.read(sheet(@injury(), @paper, number))
 }
 
@@ -88,10 +88,10 @@ test "every sheet's key calls each line what it is" (sample: Sample) {
   for number in sample.sheet_numbers() {
     page = sample.read(number)
     var patterns = Map<Text, Text>()
-    for line in page.loose.filter(element => element.is_line()) {
+    for line in page.notes.filter(element => element.is_line()) {
       // A sample's caption is the text that begins just past its end.
       end = line.corners()[1]
-      captions = page.loose.filter(element => {
+      captions = page.notes.filter(element => {
         not element.text.is_blank()
           and element.is_text()
           and 0 < element.anchor().x - end.x < 40
@@ -262,22 +262,22 @@ test "any text stays on its card or ribbon, in whatever font it's shown" (words:
   }
 }
 
-// The last row of text that names a seed, outside the pieces.
-fn label_on(page: read_back.Sheet) -> List<read_back.Element> {
-  texts = page.loose.filter(element => element.is_text())
+// The last row of text that names a seed, in the notes.
+fn label_on(page: read_back.Page) -> List<read_back.Element> {
+  texts = page.notes.filter(element => element.is_text())
   seed = texts.last_where(element => element.text.contains("seed")) else return []
   texts.filter(element => element.anchor().y == seed.anchor().y)
 }
 
-fn expect_room_of_its_own(row: [read_back.Element], page: read_back.Sheet) {
-  loose = page.loose.filter(element => element.is_line() or element.is_text())
-  for bounds in loose.map(element => element.bounds()) {
+fn expect_room_of_its_own(row: [read_back.Element], page: read_back.Page) {
+  notes = page.notes.filter(element => element.is_line() or element.is_text())
+  for bounds in notes.map(element => element.bounds()) {
     expect 80.0 <= bounds.left and bounds.right <= F64(page.width - 80)
     expect 80.0 <= bounds.top and bounds.bottom <= F64(page.height - 80)
   }
 
   lines = page.pieces.flat_map(piece => piece.elements.filter(element => element.is_line()))
-  others = lines + loose.filter(element => not row.has(element))
+  others = lines + notes.filter(element => not row.has(element))
   for index, part in row {
     expect others.all(other => part.bounds().is_clear_of(other.bounds()))
 
@@ -335,7 +335,7 @@ test "an extension's sheets have just its strips, numbered on to the foot" (
 
 test "an extension's first sheet says how to splice it in" {
   page = read_back.read(sheet(injury_with(spliced(6, [(5, 8)]), 1), :a4, 1))
-  words = page.loose.map(element => element.text).join(" ")
+  words = page.notes.map(element => element.text).join(" ")
   expect words.contains("Undo joint 4") and words.contains("the foot and the lump")
   expect words.contains("The foot goes on last, whatever its number.")
 }
@@ -381,7 +381,7 @@ test "at any ink, every word that it takes to build the leg prints without grays
     joints =
       page.pieces.flat_map(piece => piece.elements.filter(element => element.is_joint_number()))
     expect not joints.is_empty() and joints.all(name => name.attribute("fill") == "#77707f")
-    words = joints + page.loose.filter(element => element.is_text())
+    words = joints + page.notes.filter(element => element.is_text())
     expect words.all(row => row.prints_without_grays())
   }
 }
@@ -426,7 +426,7 @@ fn phrase_after(words: Str, opening: Str) -> Text {
 
 // Whether a leg passes the check on an extension's first sheet, going by the words on its knee's
 // card and on its last strip. Those show until the last fold.
-fn passes_check(printed: Injury, first_sheet: read_back.Sheet) -> Bool {
+fn passes_check(printed: Injury, first_sheet: read_back.Page) -> Bool {
   check = first_sheet.instructions().cut_text("Undo joint").0
   (weeks, some(seed)) = phrase_after(check, "card should show ").cut_text(" and ") else return false
   last_week = phrase_after(check, "should now end with week ").to_int() else return false
@@ -471,7 +471,7 @@ test "an extension's instructions are clear of each other, its strip and the mar
   lines = page.pieces[0].elements.filter(element => element.is_line())
   label_row = label_on(page)
   expect_room_of_its_own(label_row, page)
-  rows = page.loose.filter(element => element.is_text() and not label_row.has(element))
+  rows = page.notes.filter(element => element.is_text() and not label_row.has(element))
   for index, row in rows {
     // The tails of a paragraph's letters may hang into the top of its next row's room.
     body = read_back.Bounds {

@@ -1,6 +1,10 @@
 // These tests run the real main on a simulated machine.
 import fnv
-import server/scenarios { CommandResult, read_file, run_command }
+import server/scenarios { read_file, run_command }
+import ./commands {
+  ann, expect_output, expect_refusal, given, guessed, ladders, names_in, page_in, saved_extension,
+  sheet_files, svg_in, text_in,
+}
 import ./read_back
 
 fn with_tool(scene: fn()) {
@@ -9,25 +13,22 @@ fn with_tool(scene: fn()) {
 
 test "saves numbered sheets in ./leg" with scenarios {
   with_tool(() => {
-    expect run_command("Ann ladders 6") == CommandResult {
-      stdout: "Saved 4 sheets in leg.\nIt will read \"Avoid ladders\". To change that, use --avoid.\n",
-    }
-
-    expect (read_file("leg/sheet-3-of-4.svg") else "").contains("width='297mm' height='210mm'")
+    expect_output("Ann ladders 6", "Saved 4 sheets in leg.\n{ladders}")
+    expect svg_in("leg/sheet-3-of-4.svg").contains("width='297mm' height='210mm'")
   })
 }
 
 test "the lettering can be given, and markup in it stays text" with scenarios {
   with_tool(() => {
-    expect run_command("Ann ladders 6 --avoid '<b> & co'").stdout.ends_with("\"Avoid <b> & co\".\n")
-    expect (read_file("leg/sheet-1-of-4.svg") else "").contains("&lt;b&gt; &amp; co")
+    expect run_command("Ann ladders 6 --avoid '<b> & co'").stdout.ends_with(given("<b> & co"))
+    expect svg_in("leg/sheet-1-of-4.svg").contains("&lt;b&gt; &amp; co")
   })
 }
 
 test "takes another folder and another paper" with scenarios {
   with_tool(() => {
     expect run_command("Ann ladders 6 --paper letter -o a/b").exit_code == 0
-    expect (read_file("a/b/sheet-1-of-4.svg") else "").contains("width='279.4mm' height='215.9mm'")
+    expect svg_in("a/b/sheet-1-of-4.svg").contains("width='279.4mm' height='215.9mm'")
   })
 }
 
@@ -37,8 +38,8 @@ test "the same command makes the same leg, and another seed makes another" with 
       expect run_command("Ann ladders 6 {arguments}").exit_code == 0
     }
 
-    expect read_file("a/sheet-3-of-4.svg") == read_file("b/sheet-3-of-4.svg")
-    expect read_file("a/sheet-3-of-4.svg") != read_file("c/sheet-3-of-4.svg")
+    expect svg_in("a/sheet-3-of-4.svg") == svg_in("b/sheet-3-of-4.svg")
+    expect svg_in("a/sheet-3-of-4.svg") != svg_in("c/sheet-3-of-4.svg")
   })
 }
 
@@ -47,7 +48,7 @@ test "a preview takes the place of the sheets, and can't fold more weeks than th
   impossible = each(-1, 7)
   with_tool(() => {
     expect run_command("Ann ladders 6 --preview 6").stdout.starts_with("Saved leg/preview-6.svg.")
-    expect (read_file("leg/preview-6.svg") else "").contains("leg after 6 folds")
+    expect svg_in("leg/preview-6.svg").contains("leg after 6 folds")
     expect read_file("leg/sheet-1-of-4.svg") is none
     expect run_command("Ann ladders 6 --preview {impossible}").exit_code == 2
   })
@@ -70,13 +71,9 @@ test "says so if it can't save" with scenarios {
 
 test "says what it saved and what the lettering will read" with scenarios {
   (arguments, saved, culprit) = each(
-    ("Ann 'fell off a ladder' 6", "4 sheets in leg", "ladders"),
-    ("Ann 'fell off a ladder' 6 --preview 6", "leg/preview-6.svg", "ladders"),
-    (
-      "Ann 'fell off a ladder' 1000000000 --preview 1000000000",
-      "leg/preview-1000000000.svg",
-      "ladders",
-    ),
+    ("{ann} 6", "4 sheets in leg", "ladders"),
+    ("{ann} 6 --preview 6", "leg/preview-6.svg", "ladders"),
+    ("{ann} 1000000000 --preview 1000000000", "leg/preview-1000000000.svg", "ladders"),
     ("Bo slipped 1 --avoid ice --paper letter", "3 sheets in leg", "ice"),
     ("Cy 'hit by a bus' 52 --seed 7 --out year", "16 sheets in year", "buses"),
     ("Ann 'car accident' 6", "4 sheets in leg", "car accidents"),
@@ -84,23 +81,19 @@ test "says what it saved and what the lettering will read" with scenarios {
     ("Di 'a skiing accident' 7", "4 sheets in leg", "skiing accidents"),
   )
 
-  hint = if arguments.contains("--avoid") { "" } else { " To change that, use --avoid." }
-  with_tool(() => {
-    expect run_command(arguments)
-      == CommandResult { stdout: "Saved {saved}.\nIt will read \"Avoid {culprit}\".{hint}\n" }
-  })
+  lettering = if arguments.contains("--avoid") { given(culprit) } else { guessed(culprit) }
+  with_tool(() => expect_output(arguments, "Saved {saved}.\n{lettering}"))
 }
 
 // The six sheets of a twelve-week leg, and then its preview after the last fold.
 fn saved_leg(arguments: Str, folder: Str) -> List<Text> {
   expect run_command("{arguments} -o {folder}").exit_code == 0
   expect run_command("{arguments} -o {folder} --preview 12").exit_code == 0
-  names = List.filled_by(6, index => "sheet-{index + 1}-of-6") + ["preview-12"]
-  names.map(name => read_file("{folder}/{name}.svg") else panic("{name} wasn't saved"))
+  (sheet_files("{folder}/", 6) + ["{folder}/preview-12.svg"]).map(file => svg_in(file))
 }
 
 test "every sheet comes out the same a month later, even over another leg" with scenarios {
-  arguments = "Ann 'fell off a ladder' 12 {each("", "--seed -5", "--paper letter --avoid Kevin")}"
+  arguments = "{ann} 12 {each("", "--seed -5", "--paper letter --avoid Kevin")}"
   with_tool(() => {
     first = saved_leg(arguments, "a")
     scenarios.move_clock(30 * scenarios.day)
@@ -109,23 +102,17 @@ test "every sheet comes out the same a month later, even over another leg" with 
   })
 }
 
-// All the text in a saved file, with the tags and line breaks left out.
-fn text_in(file: Str) -> Text {
-  svg = read_file(file) else panic("{file} wasn't saved")
-  svg.split('<').map(source => "{source.cut('>').1 else ""}").join("").replace("\n", "")
-}
-
 test "after a save fails over another leg, each sheet says whose it is" with scenarios {
   with_tool(() => {
-    expect run_command("Ann 'fell off a ladder' 6").exit_code == 0
+    expect run_command("{ann} 6").exit_code == 0
     scenarios.main_host().edit_disk(disk => { disk.denied = ["leg/sheet-2-of-4.svg"] })
     result = run_command("Bob 'hit by a bus' 6 --seed 7")
     expect result.exit_code == 1 and result.stdout == "" and result.stderr.contains("sheet-2")
 
     scenarios.main_host().edit_disk(disk => { disk.denied = [] })
     expect text_in("leg/sheet-1-of-4.svg").contains("Bob, 6 weeks, seed 7")
-    for number in 2..=4 {
-      expect text_in("leg/sheet-{number}-of-4.svg").contains("Ann, 6 weeks, seed 503505607")
+    for file in sheet_files("leg/", 4)[1..] {
+      expect text_in(file).contains("Ann, 6 weeks, seed 503505607")
     }
   })
 }
@@ -134,7 +121,7 @@ const long_name = "Wilhelmina Featherstonehaugh-Cholmondeley of Ward 9"
 
 test "every sheet has the name, the weeks and the seed in use" with scenarios {
   (arguments, count, label) = each(
-    ("Ann 'fell off a ladder' 6", 4, "Ann, 6 weeks, seed 503505607"),
+    ("{ann} 6", 4, "Ann, 6 weeks, seed 503505607"),
     ("Bo slipped 1 --avoid ice --seed -7 --paper letter", 3, "Bo, 1 week, seed -7"),
     (
       "'{long_name} & <the bed by the window>' 'fell off a ladder' 52 --seed -9223372036854775808",
@@ -146,33 +133,22 @@ test "every sheet has the name, the weeks and the seed in use" with scenarios {
   with_tool(() => {
     result = run_command(arguments)
     expect result.exit_code == 0 and result.stdout.starts_with("Saved {count} sheets in leg.\n")
-    for number in 1..=count {
-      file = "leg/sheet-{number.zero_pad("{count}".size)}-of-{count}.svg"
-      expect text_in(file).contains(label)
-    }
+    for file in sheet_files("leg/", count) { expect text_in(file).contains(label) }
   })
 }
 
 test "the seed on the label saves the same sheets again" with scenarios {
   with_tool(() => {
-    expect run_command("Ann 'fell off a ladder' 6 --out ann").exit_code == 0
-    expect run_command("Ann 'fell off a ladder' 6 --seed 503505607 --out again").exit_code == 0
-    for number in 1..=4 {
-      expect read_file("ann/sheet-{number}-of-4.svg") == read_file("again/sheet-{number}-of-4.svg")
-    }
+    expect run_command("{ann} 6 --out ann").exit_code == 0
+    expect run_command("{ann} 6 --seed 503505607 --out again").exit_code == 0
+    for name in sheet_files("", 4) { expect svg_in("ann/{name}") == svg_in("again/{name}") }
   })
-}
-
-fn expect_refusal(result: CommandResult, reason: Str) {
-  expect result.exit_code == 2 and result.stdout == "" and result.stderr.contains(reason)
-  expect scenarios.main_host()
-    .edit_disk(disk => disk.folders.all((path, _) => not path.contains("leg")))
 }
 
 test "refuses a preview of more than 5200 unfolded weeks" with scenarios {
   (weeks, folds) = each((5201, 0), (1_000_000_000, 999_994_799), (1_000_000, 0))
   with_tool(() => {
-    result = run_command("Ann 'fell off a ladder' {weeks} --preview {folds}")
+    result = run_command("{ann} {weeks} --preview {folds}")
     expect_refusal(result, "--preview can show at most 5200 unfolded weeks")
   })
 }
@@ -191,20 +167,16 @@ test "any preview is either saved whole or refused with its reason" (
       expect_refusal(result, "--preview can show at most 5200 unfolded weeks")
     } else {
       expect result.exit_code == 0
-      svg = read_file("leg/preview-{folds}.svg") else ""
+      svg = svg_in("leg/preview-{folds}.svg")
       expect svg.count("class='week'") >= weeks - folds
       expect svg.contains("id='sock'") and svg.count("<svg ") == svg.count("</svg>")
     }
   })
 }
 
-const ann = "Ann 'fell off a ladder'"
-const ladders = "It will read \"Avoid ladders\". To change that, use --avoid.\n"
-
 // The weeks on each of a sheet's strips, going by their countdowns.
 fn weeks_in(file: Str, total: Int) -> Text {
-  svg = read_file(file) else panic("{file} wasn't saved")
-  strips = svg.split_text("class='strip'").list()[1..].map(strip => {
+  strips = svg_in(file).split_text("class='strip'").list()[1..].map(strip => {
     strip.split('>')
       .filter_map(text => {
         if text.starts_with("The last one.") { return "{total}" }
@@ -234,13 +206,10 @@ test "saves only the last extension's sheets, and says where they go" with scena
   )
 
   with_tool(() => {
-    said = "Saved {count} sheets in leg.\nUndo joint {joint}, and keep the foot and the lump. "
-      + "The new pleats are weeks {first} to {total}.\n"
-      + if arguments.starts_with(ann) { ladders } else { "It will read \"Avoid ice\".\n" }
-    expect run_command(arguments) == CommandResult { stdout: said }
+    lettering = if arguments.starts_with(ann) { ladders } else { given("ice") }
+    expect_output(arguments, saved_extension(count, joint, first, total) + lettering)
 
-    series = "leg/extension-{arguments.count("--extend")}"
-    files = List.filled_by(count, index => "{series}-sheet-{index + 1}-of-{count}.svg")
+    files = sheet_files("leg/extension-{arguments.count("--extend")}-", count)
     expect files.map(file => weeks_in(file, total)).join("; ") == strips
     expect count == scenarios.main_host()
       .edit_disk(disk => disk.files.count((path, _) => path.contains("leg")))
@@ -251,8 +220,7 @@ test "every sheet of an extension has the original weeks and every extension" wi
   (total, count) = each((12, 2), (52, 12))
   with_tool(() => {
     expect run_command("{ann} 6 --extend 5:8 --extend 6:{total}").exit_code == 0
-    for number in 1..=count {
-      file = "leg/extension-2-sheet-{number.zero_pad("{count}".size)}-of-{count}.svg"
+    for file in sheet_files("leg/extension-2-", count) {
       expect text_in(file).contains("Ann, 6 weeks, seed 503505607, extended 5:8 6:{total}")
     }
   })
@@ -264,9 +232,8 @@ test "a spliced leg's preview has folds up to the last total" with scenarios {
     expect_refusal(run_command("{ann} 6 --extend 5:8 --preview -1"), "--preview must be from 0 to")
     expect_refusal(run_command("{ann} 6 --extend 5:5206 --preview 5"), "5200")
     expect run_command("{ann} 6 --extend 5:8 --preview 0").exit_code == 0
-    expect run_command("{ann} 6 --extend 5:8 --preview 8")
-      == CommandResult { stdout: "Saved leg/preview-8.svg.\n{ladders}" }
-    expect (read_file("leg/preview-8.svg") else "").contains("id='lump'")
+    expect_output("{ann} 6 --extend 5:8 --preview 8", "Saved leg/preview-8.svg.\n{ladders}")
+    expect svg_in("leg/preview-8.svg").contains("id='lump'")
   })
 }
 
@@ -307,28 +274,22 @@ test "a paler print has the same files and words, and says the same" with scenar
       "Cy 'hit by a bus' 52 --paper letter --out year",
       85,
       "year",
-      "Saved 16 sheets in year.\nIt will read \"Avoid buses\". To change that, use --avoid.\n",
+      "Saved 16 sheets in year.\n" + guessed("buses"),
     ),
-    (
-      "{ann} 6 --extend 5:8",
-      90,
-      "leg",
-      "Saved 2 sheets in leg.\nUndo joint 4, and keep the foot and the lump. "
-        + "The new pleats are weeks 6 to 8.\n{ladders}",
-    ),
+    ("{ann} 6 --extend 5:8", 90, "leg", saved_extension(2, 4, 6, 8) + ladders),
     ("{ann} 6 --preview 6", 80, "leg", "Saved leg/preview-6.svg.\n{ladders}"),
   )
 
   with_tool(() => {
-    expect run_command(arguments) == CommandResult { stdout: said }
+    expect_output(arguments, said)
     names = names_in(folder)
-    full = names.map(name => read_file("{folder}/{name}") else "")
+    full = names.map(name => svg_in("{folder}/{name}"))
     expect not names.is_empty()
 
-    expect run_command("{arguments} --ink {ink}") == CommandResult { stdout: said }
+    expect_output("{arguments} --ink {ink}", said)
     expect names_in(folder) == names
     for index, name in names {
-      read_back.expect_paler(read_file("{folder}/{name}") else "", full[index], ink)
+      read_back.expect_paler(svg_in("{folder}/{name}"), full[index], ink)
     }
   })
 }
@@ -340,14 +301,8 @@ test "--ink 100 saves the same bytes as no --ink" with scenarios {
     expect run_command("{patient} 6 {mode} -o a").exit_code == 0
     expect run_command("{patient} 6 {mode} -o b --ink 100").exit_code == 0
     expect not names_in("a").is_empty() and names_in("a") == names_in("b")
-    for name in names_in("a") { expect read_file("a/{name}") == read_file("b/{name}") }
+    for name in names_in("a") { expect svg_in("a/{name}") == svg_in("b/{name}") }
   })
-}
-
-fn names_in(folder: Str) -> List<Text> {
-  scenarios.main_host()
-    .edit_disk(disk => disk.files.filter_map((path, _) => "{try path.cut_text("{folder}/").1}"))
-    .sorted()
 }
 
 test "refuses an ink that isn't a whole number from 1 to 100" with scenarios {
@@ -362,7 +317,7 @@ fn drawn_by(arguments: Str) -> u32 {
   expect run_command(arguments).exit_code == 0
   var listing = ""
   for name in names_in("leg") {
-    page = read_back.read(read_file("leg/{name}") else "")
+    page = page_in("leg/{name}")
     card = page.card()
     drawn = page.artwork()
     for element in drawn.filter(
@@ -390,11 +345,6 @@ test "every cut, fold, worker, report and lettering is as it was" with scenarios
   with_tool(() => { expect Int(drawn_by(arguments)) == hash })
 }
 
-// The words on a saved sheet that are on no piece, above its label.
-fn instructions_in(file: Str) -> Text {
-  read_back.read(read_file(file) else panic("{file} wasn't saved")).instructions()
-}
-
 test "the knee's card has the seed, on the first sheet and in a preview" with scenarios {
   (mode, saved, file) = each(
     ("", "4 sheets in leg", "leg/sheet-1-of-4.svg"),
@@ -402,18 +352,16 @@ test "the knee's card has the seed, on the first sheet and in a preview" with sc
   )
 
   with_tool(() => {
-    expect run_command("{ann} 6 --seed 7 {mode}").stdout == "Saved {saved}.\n{ladders}"
-    expect read_back.read(read_file(file) else "").card().any(element => element.text == "seed 7")
+    expect_output("{ann} 6 --seed 7 {mode}", "Saved {saved}.\n{ladders}")
+    expect page_in(file).card().any(element => element.text == "seed 7")
   })
 }
 
 test "an extension's first sheet begins with what to check" with scenarios {
   with_tool(() => {
-    said = "Saved 2 sheets in leg.\nUndo joint 5, and keep the foot and the lump. "
-      + "The new pleats are weeks 8 to 12.\n{ladders}"
-    expect run_command("{ann} 6 --seed 7 --extend 5:8 --extend 6:12")
-      == CommandResult { stdout: said }
-    words = instructions_in("leg/extension-2-sheet-1-of-2.svg")
+    said = saved_extension(2, 5, 8, 12) + ladders
+    expect_output("{ann} 6 --seed 7 --extend 5:8 --extend 6:12", said)
+    words = page_in("leg/extension-2-sheet-1-of-2.svg").instructions()
     check = words.cut_text("Undo joint").0
     expect check.contains("card should show 6 weeks and seed 7.")
     expect check.contains("should now end with week 8.") and check.contains("correct the command")
@@ -436,18 +384,16 @@ test "an extension's first sheet says which week its joint is in" with scenarios
   )
 
   with_tool(() => {
-    said = "Saved {count} sheets in leg.\nUndo joint {joint}, and keep the foot and the lump. "
-      + "The new pleats are weeks {week} to {total}.\n{ladders}"
-    expect run_command("{ann} {arguments}") == CommandResult { stdout: said }
-    words = instructions_in("leg/{names_in("leg")[0]}")
+    said = saved_extension(count, joint, week, total) + ladders
+    expect_output("{ann} {arguments}", said)
+    words = page_in("leg/{names_in("leg")[0]}").instructions()
     expect words.contains("at the start of week {week},") and not words.contains("Count")
   })
 }
 
 test "a pale leg's instructions stop at 70%, and its joints' numbers don't pale" with scenarios {
   with_tool(() => {
-    expect run_command("{ann} 6 --ink 10")
-      == CommandResult { stdout: "Saved 4 sheets in leg.\n{ladders}" }
+    expect_output("{ann} 6 --ink 10", "Saved 4 sheets in leg.\n{ladders}")
     expect run_command("{ann} 6 --ink 1 --extend 0:7").exit_code == 0
     for (file, words, color) in [
       ("sheet-1-of-4", "1. Cut", "#766e7f"),
@@ -457,7 +403,7 @@ test "a pale leg's instructions stop at 70%, and its joints' numbers don't pale"
       ("extension-1-sheet-1-of-3", "First, check your leg", "#766e7f"),
       ("extension-1-sheet-3-of-3", "foot", "#77707f"),
     ] {
-      elements = read_back.read(read_file("leg/{file}.svg") else "").elements()
+      elements = page_in("leg/{file}.svg").elements()
       rows = elements.filter(element => element.text == words)
       expect rows.map(row => row.attribute("fill")) == [color]
     }
@@ -466,9 +412,11 @@ test "a pale leg's instructions stop at 70%, and its joints' numbers don't pale"
 
 test "a Hebrew name and cause run from right to left, and the lettering doesn't" with scenarios {
   with_tool(() => {
-    expect run_command("'דן Cohen הבן' 'נפלתי מסולם!' 6 --avoid ladders")
-      == CommandResult { stdout: "Saved 4 sheets in leg.\nIt will read \"Avoid ladders\".\n" }
-    elements = read_back.read(read_file("leg/sheet-1-of-4.svg") else "").elements()
+    expect_output(
+      "'דן Cohen הבן' 'נפלתי מסולם!' 6 --avoid ladders",
+      "Saved 4 sheets in leg.\n" + given("ladders"),
+    )
+    elements = page_in("leg/sheet-1-of-4.svg").elements()
     turned = elements.filter(element => element.attribute("direction") == "rtl")
     expect turned.map(row => row.text) == ["דן Cohen הבן", "דן Cohen הבן", "נפלתי מסולם!"]
   })
@@ -479,9 +427,9 @@ test "an emoji pales with no U+FE0F after it, on the card and in the lettering" 
   (mode, file) = each(("", "sheet-1-of-4"), ("--preview 6", "preview-6"))
   with_tool(() => {
     command = "'Ann {emoji}' 'fell off a ladder' 6 --ink 30"
-    expect run_command(command) == CommandResult { stdout: "Saved 4 sheets in leg.\n{ladders}" }
+    expect_output(command, "Saved 4 sheets in leg.\n{ladders}")
     expect run_command("{command} --avoid {emoji} {mode}").exit_code == 0
-    page = read_back.read(read_file("leg/{file}.svg") else "")
+    page = page_in("leg/{file}.svg")
     lettering = page.elements().filter(element => element.text == "Avoid {emoji}")
     name = page.card().filter(element => element.text == "Ann {emoji}")
     expect not lettering.is_empty() and not name.is_empty()

@@ -1,7 +1,7 @@
 // Makes legs for other tests.
 import ./injury { Injury }
 import ./layout { Layout, Weeks }
-import ./splicing { Extension }
+import ./splicing { Extension, Splice }
 
 pub fn plain(weeks: Weeks) -> Layout { Layout { weeks } }
 
@@ -14,6 +14,8 @@ pub fn spliced(weeks: Weeks, pairs: [(Int, Int)]) -> Layout {
 
   leg
 }
+
+pub fn splice_of(leg: Layout) -> Splice { leg.splice else panic("the leg is plain") }
 
 pub fn injury_with(leg: Layout, seed: Int?) -> Injury {
   Injury("Ann", "fell off a ladder", leg, seed)

@@ -46,12 +46,7 @@ fn windows(svg: Str) -> List<(Int, Int)> {
   })
 }
 
-test "near the end of any recovery, the preview is drawn in time, from thigh to ankle" (
-  weeks: layout.Weeks,
-  pick: u8,
-) {
-  injury = Injury("Ann", "ladders", plain(weeks), 1)
-  folds = max(weeks - Int(pick) % 4, 0)
+fn expect_unbroken(injury: Injury, folds: Int) {
   var reached = 0
   for (left, right) in windows(draw(injury, folds)) {
     expect left == reached
@@ -61,16 +56,16 @@ test "near the end of any recovery, the preview is drawn in time, from thigh to 
   expect reached == foot_x(injury.leg) - injury.leg.folded_length(folds)
 }
 
+test "near the end of any recovery, the preview is drawn in time, from thigh to ankle" (
+  weeks: layout.Weeks,
+  pick: u8,
+) {
+  expect_unbroken(Injury("Ann", "ladders", plain(weeks), 1), max(weeks - Int(pick) % 4, 0))
+}
+
 test "a spliced leg's preview runs unbroken from thigh to ankle" (history: History, pick: u8) {
   leg = history.leg(each(9, 1_000_000_000))
-  folds = max(leg.weeks - Int(pick) % 8, 0)
-  var reached = 0
-  for (left, right) in windows(draw(injury_with(leg, 1), folds)) {
-    expect left == reached
-    reached = right
-  }
-
-  expect reached == foot_x(leg) - leg.folded_length(folds)
+  expect_unbroken(injury_with(leg, 1), max(leg.weeks - Int(pick) % 8, 0))
 }
 
 test "a paler preview is the same picture, paler all over" (strength: Strength, seed: Int) {

@@ -45,9 +45,31 @@ pub fn Element.corners(self) -> List<Point> {
   })
 }
 
-// The corners of each cut and fold. The piece's outline is the first.
-pub fn Piece.lines(self) -> List<List<Point>> {
-  @elements.filter(element => element.is_line()).map(line => line.corners())
+// Each cut and fold. The piece's outline is the first.
+pub fn Piece.marks(self) -> List<Element> { @elements.filter(element => element.is_line()) }
+
+// The corners of each of those.
+pub fn Piece.lines(self) -> List<List<Point>> { @marks().map(line => line.corners()) }
+
+// The joint numbers that are printed between these two distances from the paper's left edge. They
+// run up the page, and reach 3 mm to the left of their baseline.
+fn Piece.joint_numbers(self, from: Int, to: Int) -> List<Int> {
+  @elements
+    .filter(element => from + 30 <= element.origin.x < to)
+    .filter_map(element => (try element.text.strip_prefix("joint ")).to_int())
+}
+
+pub fn Piece.lap_numbers(self) -> List<Int> {
+  (outline, slit) = (@lines()[0], @lines()[1])
+  @joint_numbers(outline.map(point => point.x).min() else 0, slit[0].x)
+}
+
+// A tab begins at the last corner that's level with the strip's top edge.
+pub fn Piece.tab_numbers(self) -> List<Int> {
+  outline = @lines()[0]
+  top = @elements[0].origin.y
+  shoulder = outline.filter(point => point.y == top).map(point => point.x).max() else 0
+  @joint_numbers(shoulder, outline.map(point => point.x).max() else 0)
 }
 
 // Where a text begins on the paper, in whole units.
@@ -203,8 +225,40 @@ pub fn Page.card(self) -> List<Element> {
 // The top of a sheet's label, below which is its footer.
 fn Page.footer_top(self) -> Int { @height / 2 + 886 }
 
-// The words of the notes above the footer, with a space between each row and the next.
+// With a space between each row and the next.
+pub fn words_of(elements: [Element]) -> Text {
+  elements.filter(element => element.is_text()).map(element => element.text).join(" ")
+}
+
+// The words of the notes above the footer.
 pub fn Page.instructions(self) -> Text {
-  rows = @notes.filter(element => element.is_text() and element.anchor().y < @footer_top())
-  rows.map(row => row.text).join(" ")
+  words_of(@notes.filter(element => element.is_text() and element.anchor().y < @footer_top()))
+}
+
+// The last row of text that names a seed, in the notes.
+pub fn Page.label(self) -> List<Element> {
+  texts = @notes.filter(element => element.is_text())
+  seed = texts.last_where(element => element.text.contains("seed")) else return []
+  texts.filter(element => element.anchor().y == seed.anchor().y)
+}
+
+// The notes are inside the printer's margins, and nothing else on the page touches the label.
+pub fn expect_label_is_clear(page: Page) {
+  row = page.label()
+  notes = page.notes.filter(element => element.is_line() or element.is_text())
+  for bounds in notes.map(element => element.bounds()) {
+    expect 80.0 <= bounds.left and bounds.right <= F64(page.width - 80)
+    expect 80.0 <= bounds.top and bounds.bottom <= F64(page.height - 80)
+  }
+
+  lines = page.pieces.flat_map(piece => piece.marks())
+  others = lines + notes.filter(element => not row.has(element))
+  for index, part in row {
+    expect others.all(other => part.bounds().is_clear_of(other.bounds()))
+
+    // Each part begins where the last one ended, but for rounding.
+    if index > 0 {
+      expect (part.bounds().left - row[index - 1].bounds().right).abs() < 0.2
+    }
+  }
 }

@@ -1,5 +1,5 @@
 import ./layout { Weeks }
-import ./legs { History, injury_with, plain, spliced }
+import ./legs { History, injury_with, plain, splice_of, spliced }
 
 fn all_reports(weeks: Weeks, seed: Int) -> List<Text> {
   injury = injury_with(plain(weeks), seed)
@@ -36,7 +36,7 @@ test "no report repeats within two years, counting kept weeks" (history: History
 
 test "the first new week announces its extension, unless it's week three" (history: History) {
   leg = history.leg(each(9, 1_000_000_000))
-  week = leg.splice?.first_week else panic("the leg is plain")
+  week = splice_of(leg).first_week
   expected = if week == 3 {
     "Patient has now seen all of the ceiling."
   } else {

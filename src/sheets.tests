@@ -2,12 +2,12 @@ import fnv
 import unicode
 import ./drawing { Point }
 import ./layout
-import ./legs { History, injury_with, plain, spliced }
-import ./pieces { Line }
+import ./legs { History, injury_with, plain, splice_of, spliced }
 import ./placing { sheet_of_strip }
 import ./preview
-import ./read_back
+import ./read_back { Element, Page, Piece, expect_label_is_clear, words_of }
 import ./reports
+import ./samples { Sample, on_paper, picked_sheets, read_sheet, strip_lines }
 
 fn all_sheets(weeks: layout.Weeks) -> List<Text> {
   injury = injury_with(plain(weeks), 1)
@@ -43,24 +43,10 @@ test "black is used only for cuts and folds" {
   expect printed.count("stroke-dasharray") == marks
 }
 
-// Any leg on either paper, and one of its sheets.
-data Sample { weeks: layout.Weeks, seed: Int, paper: Paper, pick: u32 }
-
-fn Sample.injury(self) -> Injury { injury_with(plain(@weeks), @seed) }
-
-fn Sample.read(self, number: Int) -> read_back.Page {
-  read_back.read(sheet(@injury(), @paper, number))
-}
-
-// The picked sheet, and those that have the knee, the last week and the foot.
-fn Sample.sheet_numbers(self) -> List<Int> {
-  count = sheet_count(@injury().leg)
-  Set.of([1, 1 + Int(@pick) % count, count - 1, count]).keys()
-}
-
 test "a piece's lines are painted last and uncropped, each on a white track" (sample: Sample) {
-  for piece in sample.sheet_numbers().flat_map(number => sample.read(number).pieces) {
-    count = piece.elements.count(element => element.is_line())
+  for piece in picked_sheets(sample.injury(), sample.pick)
+      .flat_map(number => sample.read(number).pieces) {
+    count = piece.marks().size
     expect count > 0
     for pair in piece.elements.last_items(2 * count).chunks(2) {
       (track, line) = (pair[0], pair[1])
@@ -71,7 +57,7 @@ test "a piece's lines are painted last and uncropped, each on a white track" (sa
 }
 
 // What README.md says a line with this pattern is.
-fn documented_meaning(line: read_back.Element) -> Text {
+fn documented_meaning(line: Element) -> Text {
   pattern = line.attribute("stroke-dasharray")
   if pattern == "none" { return "cut" }
   lengths = pattern.words().map(word => word.to_int() else 0)
@@ -85,7 +71,7 @@ fn documented_meaning(line: read_back.Element) -> Text {
 }
 
 test "every sheet's key calls each line what it is" (sample: Sample) {
-  for number in sample.sheet_numbers() {
+  for number in picked_sheets(sample.injury(), sample.pick) {
     page = sample.read(number)
     var patterns = Map<Text, Text>()
     for line in page.notes.filter(element => element.is_line()) {
@@ -105,7 +91,7 @@ test "every sheet's key calls each line what it is" (sample: Sample) {
     expect patterns.size == 3
 
     // test/fold.py shows that each line's class is the way that the paper has to go there.
-    for line in page.pieces.flat_map(piece => piece.elements.filter(element => element.is_line())) {
+    for line in page.pieces.flat_map(piece => piece.marks()) {
       kind = line.attribute("class")
       caption = if kind == "cut" { kind } else { "{kind} fold" }
       expect patterns.get(caption) == line.attribute("stroke-dasharray")
@@ -113,54 +99,26 @@ test "every sheet's key calls each line what it is" (sample: Sample) {
   }
 }
 
-// The joint numbers that are printed between these two distances from the paper's left edge. They
-// run up the page, and reach 3 mm to the left of their baseline.
-fn joint_numbers(piece: read_back.Piece, from: Int, to: Int) -> List<Int> {
-  piece.elements
-    .filter(element => from + 30 <= element.origin.x < to)
-    .filter_map(element => (try element.text.strip_prefix("joint ")).to_int())
-}
-
-fn lap_numbers(piece: read_back.Piece) -> List<Int> {
-  (outline, slit) = (piece.lines()[0], piece.lines()[1])
-  joint_numbers(piece, outline.map(point => point.x).min() else 0, slit[0].x)
-}
-
-// A tab begins at the last corner that's level with the strip's top edge.
-fn tab_numbers(piece: read_back.Piece) -> List<Int> {
-  outline = piece.lines()[0]
-  top = piece.elements[0].origin.y
-  shoulder = outline.filter(point => point.y == top).map(point => point.x).max() else 0
-  joint_numbers(piece, shoulder, outline.map(point => point.x).max() else 0)
-}
-
 test "a tab has its slit's number, and the joints count up from 1" (sample: Sample) {
-  expect tab_numbers(sample.read(1).pieces[0]) == [1]
-  for number in sample.sheet_numbers().filter(number => number > 1) {
+  expect sample.read(1).pieces[0].tab_numbers() == [1]
+  for number in picked_sheets(sample.injury(), sample.pick).filter(number => number > 1) {
     both = sample.read(number - 1).pieces + sample.read(number).pieces
     chain = both.filter(piece => piece.kind != "lump")
     for index in 1..chain.size {
-      (tab, piece) = (tab_numbers(chain[index - 1]), chain[index])
-      expect tab.size == 1 and lap_numbers(piece) == tab
-      expect tab_numbers(piece) == if piece.kind == "foot" { [] } else { [tab[0] + 1] }
+      (tab, piece) = (chain[index - 1].tab_numbers(), chain[index])
+      expect tab.size == 1 and piece.lap_numbers() == tab
+      expect piece.tab_numbers() == if piece.kind == "foot" { [] } else { [tab[0] + 1] }
     }
   }
 }
 
-fn on_paper(lines: [Line], paper: Paper, at: Point) -> List<List<Point>> {
-  (left, top) = (paper.corner().x + at.x, paper.corner().y + at.y)
-  lines.map(line => line.points.map(point => Point { x: left + point.x, y: top + point.y }))
-}
-
 test "a sheet has the very lines that the proofs are about, in their places" (sample: Sample) {
   (injury, paper) = (sample.injury(), sample.paper)
-  for number in sample.sheet_numbers() {
+  for number in picked_sheets(sample.injury(), sample.pick) {
     expected = if number == sheet_count(injury.leg) {
       [on_paper(foot.lines(), paper, foot_at), on_paper([lump.outline()], paper, lump_at)]
     } else {
-      strips_on(injury.leg, number).map(placed => {
-        on_paper(placed.strip.lines(injury.leg, injury.fracture()), paper, placed.at)
-      })
+      strip_lines(injury, paper, number)
     }
 
     page = sample.read(number)
@@ -170,7 +128,7 @@ test "a sheet has the very lines that the proofs are about, in their places" (sa
 }
 
 test "a lost sheet can be printed again on the other paper" (sample: Sample) {
-  for number in sample.sheet_numbers() {
+  for number in picked_sheets(sample.injury(), sample.pick) {
     // What's printed follows the move to the corner of the printed part.
     printed = Paper.all.map(paper => {
       (_, rest) = sheet(sample.injury(), paper, number).cut_text(")'>")
@@ -186,8 +144,8 @@ fn fingerprint(weeks: layout.Weeks, seed: Int?) -> u32 {
   injury = injury_with(plain(weeks), seed)
   var listing = ""
   for number in 1..=sheet_count(injury.leg) {
-    for piece in read_back.read(sheet(injury, :a4, number)).pieces {
-      for line in piece.elements.filter(element => element.is_line()) {
+    for piece in read_sheet(injury, :a4, number).pieces {
+      for line in piece.marks() {
         listing.add("{number} {line.attribute("class")} {drawing.through(line.corners())}\n")
       }
     }
@@ -205,12 +163,12 @@ test fingerprint {
 }
 
 // Measures from the piece's own origin, which is that of its lines, and then slides by `shift`.
-fn on_piece(piece: read_back.Piece, corners: [Point], shift: Int) -> List<Point> {
+fn on_piece(piece: Piece, corners: [Point], shift: Int) -> List<Point> {
   origin = piece.elements[piece.elements.size - 1].origin
   corners.map(point => Point { x: point.x - origin.x + shift, y: point.y - origin.y })
 }
 
-fn painted_teeth(piece: read_back.Piece) -> List<Point> {
+fn painted_teeth(piece: Piece) -> List<Point> {
   bones = piece.elements.filter(element => element.attribute("class") == "bone")
   bones.flat_map(bone => bone.corners())
 }
@@ -231,7 +189,7 @@ test "the lower teeth are cut where the folds carry them to the upper ones" (sam
 
 // The left and right of the card or ribbon that a text is written on, which is the last rectangle
 // under its first letter.
-fn background(text: read_back.Element, earlier: [read_back.Element]) -> (F64, F64) {
+fn background(text: Element, earlier: [Element]) -> (F64, F64) {
   (x, y) = (text.number("x"), text.number("y"))
   card = earlier.last_where(element => {
     element.tag.starts_with("rect ")
@@ -249,8 +207,8 @@ test "any text stays on its card or ribbon, in whatever font it's shown" (words:
   // In 62 weeks, every report that names the culprit comes up.
   text = "ᐊᓂ{words}"
   injury = Injury(text, text, plain(62), Int(pick), text)
-  for number in [1, 1 + Int(pick) % sheet_count(injury.leg)] {
-    for piece in read_back.read(sheet(injury, :a4, number)).pieces {
+  for number in picked_sheets(injury, pick) {
+    for piece in read_sheet(injury, :a4, number).pieces {
       for index, element in piece.elements {
         if element.text.is_ascii() { continue }
         (left, right) = background(element, piece.elements[..index])
@@ -258,32 +216,6 @@ test "any text stays on its card or ribbon, in whatever font it's shown" (words:
         expect left < x and x + element.number("textLength") < right
         expect element.attribute("lengthAdjust") == "spacingAndGlyphs"
       }
-    }
-  }
-}
-
-// The last row of text that names a seed, in the notes.
-fn label_on(page: read_back.Page) -> List<read_back.Element> {
-  texts = page.notes.filter(element => element.is_text())
-  seed = texts.last_where(element => element.text.contains("seed")) else return []
-  texts.filter(element => element.anchor().y == seed.anchor().y)
-}
-
-fn expect_room_of_its_own(row: [read_back.Element], page: read_back.Page) {
-  notes = page.notes.filter(element => element.is_line() or element.is_text())
-  for bounds in notes.map(element => element.bounds()) {
-    expect 80.0 <= bounds.left and bounds.right <= F64(page.width - 80)
-    expect 80.0 <= bounds.top and bounds.bottom <= F64(page.height - 80)
-  }
-
-  lines = page.pieces.flat_map(piece => piece.elements.filter(element => element.is_line()))
-  others = lines + notes.filter(element => not row.has(element))
-  for index, part in row {
-    expect others.all(other => part.bounds().is_clear_of(other.bounds()))
-
-    // Each part begins where the last one ended, but for rounding.
-    if index > 0 {
-      expect (part.bounds().left - row[index - 1].bounds().right).abs() < 0.2
     }
   }
 }
@@ -297,11 +229,11 @@ test "any one sheet gives its leg's name, weeks and seed, in a clear space" (
   injury = Injury(name, "ladders", plain(sample.weeks), sample.seed)
   written: Html = "{unicode.words(name).join(" ")}"
   details = ", {sample.weeks} week{if sample.weeks > 1 { "s" } else { "" }}, seed {sample.seed}"
-  for number in sample.sheet_numbers() {
-    page = read_back.read(sheet(injury, sample.paper, number))
-    row = label_on(page)
+  for number in picked_sheets(sample.injury(), sample.pick) {
+    page = read_sheet(injury, sample.paper, number)
+    row = page.label()
     expect row.map(part => part.text).join("") == written.xml() + details
-    expect_room_of_its_own(row, page)
+    expect_label_is_clear(page)
 
     // "1 to go." is printed at size 24.
     expect row.any(part => part.text.ends_with(details) and part.number("font-size") >= 24.0)
@@ -315,26 +247,23 @@ test "an extension's sheets have just its strips, numbered on to the foot" (
 ) {
   injury = injury_with(history.leg(each(12, 1_000_000_000)), 1)
   (leg, count) = (injury.leg, sheet_count(injury.leg))
-  joint = leg.splice?.joint else panic("the leg is plain")
-  for number in Set.of([1, 1 + Int(pick) % count, count]) {
-    printed = read_back.read(sheet(injury, paper, number)).pieces
-    expect printed.map(piece => piece.lines()) == strips_on(leg, number).map(placed => {
-      on_paper(placed.strip.lines(leg, injury.fracture()), paper, placed.at)
-    })
-
+  joint = splice_of(leg).joint
+  for number in picked_sheets(injury, pick) {
+    printed = read_sheet(injury, paper, number).pieces
+    expect printed.map(piece => piece.lines()) == strip_lines(injury, paper, number)
     if number < count { expect printed.size == min(number, 2) }
     for row, piece in printed {
       lap = joint + max(2 * number - 3, 0) + row
       is_last = number == count and row == printed.size - 1
-      expect lap_numbers(piece) == [lap]
-      expect tab_numbers(piece) == if is_last { [] } else { [lap + 1] }
+      expect piece.lap_numbers() == [lap]
+      expect piece.tab_numbers() == if is_last { [] } else { [lap + 1] }
       expect piece.elements.any(element => element.text == "foot") == is_last
     }
   }
 }
 
 test "an extension's first sheet says how to splice it in" {
-  page = read_back.read(sheet(injury_with(spliced(6, [(5, 8)]), 1), :a4, 1))
+  page = read_sheet(injury_with(spliced(6, [(5, 8)]), 1), :a4, 1)
   words = page.notes.map(element => element.text).join(" ")
   expect words.contains("Undo joint 4") and words.contains("the foot and the lump")
   expect words.contains("The foot goes on last, whatever its number.")
@@ -345,15 +274,15 @@ test "the longest label has every extension, in the seed's size, in a clear spac
   leg = spliced(a - 1, [(a - 2, a), (a - 1, b), (a, c), (b, d)])
   name = each("Ann", "W".repeat(300))
   injury = Injury(name, "fell off a ladder", leg, Int.min_value())
-  page = read_back.read(sheet(injury, each(Paper.all), each(1, 2)))
-  row = label_on(page)
+  page = read_sheet(injury, each(Paper.all), each(1, 2))
+  row = page.label()
   expect row.map(part => part.text) == [
     name,
     ", {a - 1} weeks, seed {Int.min_value()}, extended {a - 2}:{a} {a - 1}:{b} {a}:{c} {b}:{d}",
   ]
 
   expect row[1].number("font-size") == 28.0
-  expect_room_of_its_own(row, page)
+  expect_label_is_clear(page)
 }
 
 test "a paler sheet differs only in its colors, and what it takes to build stops at 70%" (
@@ -362,8 +291,7 @@ test "a paler sheet differs only in its colors, and what it takes to build stops
   strength: Strength,
 ) {
   injury = each(sample.injury(), injury_with(history.leg(), sample.seed))
-  count = sheet_count(injury.leg)
-  for number in Set.of([1, 1 + Int(sample.pick) % count, count]) {
+  for number in picked_sheets(injury, sample.pick) {
     full = sheet(injury, sample.paper, number)
     read_back.expect_paler(sheet(injury, sample.paper, number, strength), full, strength)
   }
@@ -375,9 +303,8 @@ test "at any ink, every word that it takes to build the leg prints without grays
   strength: Strength,
 ) {
   injury = each(sample.injury(), injury_with(history.leg(), sample.seed))
-  count = sheet_count(injury.leg)
-  for number in Set.of([1, 1 + Int(sample.pick) % count, count]) {
-    page = read_back.read(sheet(injury, sample.paper, number, strength))
+  for number in picked_sheets(injury, sample.pick) {
+    page = read_sheet(injury, sample.paper, number, strength)
     joints =
       page.pieces.flat_map(piece => piece.elements.filter(element => element.is_joint_number()))
     expect not joints.is_empty() and joints.all(name => name.attribute("fill") == "#77707f")
@@ -414,10 +341,6 @@ test "any knee's card has its whole seed, in a clear space" (sample: Sample, wor
   }
 }
 
-fn words_of(elements: [read_back.Element]) -> Text {
-  elements.filter(element => element.is_text()).map(element => element.text).join(" ")
-}
-
 // What follows this phrase, up to the next full stop.
 fn phrase_after(words: Str, opening: Str) -> Text {
   (_, some(rest)) = words.cut_text(opening) else return ""
@@ -426,15 +349,15 @@ fn phrase_after(words: Str, opening: Str) -> Text {
 
 // Whether a leg passes the check on an extension's first sheet, going by the words on its knee's
 // card and on its last strip. Those show until the last fold.
-fn passes_check(printed: Injury, first_sheet: read_back.Page) -> Bool {
+fn passes_check(printed: Injury, first_sheet: Page) -> Bool {
   check = first_sheet.instructions().cut_text("Undo joint").0
   (weeks, some(seed)) = phrase_after(check, "card should show ").cut_text(" and ") else return false
   last_week = phrase_after(check, "should now end with week ").to_int() else return false
 
   original = Injury { ..printed, leg: plain(printed.leg.original_weeks()) }
-  card = words_of(read_back.read(sheet(original, :a4, 1)).card())
+  card = words_of(read_sheet(original, :a4, 1).card())
   last_sheet = sheet_of_strip(printed.leg, strip_count(printed.leg) - 1)
-  strips = read_back.read(sheet(printed, :a4, last_sheet)).pieces
+  strips = read_sheet(printed, :a4, last_sheet).pieces
   card.ends_with("Sentence {weeks} {seed}")
     and words_of(strips[strips.size - 1].elements)
       .contains("{reports.heading(last_week)} The last one.")
@@ -445,8 +368,8 @@ test "an extension's check passes its own leg, and none with another seed, weeks
   seed: Int,
 ) {
   leg = history.leg(each(12, 1_000_000_000))
-  earlier = leg.splice?.earlier else panic("the leg is plain")
-  page = read_back.read(sheet(injury_with(leg, seed), :a4, 1))
+  earlier = splice_of(leg).earlier
+  page = read_sheet(injury_with(leg, seed), :a4, 1)
   expect passes_check(injury_with(earlier.value, seed), page)
   expect not passes_check(injury_with(earlier.value, seed ^ 1), page)
   expect not passes_check(injury_with(leg, seed), page)
@@ -467,10 +390,10 @@ test "an extension's instructions are clear of each other, its strip and the mar
     (spliced(999_999_999, [(999_999_997, 1_000_000_000)]), Int.min_value()),
   )
 
-  page = read_back.read(sheet(injury_with(leg, seed), paper, 1))
-  lines = page.pieces[0].elements.filter(element => element.is_line())
-  label_row = label_on(page)
-  expect_room_of_its_own(label_row, page)
+  page = read_sheet(injury_with(leg, seed), paper, 1)
+  lines = page.pieces[0].marks()
+  label_row = page.label()
+  expect_label_is_clear(page)
   rows = page.notes.filter(element => element.is_text() and not label_row.has(element))
   for index, row in rows {
     // The tails of a paragraph's letters may hang into the top of its next row's room.
@@ -488,22 +411,22 @@ test "an extension's joint is at the start of the unfolded week that its sheet n
   history: History,
 ) {
   leg = history.leg(each(12, 1_000_000_000))
-  splice = leg.splice else panic("the leg is plain")
-  page = read_back.read(sheet(injury_with(leg, 1), :a4, 1))
+  splice = splice_of(leg)
+  page = read_sheet(injury_with(leg, 1), :a4, 1)
   told = phrase_after(page.instructions(), "at the start of week ").cut(',').0
   week = told.to_int() else panic("it names no week")
   expect week > splice.folds
 
   // On the leg as it is, that week's heading is the first one after the joint.
-  (earlier, joint) = (injury_with(splice.earlier.value, 1), lap_numbers(page.pieces[0])[0])
+  (earlier, joint) = (injury_with(splice.earlier.value, 1), page.pieces[0].lap_numbers()[0])
   number = sheet_of_strip(earlier.leg, joint)
-  old_strips = read_back.read(sheet(earlier, :a4, number)).pieces
-  undone = old_strips.filter(piece => lap_numbers(piece) == [joint])
+  old_strips = read_sheet(earlier, :a4, number).pieces
+  undone = old_strips.filter(piece => piece.lap_numbers() == [joint])
   expect undone.size == 1
   expect "Week {phrase_after(words_of(undone[0].elements), "Week ")}." == reports.heading(week)
 }
 
-fn runs_right_to_left(row: read_back.Element) -> Bool { row.attribute("direction") == "rtl" }
+fn runs_right_to_left(row: Element) -> Bool { row.attribute("direction") == "rtl" }
 
 test "all of a name's or a cause's rows run the way of its first letter, and no other row turns" (
   words: Text,
@@ -513,9 +436,9 @@ test "all of a name's or a cause's rows run the way of its first letter, and no 
   (name, cause) = each(("דן", "fell"), ("Ann", "3 سلالم"), ("(𞤀)", "٣ cats"))
   rest = " {words} Cohen הבן".repeat(Int(times) % 8)
   injury = Injury(name + rest, cause + rest, plain(62), Int(pick), "סולמות")
-  for number in [1, 1 + Int(pick) % sheet_count(injury.leg)] {
-    page = read_back.read(sheet(injury, :a4, number))
-    var expected = if name == "Ann" { List<read_back.Element>() } else { [label_on(page)[0]] }
+  for number in picked_sheets(injury, pick) {
+    page = read_sheet(injury, :a4, number)
+    var expected = if name == "Ann" { List<Element>() } else { [page.label()[0]] }
     var heading = ""
     for row in page.card() {
       if row.attribute("textLength") == "" {

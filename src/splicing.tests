@@ -1,6 +1,6 @@
 import random
 import ./fracture { Fracture }
-import ./legs { History, spliced }
+import ./legs { History, splice_of, spliced }
 import ./pieces { Strip, strip_count }
 
 // The joint to undo, and the first week of each new strip.
@@ -9,8 +9,6 @@ fn new_strips(weeks: Weeks, pairs: [(Int, Int)]) -> (Int, List<Int>) {
   joint = splice_of(leg).joint
   (joint, List.filled_by(strip_count(leg) - joint, index => Strip(leg, joint + index).first_week))
 }
-
-fn splice_of(leg: Layout) -> Splice { leg.splice else panic("the leg is plain") }
 
 test new_strips {
   6, [(5, 8)]                                 => (4, [6, 8])

@@ -5,9 +5,8 @@ import ./commands {
   ann, expect_output, expect_refusal, given, guessed, ladders, names_in, page_in, saved_extension,
   sheet_files, svg_in, text_in,
 }
-import ./read_back
 
-fn with_tool(scene: fn()) {
+pub fn with_tool(scene: fn()) {
   scenarios.run(main, autostart: false, files: [("taken", "")], scene)
 }
 
@@ -265,52 +264,6 @@ test "refuses an extension that doesn't suit the leg" with scenarios {
   })
 }
 
-test "a paler print has the same files and words, and says the same" with scenarios {
-  (arguments, ink, folder, said) = each(
-    ("{ann} 6", 80, "leg", "Saved 4 sheets in leg.\n{ladders}"),
-    ("{ann} 6", 100, "leg", "Saved 4 sheets in leg.\n{ladders}"),
-    ("{ann} 6", 1, "leg", "Saved 4 sheets in leg.\n{ladders}"),
-    (
-      "Cy 'hit by a bus' 52 --paper letter --out year",
-      85,
-      "year",
-      "Saved 16 sheets in year.\n" + guessed("buses"),
-    ),
-    ("{ann} 6 --extend 5:8", 90, "leg", saved_extension(2, 4, 6, 8) + ladders),
-    ("{ann} 6 --preview 6", 80, "leg", "Saved leg/preview-6.svg.\n{ladders}"),
-  )
-
-  with_tool(() => {
-    expect_output(arguments, said)
-    names = names_in(folder)
-    full = names.map(name => svg_in("{folder}/{name}"))
-    expect not names.is_empty()
-
-    expect_output("{arguments} --ink {ink}", said)
-    expect names_in(folder) == names
-    for index, name in names {
-      read_back.expect_paler(svg_in("{folder}/{name}"), full[index], ink)
-    }
-  })
-}
-
-test "--ink 100 saves the same bytes as no --ink" with scenarios {
-  patient = each(ann, "'דן ㊗' slipped --avoid 🧊 --seed -7 --paper letter")
-  mode = each("", "--preview 6", "--extend 5:8", "--extend 5:8 --preview 5")
-  with_tool(() => {
-    expect run_command("{patient} 6 {mode} -o a").exit_code == 0
-    expect run_command("{patient} 6 {mode} -o b --ink 100").exit_code == 0
-    expect not names_in("a").is_empty() and names_in("a") == names_in("b")
-    for name in names_in("a") { expect svg_in("a/{name}") == svg_in("b/{name}") }
-  })
-}
-
-test "refuses an ink that isn't a whole number from 1 to 100" with scenarios {
-  ink = each("0", "101", "80.5", "80%", "-1", "pale", "''", "", "99999999999999999999")
-  mode = each("", "--preview 6", "--extend 5:8")
-  with_tool(() => expect_refusal(run_command("{ann} 6 {mode} --ink {ink}"), "--ink"))
-}
-
 // A hash of all that a command draws on its pieces, or in its preview, apart from the knee's card
 // and the joints' numbers.
 fn drawn_by(arguments: Str) -> u32 {
@@ -391,25 +344,6 @@ test "an extension's first sheet says which week its joint is in" with scenarios
   })
 }
 
-test "a pale leg's instructions stop at 70%, and its joints' numbers don't pale" with scenarios {
-  with_tool(() => {
-    expect_output("{ann} 6 --ink 10", "Saved 4 sheets in leg.\n{ladders}")
-    expect run_command("{ann} 6 --ink 1 --extend 0:7").exit_code == 0
-    for (file, words, color) in [
-      ("sheet-1-of-4", "1. Cut", "#766e7f"),
-      ("sheet-1-of-4", "joint 1", "#77707f"),
-      ("sheet-1-of-4", "seed 503505607", "#ebeaed"),
-      ("sheet-4-of-4", "The lump.", "#766e7f"),
-      ("extension-1-sheet-1-of-3", "First, check your leg", "#766e7f"),
-      ("extension-1-sheet-3-of-3", "foot", "#77707f"),
-    ] {
-      elements = page_in("leg/{file}.svg").elements()
-      rows = elements.filter(element => element.text == words)
-      expect rows.map(row => row.attribute("fill")) == [color]
-    }
-  })
-}
-
 test "a Hebrew name and cause run from right to left, and the lettering doesn't" with scenarios {
   with_tool(() => {
     expect_output(
@@ -419,20 +353,5 @@ test "a Hebrew name and cause run from right to left, and the lettering doesn't"
     elements = page_in("leg/sheet-1-of-4.svg").elements()
     turned = elements.filter(element => element.attribute("direction") == "rtl")
     expect turned.map(row => row.text) == ["דן Cohen הבן", "דן Cohen הבן", "נפלתי מסולם!"]
-  })
-}
-
-test "an emoji pales with no U+FE0F after it, on the card and in the lettering" with scenarios {
-  emoji = each("㊗", "㊙", "〽", "〰")
-  (mode, file) = each(("", "sheet-1-of-4"), ("--preview 6", "preview-6"))
-  with_tool(() => {
-    command = "'Ann {emoji}' 'fell off a ladder' 6 --ink 30"
-    expect_output(command, "Saved 4 sheets in leg.\n{ladders}")
-    expect run_command("{command} --avoid {emoji} {mode}").exit_code == 0
-    page = page_in("leg/{file}.svg")
-    lettering = page.elements().filter(element => element.text == "Avoid {emoji}")
-    name = page.card().filter(element => element.text == "Ann {emoji}")
-    expect not lettering.is_empty() and not name.is_empty()
-    expect (name + lettering).all(row => row.attribute("style").contains("brightness(30%)"))
   })
 }

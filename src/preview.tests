@@ -1,6 +1,5 @@
 import ./legs { History, injury_with, plain }
 import ./pieces { strip_count }
-import ./read_back
 
 test "what shows has no gap or overlap, and is all but the folded weeks" {
   leg = Layout { weeks: each(1..20) }
@@ -66,9 +65,4 @@ test "near the end of any recovery, the preview is drawn in time, from thigh to 
 test "a spliced leg's preview runs unbroken from thigh to ankle" (history: History, pick: u8) {
   leg = history.leg(each(9, 1_000_000_000))
   expect_unbroken(injury_with(leg, 1), max(leg.weeks - Int(pick) % 8, 0))
-}
-
-test "a paler preview is the same picture, paler all over" (strength: Strength, seed: Int) {
-  (injury, folds) = (Injury("Ann", "ladders", plain(3), seed), each(0, 3))
-  read_back.expect_paler(draw(injury, folds, strength), draw(injury, folds), strength)
 }

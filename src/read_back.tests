@@ -159,56 +159,6 @@ pub fn read(svg: Str) -> Page {
   page
 }
 
-// The red, green and blue of a color such as #fff or #eeb287.
-fn channels(color: Str) -> List<Int> {
-  digits = color.strip_prefix("#") else panic("{color} isn't a color")
-  step = digits.size / 3
-  List.filled_by(3, index => {
-    pair = digits[index * step..(index + 1) * step].repeat(2 / step)
-    Int(pair.parse_digits(16) else panic("{color} isn't a color"))
-  })
-}
-
-// Whether this prints on a printer that makes each dot black or white, whichever is nearer.
-pub fn Element.prints_without_grays(self) -> Bool {
-  rgb = channels(@attribute("fill"))
-  30 * rgb[0] + 59 * rgb[1] + 11 * rgb[2] < 12800
-}
-
-// Every color is mixed with white as README.md says, and nothing else differs. Lines and notes stop
-// at 70%. The joints' numbers don't pale.
-pub fn expect_paler(pale_svg: Str, full_svg: Str, strength: Int) {
-  (pale_page, full_page) = (read(pale_svg), read(full_svg))
-  expect pale_svg.count("<") == full_svg.count("<")
-  expect (pale_page.width, pale_page.height) == (full_page.width, full_page.height)
-  (pales, fulls) = (pale_page.elements(), full_page.elements())
-  for index, full in fulls {
-    is_note = index < full_page.notes.size
-    is_on_piece = not is_note and not full_page.pieces.is_empty()
-    percent = if is_on_piece and full.is_joint_number() {
-      100
-    } else if is_note or full.is_line() {
-      max(strength, 70)
-    } else {
-      strength
-    }
-
-    var restored = copy pales[index]
-    for paint in ["fill", "stroke"] {
-      (was, now) = (full.attribute(paint), pales[index].attribute(paint))
-      if was == "" or was == "none" { continue }
-      for part, value in channels(was) {
-        expect (100 * channels(now)[part] - (25500 - (255 - value) * percent)).abs() <= 100
-        expect value < 255 or channels(now)[part] == 255
-      }
-
-      restored.tag = restored.tag.replace(" {paint}='{now}'", " {paint}='{was}'")
-    }
-
-    expect restored == full
-  }
-}
-
 pub fn Page.elements(self) -> List<Element> { @notes + @artwork() }
 
 // All but the notes.

@@ -1,7 +1,6 @@
 import fnv
 import unicode
 import ./drawing { Point }
-import ./layout
 import ./legs { History, injury_with, plain, splice_of, spliced }
 import ./placing { sheet_of_strip }
 import ./preview
@@ -283,46 +282,6 @@ test "the longest label has every extension, in the seed's size, in a clear spac
 
   expect row[1].number("font-size") == 28.0
   expect_label_is_clear(page)
-}
-
-test "a paler sheet differs only in its colors, and what it takes to build stops at 70%" (
-  sample: Sample,
-  history: History,
-  strength: Strength,
-) {
-  injury = each(sample.injury(), injury_with(history.leg(), sample.seed))
-  for number in picked_sheets(injury, sample.pick) {
-    full = sheet(injury, sample.paper, number)
-    read_back.expect_paler(sheet(injury, sample.paper, number, strength), full, strength)
-  }
-}
-
-test "at any ink, every word that it takes to build the leg prints without grays" (
-  sample: Sample,
-  history: History,
-  strength: Strength,
-) {
-  injury = each(sample.injury(), injury_with(history.leg(), sample.seed))
-  for number in picked_sheets(injury, sample.pick) {
-    page = read_sheet(injury, sample.paper, number, strength)
-    joints =
-      page.pieces.flat_map(piece => piece.elements.filter(element => element.is_joint_number()))
-    expect not joints.is_empty() and joints.all(name => name.attribute("fill") == "#77707f")
-    words = joints + page.notes.filter(element => element.is_text())
-    expect words.all(row => row.prints_without_grays())
-  }
-}
-
-test "a name that looks like a color or a footer is only words" {
-  text = each(
-    "fill='#eeb287'",
-    "<g class='label'>",
-    "<g class='notes'>",
-    "a class='indelible'",
-    "a > b='#",
-  )
-  injury = Injury(text, text, plain(2), 1, text)
-  read_back.expect_paler(sheet(injury, :a4, 1, 10), sheet(injury, :a4, 1), 10)
 }
 
 test "any knee's card has its whole seed, in a clear space" (sample: Sample, words: Text) {

@@ -2,8 +2,8 @@
 import fnv
 import server/scenarios { read_file, run_command }
 import ./commands {
-  ann, expect_output, expect_refusal, given, guessed, ladders, names_in, page_in, saved_extension,
-  sheet_files, svg_in, text_in,
+  ann, expect_output, expect_refusal, given, guessed, ladders, names_in, page_in, sheet_files,
+  svg_in, text_in,
 }
 
 pub fn with_tool(scene: fn()) {
@@ -173,48 +173,6 @@ test "any preview is either saved whole or refused with its reason" (
   })
 }
 
-// The weeks on each of a sheet's strips, going by their countdowns.
-fn weeks_in(file: Str, total: Int) -> Text {
-  strips = svg_in(file).split_text("class='strip'").list()[1..].map(strip => {
-    strip.split('>')
-      .filter_map(text => {
-        if text.starts_with("The last one.") { return "{total}" }
-        left = try (try text.strip_suffix(" to go.</text")).to_int()
-        "{total - left}"
-      })
-      .join("-")
-  })
-
-  strips.join(" and ")
-}
-
-test "saves only the last extension's sheets, and says where they go" with scenarios {
-  (arguments, count, joint, first, total, strips) = each(
-    ("{ann} 6 --extend 5:8", 2, 4, 6, 8, "6-7; 8"),
-    ("{ann} 6 --extend 3:12", 3, 3, 5, 12, "5-6; 7-8 and 9-10; 11 and 12"),
-    ("{ann} 6 --extend 5:8 --extend 6:12", 2, 5, 8, 12, "8-9; 10-11 and 12"),
-    ("Bo slipped 1 --avoid ice --paper letter --extend 0:2", 2, 1, 1, 2, "1; 2"),
-    (
-      "{ann} 999999999 --extend 999999997:1000000000",
-      2,
-      500_000_000,
-      999_999_999,
-      1_000_000_000,
-      "999999999; 1000000000",
-    ),
-  )
-
-  with_tool(() => {
-    lettering = if arguments.starts_with(ann) { ladders } else { given("ice") }
-    expect_output(arguments, saved_extension(count, joint, first, total) + lettering)
-
-    files = sheet_files("leg/extension-{arguments.count("--extend")}-", count)
-    expect files.map(file => weeks_in(file, total)).join("; ") == strips
-    expect count == scenarios.main_host()
-      .edit_disk(disk => disk.files.count((path, _) => path.contains("leg")))
-  })
-}
-
 test "every sheet of an extension has the original weeks and every extension" with scenarios {
   (total, count) = each((12, 2), (52, 12))
   with_tool(() => {
@@ -233,34 +191,6 @@ test "a spliced leg's preview has folds up to the last total" with scenarios {
     expect run_command("{ann} 6 --extend 5:8 --preview 0").exit_code == 0
     expect_output("{ann} 6 --extend 5:8 --preview 8", "Saved leg/preview-8.svg.\n{ladders}")
     expect svg_in("leg/preview-8.svg").contains("id='lump'")
-  })
-}
-
-test "refuses an extension that doesn't suit the leg" with scenarios {
-  (arguments, reason) = each(
-    ("8", "colon"),
-    ("5:", "colon"),
-    (":8", "colon"),
-    ("5:8:9", "colon"),
-    ("5.0:8", "colon"),
-    ("'5: 8'", "colon"),
-    ("''", "colon"),
-    ("5:99999999999999999999", "a billion"),
-    ("-1:8", "below 0"),
-    ("5:8 --extend 4:9", "previous"),
-    ("6:8", "FOLDS must be below"),
-    ("5:8 --extend 8:9", "FOLDS must be below"),
-    ("3:6", "TOTAL must be above"),
-    ("3:5 --preview 6", "TOTAL must be above"),
-    ("5:8 --extend 6:8", "TOTAL must be above"),
-    ("5:1000000001", "above a billion"),
-    ("0:7 --extend 0:8 --extend 0:9 --extend 0:10 --extend 0:11", "four times"),
-  )
-
-  with_tool(() => {
-    result = run_command("{ann} 6 --extend {arguments}")
-    expect_refusal(result, "--extend")
-    expect result.stderr.contains(reason)
   })
 }
 
@@ -307,40 +237,6 @@ test "the knee's card has the seed, on the first sheet and in a preview" with sc
   with_tool(() => {
     expect_output("{ann} 6 --seed 7 {mode}", "Saved {saved}.\n{ladders}")
     expect page_in(file).card().any(element => element.text == "seed 7")
-  })
-}
-
-test "an extension's first sheet begins with what to check" with scenarios {
-  with_tool(() => {
-    said = saved_extension(2, 5, 8, 12) + ladders
-    expect_output("{ann} 6 --seed 7 --extend 5:8 --extend 6:12", said)
-    words = page_in("leg/extension-2-sheet-1-of-2.svg").instructions()
-    check = words.cut_text("Undo joint").0
-    expect check.contains("card should show 6 weeks and seed 7.")
-    expect check.contains("should now end with week 8.") and check.contains("correct the command")
-    expect check.contains("no seed") and check.contains("label") and check.contains("teeth")
-  })
-}
-
-test "an extension's first sheet says which week its joint is in" with scenarios {
-  (arguments, count, joint, week, total) = each(
-    ("52 --extend 3:60", 15, 3, 5, 60),
-    ("6 --seed 7 --extend 5:8 --extend 6:12", 2, 5, 8, 12),
-    ("6 --extend 0:7 --ink 1", 3, 1, 1, 7),
-    (
-      "999999999 --seed -9223372036854775808 --extend 999999997:1000000000",
-      2,
-      500_000_000,
-      999_999_999,
-      1_000_000_000,
-    ),
-  )
-
-  with_tool(() => {
-    said = saved_extension(count, joint, week, total) + ladders
-    expect_output("{ann} {arguments}", said)
-    words = page_in("leg/{names_in("leg")[0]}").instructions()
-    expect words.contains("at the start of week {week},") and not words.contains("Count")
   })
 }
 

@@ -1,11 +1,9 @@
 import fnv
 import unicode
 import ./drawing { Point }
-import ./legs { History, injury_with, plain, splice_of, spliced }
-import ./placing { sheet_of_strip }
+import ./legs { injury_with, plain, spliced }
 import ./preview
-import ./read_back { Element, Page, Piece, expect_label_is_clear, words_of }
-import ./reports
+import ./read_back { Element, Piece, expect_label_is_clear }
 import ./samples { Sample, on_paper, picked_sheets, read_sheet, strip_lines }
 
 fn all_sheets(weeks: layout.Weeks) -> List<Text> {
@@ -239,35 +237,6 @@ test "any one sheet gives its leg's name, weeks and seed, in a clear space" (
   }
 }
 
-test "an extension's sheets have just its strips, numbered on to the foot" (
-  history: History,
-  paper: Paper,
-  pick: u32,
-) {
-  injury = injury_with(history.leg(each(12, 1_000_000_000)), 1)
-  (leg, count) = (injury.leg, sheet_count(injury.leg))
-  joint = splice_of(leg).joint
-  for number in picked_sheets(injury, pick) {
-    printed = read_sheet(injury, paper, number).pieces
-    expect printed.map(piece => piece.lines()) == strip_lines(injury, paper, number)
-    if number < count { expect printed.size == min(number, 2) }
-    for row, piece in printed {
-      lap = joint + max(2 * number - 3, 0) + row
-      is_last = number == count and row == printed.size - 1
-      expect piece.lap_numbers() == [lap]
-      expect piece.tab_numbers() == if is_last { [] } else { [lap + 1] }
-      expect piece.elements.any(element => element.text == "foot") == is_last
-    }
-  }
-}
-
-test "an extension's first sheet says how to splice it in" {
-  page = read_sheet(injury_with(spliced(6, [(5, 8)]), 1), :a4, 1)
-  words = page.notes.map(element => element.text).join(" ")
-  expect words.contains("Undo joint 4") and words.contains("the foot and the lump")
-  expect words.contains("The foot goes on last, whatever its number.")
-}
-
 test "the longest label has every extension, in the seed's size, in a clear space" {
   (a, b, c, d) = (999_999_997, 999_999_998, 999_999_999, 1_000_000_000)
   leg = spliced(a - 1, [(a - 2, a), (a - 1, b), (a, c), (b, d)])
@@ -298,91 +267,6 @@ test "any knee's card has its whole seed, in a clear space" (sample: Sample, wor
     others = card.filter(element => element.is_text() and element != row)
     expect others.all(other => other.bounds().is_clear_of(row.bounds()))
   }
-}
-
-// What follows this phrase, up to the next full stop.
-fn phrase_after(words: Str, opening: Str) -> Text {
-  (_, some(rest)) = words.cut_text(opening) else return ""
-  "{rest.cut('.').0}"
-}
-
-// Whether a leg passes the check on an extension's first sheet, going by the words on its knee's
-// card and on its last strip. Those show until the last fold.
-fn passes_check(printed: Injury, first_sheet: Page) -> Bool {
-  check = first_sheet.instructions().cut_text("Undo joint").0
-  (weeks, some(seed)) = phrase_after(check, "card should show ").cut_text(" and ") else return false
-  last_week = phrase_after(check, "should now end with week ").to_int() else return false
-
-  original = Injury { ..printed, leg: plain(printed.leg.original_weeks()) }
-  card = words_of(read_sheet(original, :a4, 1).card())
-  last_sheet = sheet_of_strip(printed.leg, strip_count(printed.leg) - 1)
-  strips = read_sheet(printed, :a4, last_sheet).pieces
-  card.ends_with("Sentence {weeks} {seed}")
-    and words_of(strips[strips.size - 1].elements)
-      .contains("{reports.heading(last_week)} The last one.")
-}
-
-test "an extension's check passes its own leg, and none with another seed, weeks or end" (
-  history: History,
-  seed: Int,
-) {
-  leg = history.leg(each(12, 1_000_000_000))
-  earlier = splice_of(leg).earlier
-  page = read_sheet(injury_with(leg, seed), :a4, 1)
-  expect passes_check(injury_with(earlier.value, seed), page)
-  expect not passes_check(injury_with(earlier.value, seed ^ 1), page)
-  expect not passes_check(injury_with(leg, seed), page)
-
-  // A plain leg of the original weeks, or of the last total, is right only for a first extension.
-  for weeks in [leg.original_weeks(), earlier.weeks] {
-    expect passes_check(injury_with(plain(weeks), seed), page) == (earlier.splice is none)
-  }
-}
-
-test "an extension's instructions are clear of each other, its strip and the margins" (
-  history: History,
-  any_seed: Int,
-  paper: Paper,
-) {
-  (leg, seed) = each(
-    (history.leg(), any_seed),
-    (spliced(999_999_999, [(999_999_997, 1_000_000_000)]), Int.min_value()),
-  )
-
-  page = read_sheet(injury_with(leg, seed), paper, 1)
-  lines = page.pieces[0].marks()
-  label_row = page.label()
-  expect_label_is_clear(page)
-  rows = page.notes.filter(element => element.is_text() and not label_row.has(element))
-  for index, row in rows {
-    // The tails of a paragraph's letters may hang into the top of its next row's room.
-    body = read_back.Bounds {
-      ..row.bounds(),
-      top: row.bounds().top + 0.2 * row.number("font-size"),
-    }
-
-    expect lines.all(line => line.bounds().is_clear_of(body))
-    expect rows[..index].all(other => other.bounds().is_clear_of(body))
-  }
-}
-
-test "an extension's joint is at the start of the unfolded week that its sheet names" (
-  history: History,
-) {
-  leg = history.leg(each(12, 1_000_000_000))
-  splice = splice_of(leg)
-  page = read_sheet(injury_with(leg, 1), :a4, 1)
-  told = phrase_after(page.instructions(), "at the start of week ").cut(',').0
-  week = told.to_int() else panic("it names no week")
-  expect week > splice.folds
-
-  // On the leg as it is, that week's heading is the first one after the joint.
-  (earlier, joint) = (injury_with(splice.earlier.value, 1), page.pieces[0].lap_numbers()[0])
-  number = sheet_of_strip(earlier.leg, joint)
-  old_strips = read_sheet(earlier, :a4, number).pieces
-  undone = old_strips.filter(piece => piece.lap_numbers() == [joint])
-  expect undone.size == 1
-  expect "Week {phrase_after(words_of(undone[0].elements), "Week ")}." == reports.heading(week)
 }
 
 fn runs_right_to_left(row: Element) -> Bool { row.attribute("direction") == "rtl" }

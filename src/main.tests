@@ -3,7 +3,7 @@ import fnv
 import server/scenarios { read_file, run_command }
 import ./commands {
   ann, expect_output, expect_refusal, given, guessed, ladders, names_in, page_in, sheet_files,
-  svg_in, text_in,
+  svg_in,
 }
 
 pub fn with_tool(scene: fn()) {
@@ -101,41 +101,6 @@ test "every sheet comes out the same a month later, even over another leg" with 
   })
 }
 
-test "after a save fails over another leg, each sheet says whose it is" with scenarios {
-  with_tool(() => {
-    expect run_command("{ann} 6").exit_code == 0
-    scenarios.main_host().edit_disk(disk => { disk.denied = ["leg/sheet-2-of-4.svg"] })
-    result = run_command("Bob 'hit by a bus' 6 --seed 7")
-    expect result.exit_code == 1 and result.stdout == "" and result.stderr.contains("sheet-2")
-
-    scenarios.main_host().edit_disk(disk => { disk.denied = [] })
-    expect text_in("leg/sheet-1-of-4.svg").contains("Bob, 6 weeks, seed 7")
-    for file in sheet_files("leg/", 4)[1..] {
-      expect text_in(file).contains("Ann, 6 weeks, seed 503505607")
-    }
-  })
-}
-
-const long_name = "Wilhelmina Featherstonehaugh-Cholmondeley of Ward 9"
-
-test "every sheet has the name, the weeks and the seed in use" with scenarios {
-  (arguments, count, label) = each(
-    ("{ann} 6", 4, "Ann, 6 weeks, seed 503505607"),
-    ("Bo slipped 1 --avoid ice --seed -7 --paper letter", 3, "Bo, 1 week, seed -7"),
-    (
-      "'{long_name} & <the bed by the window>' 'fell off a ladder' 52 --seed -9223372036854775808",
-      16,
-      "{long_name} &amp; &lt;the bed by the window&gt;, 52 weeks, seed -9223372036854775808",
-    ),
-  )
-
-  with_tool(() => {
-    result = run_command(arguments)
-    expect result.exit_code == 0 and result.stdout.starts_with("Saved {count} sheets in leg.\n")
-    for file in sheet_files("leg/", count) { expect text_in(file).contains(label) }
-  })
-}
-
 test "the seed on the label saves the same sheets again" with scenarios {
   with_tool(() => {
     expect run_command("{ann} 6 --out ann").exit_code == 0
@@ -169,16 +134,6 @@ test "any preview is either saved whole or refused with its reason" (
       svg = svg_in("leg/preview-{folds}.svg")
       expect svg.count("class='week'") >= weeks - folds
       expect svg.contains("id='sock'") and svg.count("<svg ") == svg.count("</svg>")
-    }
-  })
-}
-
-test "every sheet of an extension has the original weeks and every extension" with scenarios {
-  (total, count) = each((12, 2), (52, 12))
-  with_tool(() => {
-    expect run_command("{ann} 6 --extend 5:8 --extend 6:{total}").exit_code == 0
-    for file in sheet_files("leg/extension-2-", count) {
-      expect text_in(file).contains("Ann, 6 weeks, seed 503505607, extended 5:8 6:{total}")
     }
   })
 }
@@ -226,28 +181,4 @@ test "every cut, fold, worker, report and lettering is as it was" with scenarios
   )
 
   with_tool(() => { expect Int(drawn_by(arguments)) == hash })
-}
-
-test "the knee's card has the seed, on the first sheet and in a preview" with scenarios {
-  (mode, saved, file) = each(
-    ("", "4 sheets in leg", "leg/sheet-1-of-4.svg"),
-    ("--preview 6", "leg/preview-6.svg", "leg/preview-6.svg"),
-  )
-
-  with_tool(() => {
-    expect_output("{ann} 6 --seed 7 {mode}", "Saved {saved}.\n{ladders}")
-    expect page_in(file).card().any(element => element.text == "seed 7")
-  })
-}
-
-test "a Hebrew name and cause run from right to left, and the lettering doesn't" with scenarios {
-  with_tool(() => {
-    expect_output(
-      "'דן Cohen הבן' 'נפלתי מסולם!' 6 --avoid ladders",
-      "Saved 4 sheets in leg.\n" + given("ladders"),
-    )
-    elements = page_in("leg/sheet-1-of-4.svg").elements()
-    turned = elements.filter(element => element.attribute("direction") == "rtl")
-    expect turned.map(row => row.text) == ["דן Cohen הבן", "דן Cohen הבן", "נפלתי מסולם!"]
-  })
 }

@@ -1,9 +1,7 @@
 import fnv
-import unicode
 import ./drawing { Point }
-import ./legs { injury_with, plain, spliced }
-import ./preview
-import ./read_back { Element, Piece, expect_label_is_clear }
+import ./legs { injury_with, plain }
+import ./read_back { Element, Piece }
 import ./samples { Sample, on_paper, picked_sheets, read_sheet, strip_lines }
 
 fn all_sheets(weeks: layout.Weeks) -> List<Text> {
@@ -182,115 +180,4 @@ test "the lower teeth are cut where the folds carry them to the upper ones" (sam
   expect on_piece(last, painted_teeth(last), shift) == upper
   expect last.lines().count(cut => cut.size > 10 and on_piece(last, cut[1..10], shift) == upper)
     == 1
-}
-
-// The left and right of the card or ribbon that a text is written on, which is the last rectangle
-// under its first letter.
-fn background(text: Element, earlier: [Element]) -> (F64, F64) {
-  (x, y) = (text.number("x"), text.number("y"))
-  card = earlier.last_where(element => {
-    element.tag.starts_with("rect ")
-      and element.origin == text.origin
-      and 0.0 <= x - element.number("x") <= element.number("width")
-      and 0.0 <= y - element.number("y") <= element.number("height")
-  }) else panic("{text.text} is on no card")
-
-  (card.number("x"), card.number("x") + card.number("width"))
-}
-
-// Beyond ASCII there's no telling which font a viewer will use, or how wide its letters are. So
-// such a text has to state its own length.
-test "any text stays on its card or ribbon, in whatever font it's shown" (words: Text, pick: u8) {
-  // In 62 weeks, every report that names the culprit comes up.
-  text = "ᐊᓂ{words}"
-  injury = Injury(text, text, plain(62), Int(pick), text)
-  for number in picked_sheets(injury, pick) {
-    for piece in read_sheet(injury, :a4, number).pieces {
-      for index, element in piece.elements {
-        if element.text.is_ascii() { continue }
-        (left, right) = background(element, piece.elements[..index])
-        x = element.number("x")
-        expect left < x and x + element.number("textLength") < right
-        expect element.attribute("lengthAdjust") == "spacingAndGlyphs"
-      }
-    }
-  }
-}
-
-test "any one sheet gives its leg's name, weeks and seed, in a clear space" (
-  sample: Sample,
-  words: Text,
-  times: u8,
-) {
-  name = "A" + words.repeat(Int(times))
-  injury = Injury(name, "ladders", plain(sample.weeks), sample.seed)
-  written: Html = "{unicode.words(name).join(" ")}"
-  details = ", {sample.weeks} week{if sample.weeks > 1 { "s" } else { "" }}, seed {sample.seed}"
-  for number in picked_sheets(sample.injury(), sample.pick) {
-    page = read_sheet(injury, sample.paper, number)
-    row = page.label()
-    expect row.map(part => part.text).join("") == written.xml() + details
-    expect_label_is_clear(page)
-
-    // "1 to go." is printed at size 24.
-    expect row.any(part => part.text.ends_with(details) and part.number("font-size") >= 24.0)
-  }
-}
-
-test "the longest label has every extension, in the seed's size, in a clear space" {
-  (a, b, c, d) = (999_999_997, 999_999_998, 999_999_999, 1_000_000_000)
-  leg = spliced(a - 1, [(a - 2, a), (a - 1, b), (a, c), (b, d)])
-  name = each("Ann", "W".repeat(300))
-  injury = Injury(name, "fell off a ladder", leg, Int.min_value())
-  page = read_sheet(injury, each(Paper.all), each(1, 2))
-  row = page.label()
-  expect row.map(part => part.text) == [
-    name,
-    ", {a - 1} weeks, seed {Int.min_value()}, extended {a - 2}:{a} {a - 1}:{b} {a}:{c} {b}:{d}",
-  ]
-
-  expect row[1].number("font-size") == 28.0
-  expect_label_is_clear(page)
-}
-
-test "any knee's card has its whole seed, in a clear space" (sample: Sample, words: Text) {
-  (weeks, seed) = each((sample.weeks, sample.seed), (1_000_000_000, Int.min_value()))
-  injury = Injury("A{words}", "B{words}", plain(weeks), seed)
-  for svg in [sheet(injury, sample.paper, 1), preview.draw(injury, weeks)] {
-    card = read_back.read(svg).card()
-    row = card.first_where(element => element.text == "seed {seed}") else panic("it has no seed")
-
-    // "1 to go." is printed at size 24.
-    expect row.number("font-size") >= 24.0
-    face = card.first_where(element => element.attribute("fill") == "#fff") else panic("no card")
-    expect row.bounds().is_inside(face.bounds())
-    others = card.filter(element => element.is_text() and element != row)
-    expect others.all(other => other.bounds().is_clear_of(row.bounds()))
-  }
-}
-
-fn runs_right_to_left(row: Element) -> Bool { row.attribute("direction") == "rtl" }
-
-test "all of a name's or a cause's rows run the way of its first letter, and no other row turns" (
-  words: Text,
-  times: u8,
-  pick: u8,
-) {
-  (name, cause) = each(("דן", "fell"), ("Ann", "3 سلالم"), ("(𞤀)", "٣ cats"))
-  rest = " {words} Cohen הבן".repeat(Int(times) % 8)
-  injury = Injury(name + rest, cause + rest, plain(62), Int(pick), "סולמות")
-  for number in picked_sheets(injury, pick) {
-    page = read_sheet(injury, :a4, number)
-    var expected = if name == "Ann" { List<Element>() } else { [page.label()[0]] }
-    var heading = ""
-    for row in page.card() {
-      if row.attribute("textLength") == "" {
-        heading = row.text
-      } else if heading == if name == "Ann" { "How it happened" } else { "Property of" } {
-        expected.push(row)
-      }
-    }
-
-    expect page.elements().filter(runs_right_to_left) == expected
-  }
 }

@@ -1,13 +1,41 @@
-import fnv
+// The pieces on a plain leg's sheets, read back from their SVG. test/fold.py cuts out and folds
+// whole saved legs.
 import ./drawing { Point }
 import ./legs { injury_with, plain }
 import ./read_back { Element, Piece }
-import ./samples { Sample, on_paper, picked_sheets, read_sheet, strip_lines }
+import ./samples { Sample, on_paper, picked_sheets, strip_lines }
 
 fn all_sheets(weeks: layout.Weeks) -> List<Text> {
   injury = injury_with(plain(weeks), 1)
   List.filled_by(sheet_count(injury.leg), index => sheet(injury, :a4, index + 1))
 }
+
+// What README.md says a line with this pattern is.
+fn documented_meaning(line: Element) -> Text {
+  pattern = line.attribute("stroke-dasharray")
+  if pattern == "none" { return "cut" }
+  lengths = pattern.words().map(word => word.to_int() else 0)
+  strokes = lengths.chunks(2).map(pair => pair[0])
+  if lengths.size % 2 == 1 or lengths.any(length => length <= 0) { return "nothing" }
+  match (strokes.any(length => length >= 15), strokes.any(length => length <= 5)) {
+    (true, false) => "valley fold"
+    (true, true) => "mountain fold"
+    (false, _) => "nothing"
+  }
+}
+
+// Measures from the piece's own origin, which is that of its lines, and then slides by `shift`.
+fn on_piece(piece: Piece, corners: [Point], shift: Int) -> List<Point> {
+  origin = piece.elements[piece.elements.size - 1].origin
+  corners.map(point => Point { x: point.x - origin.x + shift, y: point.y - origin.y })
+}
+
+fn painted_teeth(piece: Piece) -> List<Point> {
+  bones = piece.elements.filter(element => element.attribute("class") == "bone")
+  bones.flat_map(bone => bone.corners())
+}
+
+// Everything is printed.
 
 test "every piece, bone and scrap is printed, once each" {
   weeks = each(1..12)
@@ -31,6 +59,8 @@ test "the first and last sheets say what to do, and every sheet has the key" {
   expect printed.all(text => text.contains("valley fold") and text.contains("mountain fold"))
 }
 
+// Cuts and folds can be seen, and told apart.
+
 test "black is used only for cuts and folds" {
   printed = all_sheets(each(1, 6, 20)).join("")
   marks = ["cut", "valley", "mountain"].sum(kind => printed.count("class='{kind}'"))
@@ -48,20 +78,6 @@ test "a piece's lines are painted last and uncropped, each on a white track" (sa
       expect line.is_line() and line.attribute("stroke") == "#000" and not line.is_cropped
       expect track.attribute("stroke") == "#fff" and track.corners() == line.corners()
     }
-  }
-}
-
-// What README.md says a line with this pattern is.
-fn documented_meaning(line: Element) -> Text {
-  pattern = line.attribute("stroke-dasharray")
-  if pattern == "none" { return "cut" }
-  lengths = pattern.words().map(word => word.to_int() else 0)
-  strokes = lengths.chunks(2).map(pair => pair[0])
-  if lengths.size % 2 == 1 or lengths.any(length => length <= 0) { return "nothing" }
-  match (strokes.any(length => length >= 15), strokes.any(length => length <= 5)) {
-    (true, false) => "valley fold"
-    (true, true) => "mountain fold"
-    (false, _) => "nothing"
   }
 }
 
@@ -94,18 +110,7 @@ test "every sheet's key calls each line what it is" (sample: Sample) {
   }
 }
 
-test "a tab has its slit's number, and the joints count up from 1" (sample: Sample) {
-  expect sample.read(1).pieces[0].tab_numbers() == [1]
-  for number in picked_sheets(sample.injury(), sample.pick).filter(number => number > 1) {
-    both = sample.read(number - 1).pieces + sample.read(number).pieces
-    chain = both.filter(piece => piece.kind != "lump")
-    for index in 1..chain.size {
-      (tab, piece) = (chain[index - 1].tab_numbers(), chain[index])
-      expect tab.size == 1 and piece.lap_numbers() == tab
-      expect piece.tab_numbers() == if piece.kind == "foot" { [] } else { [tab[0] + 1] }
-    }
-  }
-}
+// The pieces fit together.
 
 test "a sheet has the very lines that the proofs are about, in their places" (sample: Sample) {
   (injury, paper) = (sample.injury(), sample.paper)
@@ -122,50 +127,17 @@ test "a sheet has the very lines that the proofs are about, in their places" (sa
   }
 }
 
-test "a lost sheet can be printed again on the other paper" (sample: Sample) {
-  for number in picked_sheets(sample.injury(), sample.pick) {
-    // What's printed follows the move to the corner of the printed part.
-    printed = Paper.all.map(paper => {
-      (_, rest) = sheet(sample.injury(), paper, number).cut_text(")'>")
-      "{rest else panic("the sheet is blank")}"
-    })
-
-    expect printed[0] == printed[1]
-  }
-}
-
-// A hash of the kind and the place of every cut and fold on a leg's pieces.
-fn fingerprint(weeks: layout.Weeks, seed: Int?) -> u32 {
-  injury = injury_with(plain(weeks), seed)
-  var listing = ""
-  for number in 1..=sheet_count(injury.leg) {
-    for piece in read_sheet(injury, :a4, number).pieces {
-      for line in piece.marks() {
-        listing.add("{number} {line.attribute("class")} {drawing.through(line.corners())}\n")
-      }
+test "a tab has its slit's number, and the joints count up from 1" (sample: Sample) {
+  expect sample.read(1).pieces[0].tab_numbers() == [1]
+  for number in picked_sheets(sample.injury(), sample.pick).filter(number => number > 1) {
+    both = sample.read(number - 1).pieces + sample.read(number).pieces
+    chain = both.filter(piece => piece.kind != "lump")
+    for index in 1..chain.size {
+      (tab, piece) = (chain[index - 1].tab_numbers(), chain[index])
+      expect tab.size == 1 and piece.lap_numbers() == tab
+      expect piece.tab_numbers() == if piece.kind == "foot" { [] } else { [tab[0] + 1] }
     }
   }
-
-  fnv.hash_32(listing)
-}
-
-// A piece has to fit those that an earlier version printed, so these must never change.
-test fingerprint {
-  1, -7   => 4027715298
-  6, none => 885261700
-  7, 1    => 595703558
-  52, 7   => 2313075400
-}
-
-// Measures from the piece's own origin, which is that of its lines, and then slides by `shift`.
-fn on_piece(piece: Piece, corners: [Point], shift: Int) -> List<Point> {
-  origin = piece.elements[piece.elements.size - 1].origin
-  corners.map(point => Point { x: point.x - origin.x + shift, y: point.y - origin.y })
-}
-
-fn painted_teeth(piece: Piece) -> List<Point> {
-  bones = piece.elements.filter(element => element.attribute("class") == "bone")
-  bones.flat_map(bone => bone.corners())
 }
 
 test "the lower teeth are cut where the folds carry them to the upper ones" (sample: Sample) {

@@ -10,7 +10,7 @@
 //
 // They share the helpers in commands.tests, legs.tests, read_back.tests and samples.tests.
 import server/scenarios { run_command }
-import ./commands { ann, expect_output, given, guessed, ladders, svg_in }
+import ./commands { ann, expect_output, expect_refusal, given, guessed, ladders, svg_in }
 
 // The machine has a file called "taken", where no folder can be made.
 pub fn with_tool(scene: fn()) {
@@ -46,9 +46,14 @@ test "refuses what isn't a recovery" with scenarios {
   })
 }
 
+test "says that a name can't be blank" with scenarios {
+  with_tool(() => expect_refusal(run_command("' ' 'fell off a ladder' 6"), "blank"))
+}
+
 test "says so if it can't save" with scenarios {
+  arguments = each("Ann ladders 6 -o taken", "{ann} 6 --out taken")
   with_tool(() => {
-    result = run_command("Ann ladders 6 -o taken")
+    result = run_command(arguments)
     expect result.exit_code == 1 and result.stdout == "" and result.stderr.contains("taken")
   })
 }
@@ -63,6 +68,9 @@ test "says what it saved and what the lettering will read" with scenarios {
     ("Ann 'car accident' 6", "4 sheets in leg", "car accidents"),
     ("Di 'skiing accident' 12 --paper letter", "6 sheets in leg", "skiing accidents"),
     ("Di 'a skiing accident' 7", "4 sheets in leg", "skiing accidents"),
+    ("Ed 'fell over' 2", "3 sheets in leg", "gravity"),
+    ("FLO 'FELL OFF A PONY' 3", "3 sheets in leg", "PONIES"),
+    ("Gus 'tripped over my cat' 8 -o ward/9", "5 sheets in ward/9", "the cat"),
   )
 
   lettering = if arguments.contains("--avoid") { given(culprit) } else { guessed(culprit) }

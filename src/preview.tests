@@ -42,6 +42,12 @@ test "a preview takes the place of the sheets, and can't fold more weeks than th
   })
 }
 
+test "says that a preview has no more folds than WEEKS" with scenarios {
+  with_tool(() => {
+    expect_refusal(run_command("{ann} 6 --preview 7"), "--preview must be from 0 to WEEKS")
+  })
+}
+
 test "a spliced leg's preview has folds up to the last total" with scenarios {
   with_tool(() => {
     expect_refusal(run_command("{ann} 6 --extend 5:8 --preview 9"), "--preview must be from 0 to")

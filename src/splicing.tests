@@ -16,6 +16,8 @@ import ./read_back { Page, expect_label_is_clear, words_of }
 import ./reports
 import ./samples { picked_sheets, read_sheet, strip_lines }
 
+const four_times = "{ann} 7 --extend 1:9 --extend 2:12 --extend 5:13 --extend 9:20"
+
 // The joint to undo, and the first week of each new strip.
 fn new_strips(weeks: Weeks, pairs: [(Int, Int)]) -> (Int, List<Int>) {
   leg = spliced(weeks, pairs)
@@ -90,11 +92,16 @@ test "refuses an extension that doesn't suit the leg" with scenarios {
   })
 }
 
+test "refuses a fifth extension, though it would suit the leg" with scenarios {
+  with_tool(() => expect_refusal(run_command("{four_times} --extend 12:21"), "four"))
+}
+
 test "saves only the last extension's sheets, and says where they go" with scenarios {
   (arguments, count, joint, first, total, strips) = each(
     ("{ann} 6 --extend 5:8", 2, 4, 6, 8, "6-7; 8"),
     ("{ann} 6 --extend 3:12", 3, 3, 5, 12, "5-6; 7-8 and 9-10; 11 and 12"),
     ("{ann} 6 --extend 5:8 --extend 6:12", 2, 5, 8, 12, "8-9; 10-11 and 12"),
+    (four_times, 4, 6, 11, 20, "11-12; 13-14 and 15-16; 17-18 and 19; 20"),
     ("Bo slipped 1 --avoid ice --paper letter --extend 0:2", 2, 1, 1, 2, "1; 2"),
     (
       "{ann} 999999999 --extend 999999997:1000000000",

@@ -10,6 +10,16 @@ from pathlib import Path
 
 CHROMIUM = shutil.which("chromium") or shutil.which("chromium-browser")
 
+# Every script that's given to `ask_chromium` can call these.
+CANVAS = """
+function drawn(image, width, height) {
+  const context = new OffscreenCanvas(width, height).getContext("2d", { willReadFrequently: true });
+  context.drawImage(image, 0, 0, width, height);
+  return context;
+}
+const pixelsOf = (image, ...size) => drawn(image, ...size).getImageData(0, 0, ...size).data;
+"""
+
 
 def skip_without_chromium():
     if not CHROMIUM:
@@ -20,7 +30,8 @@ def skip_without_chromium():
 def ask_chromium(script, body):
     """Runs the script on a page with this body, and returns the JSON that it leaves there."""
     page = Path("page.html").resolve()
-    page.write_text(f"<meta charset='utf-8'><script>{script}</script><body>{body}</body>", "utf-8")
+    head = f"<meta charset='utf-8'><script>{CANVAS}{script}</script>"
+    page.write_text(f"{head}<body>{body}</body>", "utf-8")
 
     # Chromium's sandbox can't start as root, and the page holds only this program's own sheets.
     flags = ["--headless", "--no-sandbox", "--user-data-dir=profile", "--dump-dom"]

@@ -9,13 +9,11 @@ import sys
 from bisect import bisect
 from functools import cache, reduce
 from math import cos, floor, sin, tau
-from pathlib import Path
-from tempfile import mkdtemp
 from xml.etree import ElementTree
 
 from paper import (
-    assert_locks, corners, extend_options, find, flap_cuts, join, lands, layers, lines, make_leg,
-    moved, run, slits, windows,
+    assert_locks, corners, creases_in, extend_options, find, flap_cuts, join, lands, layers, lines,
+    make_leg, moved, page_size, save, slits, windows,
 )
 
 # The lines along the leg on which it's looked at, from above the toes to below the thigh. They
@@ -135,12 +133,11 @@ def painted(element, x, y, clips):
             yield from painted(child, x, y, [corners(paths[clip], x, y), *clips] if clip else clips)
 
 
-def pictured(file):
+def pictured(page):
     """The shape of the leg in a preview, on each row, as far as it's on the page."""
-    page = ElementTree.parse(file).getroot()
     leg = page[-1]
     x, y = moved(leg, 0, 0)
-    page_edge = box(-x, -y, *map(int, page.get("viewBox").split()[2:]))
+    page_edge = box(-x, -y, *page_size(page))
     return covered(painted(leg, -x, -y, [page_edge]))
 
 
@@ -165,8 +162,7 @@ def check(lettering, name, cause, original_weeks, *options, extensions=()):
     def everywhere(look, *arguments):
         return [found for piece, x in placed for found in look(piece, *arguments, x)]
 
-    valleys = sorted({line[0][0] for line in everywhere(lines, "valley")})
-    mountains = sorted({line[0][0] for line in everywhere(lines, "mountain")})
+    valleys, mountains = creases_in(placed, ["valley"]), creases_in(placed, ["mountain"])
     assert len(valleys) == len(mountains) == weeks
     creases = [crease for pair in zip(valleys, mountains) for crease in pair]
     assert creases == sorted(creases), "valleys and mountains have to take turns"
@@ -185,15 +181,16 @@ def check(lettering, name, cause, original_weeks, *options, extensions=()):
     # Across the whole width of the leg, each fold puts its own week out of sight, and no other.
     flat = covered(lines(piece, "cut", x)[:1] for piece, x in placed)
     pleats = list(zip((left for left, _, _, _ in pictures), valleys, mountains))
-    folder = Path(mkdtemp(dir="."))
     for folds in range(weeks + 1):
         shape = fold(flat, pleats[:folds])
         tuck(flaps, creases[: 2 * folds], flat, shape)
 
         # The preview has that shape. A long leg's previews are large, so only some are read.
         if weeks <= 8 or folds in (0, 1, weeks // 2, weeks - 1, weeks):
-            run(*command, *extend_options(extensions), "--preview", folds, "--out", folder)
-            assert pictured(folder / f"preview-{folds}.svg") == shape, f"preview {folds} is wrong"
+            _, saved = save(*command, *extend_options(extensions), "--preview", folds)
+            ((file, page),) = saved.items()
+            assert file.name == f"preview-{folds}.svg"
+            assert pictured(page) == shape, f"preview {folds} is wrong"
 
     # The lower bone isn't creased, so it moves with its root.
     (tongue,) = [cut for cut in everywhere(lines, "cut") if len(cut) > 2 and cut[0] != cut[-1]]

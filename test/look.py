@@ -5,13 +5,12 @@ import re
 from copy import deepcopy
 from itertools import groupby
 from math import dist
-from pathlib import Path
-from tempfile import mkdtemp
 from xml.etree.ElementTree import tostring
 
 from browser import ask_chromium, image, skip_without_chromium
 from paper import (
-    find, flap_cuts, join, joint_numbers, lands, layers, lines, make_leg, read_sheets, run, walk,
+    creases_in, find, flap_cuts, join, joint_numbers, lands, layers, lines, make_leg, page_size,
+    pieces_on, save, walk,
 )
 
 SKIN = (0xEE, 0xB2, 0x87)
@@ -20,9 +19,7 @@ SKIN = (0xEE, 0xB2, 0x87)
 SAMPLER = """
 onload = () => document.body.textContent = JSON.stringify([...document.images].map((image, n) => {
   const [width, height, points] = wanted[n];
-  const context = new OffscreenCanvas(width, height).getContext("2d", { willReadFrequently: true });
-  context.drawImage(image, 0, 0, width, height);
-  const pixels = context.getImageData(0, 0, width, height).data;
+  const pixels = pixelsOf(image, width, height);
   return points.map(([x, y]) => [0, 1, 2].map(part => pixels[4 * (y * width + x) + part]));
 }));
 """
@@ -45,9 +42,7 @@ onload = () => document.body.textContent = JSON.stringify(
 # that's within half a millimeter of either. A box is a left, a top, a right and a bottom.
 INK = """
 function ink(image, [left, top, right, bottom]) {
-  const context = new OffscreenCanvas(...size).getContext("2d", { willReadFrequently: true });
-  context.drawImage(image, 0, 0, ...size);
-  const pixels = context.getImageData(0, 0, ...size).data;
+  const pixels = pixelsOf(image, ...size);
   let box = null;
   for (let y = top; y < bottom; y++) for (let x = left; x < right; x++) {
     const at = 4 * (y * size[0] + x);
@@ -72,11 +67,7 @@ onload = () => {
 # Its images come in pairs, at full strength and paler. It replaces the page with the pairs of colors
 # that each pair has at one place, wherever the first is flat for two pixels around.
 FLAT = """
-function pixels(image) {
-  const context = new OffscreenCanvas(...size).getContext("2d", { willReadFrequently: true });
-  context.drawImage(image, 0, 0, ...size);
-  return new Uint32Array(context.getImageData(0, 0, ...size).data.buffer);
-}
+const pixels = image => new Uint32Array(pixelsOf(image, ...size).buffer);
 onload = () => {
   const images = [...document.images], found = new Set(), steps = [-2, -1, 0, 1, 2];
   const around = steps.flatMap(y => steps.map(x => y * size[0] + x));
@@ -96,8 +87,7 @@ def colors(sheets, points):
     wanted = {file: [] for file in sheets}
     for file, x, y in set(points):
         wanted[file].append((x, y))
-    sizes = {file: map(int, sheet.get("viewBox").split()[2:]) for file, sheet in sheets.items()}
-    asked = json.dumps([[*sizes[file], wanted[file]] for file in sheets])
+    asked = json.dumps([[*page_size(sheet), wanted[file]] for file, sheet in sheets.items()])
     images = "".join(image(file.read_bytes()) for file in sheets)
     seen = ask_chromium(f"const wanted = {asked};{SAMPLER}", images)
     return {
@@ -164,12 +154,9 @@ def at_flaps(sheets, pieces):
     """Tucks each fold in turn. Yields the points that the flaps then show, cover or uncover."""
     placed, _ = join(pieces)
     printed_at = {
-        piece: (file, x, y)
-        for file, sheet in sheets.items()
-        for piece, x, y in find(sheet, "strip") + find(sheet, "foot")
+        piece: (file, x, y) for file, sheet in sheets.items() for piece, x, y in pieces_on(sheet)
     }
-    folded = [lines(piece, kind, x) for piece, x in placed for kind in ("valley", "mountain")]
-    creases = sorted({line[0][0] for found in folded for line in found})
+    creases = creases_in(placed)
 
     for cut in [cut for piece, x in placed for cut in flap_cuts(piece, x)]:
         hinge, stretches = cut[1][0], set()
@@ -206,10 +193,8 @@ def check(name, cause, weeks, *options, extensions=()):
 
 
 def check_cards(name, cause, weeks):
-    folder = Path(mkdtemp(dir="."))
-    run(name, cause, weeks, "--out", folder)
-    sheets = "".join(file.read_text("utf-8") for file in sorted(folder.iterdir()))
-    overruns = ask_chromium(OVERRUNS, sheets)
+    _, sheets = save(name, cause, weeks)
+    overruns = ask_chromium(OVERRUNS, "".join(file.read_text("utf-8") for file in sheets))
     assert overruns == [], f"these run off their cards: {overruns}"
 
 
@@ -227,22 +212,17 @@ def label_apart(sheet):
 
 def check_labels(name, weeks, *options):
     print(ascii(name[:20]), weeks, *options)
-    folder = Path(mkdtemp(dir="."))
-    run(name, "fell off a ladder", weeks, *options, "--out", folder)
-    sheets = list(read_sheets(folder).values())
-    width, height = map(int, sheets[0].get("viewBox").split()[2:])
+    _, saved = save(name, "fell off a ladder", weeks, *options)
+    sheets = list(saved.values())
+    width, height = page_size(sheets[0])
     images = "".join(image(svg) for sheet in sheets for svg in label_apart(sheet))
     seen = ask_chromium(f"const size = [{width}, {height}];{INK}", images)
     for sheet, (name_ink, details_ink, near) in zip(sheets, seen, strict=True):
         assert name_ink and details_ink, "a part of the label can't be seen"
         assert name_ink[2] <= details_ink[0], "the name runs into the weeks"
         assert near == [None, None], f"the label touches something, at {near}"
-        lowest_cut = max(
-            y
-            for kind in ("strip", "foot", "lump")
-            for piece, *at in find(sheet, kind)
-            for _, y in lines(piece, "cut", *at)[0]
-        )
+        outlines = [lines(piece, "cut", x, y)[0] for piece, x, y in pieces_on(sheet)]
+        lowest_cut = max(y for outline in outlines for _, y in outline)
         for left, top, right, bottom in (name_ink, details_ink):
             assert 80 <= left and right <= width - 80 and lowest_cut < top and bottom <= height - 80
 
@@ -253,7 +233,7 @@ def part_of(sheet, part):
     Neither has the joints' numbers. A preview is all pictures.
     """
     page = deepcopy(sheet)
-    pieces = [piece for kind in ("strip", "foot", "lump") for piece, _, _ in find(page, kind)]
+    pieces = [piece for piece, _, _ in pieces_on(page)]
     if pieces:
         page[-1].set("visibility", "visible" if part == "notes" else "hidden")
     for piece in pieces:
@@ -266,11 +246,9 @@ def part_of(sheet, part):
 
 def check_colors(strength, *options):
     print("--ink", strength, *options)
-    folders = [Path(mkdtemp(dir=".")) for _ in range(2)]
-    for folder, ink in zip(folders, [100, strength]):
-        run("Ann", "slipped", 2, "--avoid", "🟥", *options, "--ink", ink, "--out", folder)
-    full, pale = (list(read_sheets(folder).values()) for folder in folders)
-    size = [int(length) for length in full[0].get("viewBox").split()[2:]]
+    command = ["Ann", "slipped", 2, "--avoid", "🟥", *options]
+    full, pale = (list(save(*command, "--ink", ink)[1].values()) for ink in (100, strength))
+    size = page_size(full[0])
     for part in ["pictures"] if "--preview" in options else ["pictures", "notes"]:
         images = "".join(image(part_of(sheet, part)) for pair in zip(full, pale) for sheet in pair)
         seen = ask_chromium(f"const size = {size};{FLAT}", images)
@@ -294,8 +272,7 @@ def through_letters(text):
 
 def needed_letters(file, sheet):
     """Yields the points through each letter of the joints' numbers, and of all that's on no piece."""
-    pieces = [piece for kind in ("strip", "foot", "lump") for piece, _, _ in find(sheet, kind)]
-    on_pieces = {element for piece in pieces for element in piece.iter()}
+    on_pieces = {element for piece, _, _ in pieces_on(sheet) for element in piece.iter()}
     for element, left, top in walk(sheet):
         turned = re.match(r"translate\((\S+) (\S+)\) rotate\(-90\)", element.get("transform", ""))
         if turned:
@@ -312,9 +289,7 @@ def needed_letters(file, sheet):
 
 def check_without_grays(strength, *options):
     print("--ink", strength, *options, "without grays")
-    folder = Path(mkdtemp(dir="."))
-    run("Ann", "fell off a ladder", 2, *options, "--ink", strength, "--out", folder)
-    sheets = read_sheets(folder)
+    _, sheets = save("Ann", "fell off a ladder", 2, *options, "--ink", strength)
     marks = [mark for file, sheet in sheets.items() for mark in marked(file, sheet)]
     assert {meaning for _, meaning in marks} == {"cut", "valley fold", "mountain fold"}
 

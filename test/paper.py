@@ -10,11 +10,19 @@ from tempfile import mkdtemp
 from xml.etree import ElementTree
 
 PRINTER_MARGIN = 80
+PIECE_KINDS = ("strip", "foot", "lump")
 
 
 def run(*arguments):
     command = [os.environ["PROGRAM"], *map(str, arguments)]
     return subprocess.run(command, check=True, stdout=subprocess.PIPE).stdout.decode()
+
+
+def save(*arguments):
+    """Runs the command with a fresh folder. Returns what it said, and each file with its page."""
+    folder = Path(mkdtemp(dir="."))
+    said = run(*arguments, "--out", folder)
+    return said, {file: ElementTree.parse(file).getroot() for file in sorted(folder.iterdir())}
 
 
 def moved(element, x, y):
@@ -58,24 +66,28 @@ def windows(piece, kind, x):
         yield dx + left, dx + left + width, left, " ".join(" ".join(group.itertext()).split())
 
 
-def read_sheets(folder):
-    return {file: ElementTree.parse(file).getroot() for file in sorted(folder.iterdir())}
+def page_size(page):
+    return [int(length) for length in page.get("viewBox").split()[2:]]
+
+
+def pieces_on(sheet):
+    """Each piece, with where it lies on the sheet."""
+    return [found for kind in PIECE_KINDS for found in find(sheet, kind)]
 
 
 def cut_out(sheets):
-    pieces = {"strip": [], "foot": [], "lump": []}
+    pieces = {kind: [] for kind in PIECE_KINDS}
     for sheet in sheets.values():
-        width, height = map(int, sheet.get("viewBox").split()[2:])
+        width, height = page_size(sheet)
         boxes = []
-        for kind, found in pieces.items():
-            for piece, x, y in find(sheet, kind):
-                xs, ys = zip(*(point for cut in lines(piece, "cut", x, y) for point in cut))
-                assert PRINTER_MARGIN <= min(xs) and max(xs) <= width - PRINTER_MARGIN
-                assert PRINTER_MARGIN <= min(ys) and max(ys) <= height - PRINTER_MARGIN
-                for left, right, top, bottom in boxes:
-                    assert right < min(xs) or max(xs) < left or bottom < min(ys) or max(ys) < top
-                boxes.append((min(xs), max(xs), min(ys), max(ys)))
-                found.append(piece)
+        for piece, x, y in pieces_on(sheet):
+            xs, ys = zip(*(point for cut in lines(piece, "cut", x, y) for point in cut))
+            assert PRINTER_MARGIN <= min(xs) and max(xs) <= width - PRINTER_MARGIN
+            assert PRINTER_MARGIN <= min(ys) and max(ys) <= height - PRINTER_MARGIN
+            for left, right, top, bottom in boxes:
+                assert right < min(xs) or max(xs) < left or bottom < min(ys) or max(ys) < top
+            boxes.append((min(xs), max(xs), min(ys), max(ys)))
+            pieces[piece.get("class")].append(piece)
     return pieces
 
 
@@ -98,8 +110,7 @@ def joint_to_undo(first_sheet, pieces, folds):
     seams = [slits(piece, x)[0][0][0] for piece, x in placed[1:]]
     (seam,) = [x for x in seams if start <= x < start + (end - start) / 4]
 
-    folded = [lines(piece, kind, x) for piece, x in placed for kind in ("valley", "mountain")]
-    creases = sorted({line[0][0] for found in folded for line in found})[: 2 * folds]
+    creases = creases_in(placed)[: 2 * folds]
     assert layers(lands(seam, creases), creases)[-1] == seam, "the joint is folded out of sight"
     return 1 + seams.index(seam)
 
@@ -109,19 +120,13 @@ def make_leg(command, extensions):
 
     Returns every sheet, the pieces from the knee to the foot, and the lump.
     """
-    sheets = {}
-
-    def print_sheets(*options):
-        folder = Path(mkdtemp(dir="."))
-        said = run(*command, *options, "--out", folder)
-        saved = read_sheets(folder)
-        sheets.update(saved)
-        return said, next(iter(saved.values())), cut_out(saved)
-
-    _, _, pieces = print_sheets()
+    _, sheets = save(*command)
+    pieces = cut_out(sheets)
     strips, (foot,), (lump,) = pieces["strip"], pieces["foot"], pieces["lump"]
     for count, (folds, _) in enumerate(extensions, 1):
-        said, first_sheet, new = print_sheets(*extend_options(extensions[:count]))
+        said, saved = save(*command, *extend_options(extensions[:count]))
+        sheets.update(saved)
+        first_sheet, new = next(iter(saved.values())), cut_out(saved)
         joint = joint_to_undo(first_sheet, [*strips, foot], folds)
         assert f"Undo joint {joint}," in said, "the sheet and the command name different joints"
         kept_weeks = [len(lines(strip, "valley")) for strip in strips[:joint]]
@@ -154,6 +159,12 @@ def join(pieces):
         placed.append((piece, place))
         doubled.append((min(lines(piece, "cut", place)[0])[0], max(outline)[0]))
     return placed, doubled
+
+
+def creases_in(placed, kinds=("valley", "mountain")):
+    """Where the joined leg is creased, from the knee on."""
+    found = [line for piece, x in placed for kind in kinds for line in lines(piece, kind, x)]
+    return sorted({line[0][0] for line in found})
 
 
 def lands(x, creases):

@@ -48,8 +48,7 @@ onload = () => document.body.textContent = JSON.stringify(
 DARKEST = """
 onload = () => {
   const [grid] = document.images, darkest = [];
-  const context = new OffscreenCanvas(grid.width, grid.height).getContext("2d");
-  context.drawImage(grid, 0, 0);
+  const context = drawn(grid, grid.width, grid.height);
   for (let y = 0; y < grid.height; y += cell) for (let x = 0; x < grid.width; x += cell) {
     darkest.push(context.getImageData(x, y, cell, cell).data.reduce((a, b) => Math.min(a, b)));
   }

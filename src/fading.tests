@@ -1,4 +1,4 @@
-// What --ink does, from one color up to the whole command. test/look.py has Chromium draw the
+// What --ink does, from one color up to the whole command. test/ink.py has Chromium draw the
 // result.
 import server/scenarios { run_command }
 import ./commands {

@@ -25,6 +25,12 @@ def save(*arguments):
     return said, {file: ElementTree.parse(file).getroot() for file in sorted(folder.iterdir())}
 
 
+def first_sheet_of(name, cause, *options):
+    """The SVG with the knee's card. It reuses one folder, as it's called for a thousand names."""
+    run(name, cause, 1, "--avoid", "ice", *options)
+    return Path("leg/sheet-1-of-3.svg").read_text("utf-8")
+
+
 def moved(element, x, y):
     move = re.fullmatch(r"translate\((-?\d+) (-?\d+)\)", element.get("transform", ""))
     return (x + int(move[1]), y + int(move[2])) if move else (x, y)

@@ -151,80 +151,113 @@ def countdowns(weeks, extensions):
     return [total - week for held, total in strips for week in held]
 
 
-def check(lettering, name, cause, original_weeks, *options, extensions=()):
-    print(name, cause, original_weeks, *options, *extensions)
-    command = [name, cause, original_weeks, *options]
-    _, pieces, lump = make_leg(command, extensions)
-    to_go = countdowns(original_weeks, extensions)
-    weeks = len(to_go)
-    placed, doubled = join(pieces)
+class Leg:
+    """A command's pieces, cut out and joined, with what's printed on them."""
 
-    def everywhere(look, *arguments):
-        return [found for piece, x in placed for found in look(piece, *arguments, x)]
+    def __init__(self, command, extensions):
+        self.command = [*command, *extend_options(extensions)]
+        _, pieces, self.lump = make_leg(command, extensions)
+        self.placed, self.doubled = join(pieces)
+        self.valleys = creases_in(self.placed, ["valley"])
+        self.mountains = creases_in(self.placed, ["mountain"])
+        self.creases = [crease for pair in zip(self.valleys, self.mountains) for crease in pair]
+        self.flaps = self.everywhere(flap_cuts)
+        self.pictures = self.everywhere(windows, "week")
+        self.scraps = self.everywhere(windows, "scrap")
+        self.upper_teeth, _ = self.everywhere(lines, "bone")
+        cuts = self.everywhere(lines, "cut")
+        (self.tongue,) = [cut for cut in cuts if len(cut) > 2 and cut[0] != cut[-1]]
 
-    valleys, mountains = creases_in(placed, ["valley"]), creases_in(placed, ["mountain"])
-    assert len(valleys) == len(mountains) == weeks
-    creases = [crease for pair in zip(valleys, mountains) for crease in pair]
-    assert creases == sorted(creases), "valleys and mountains have to take turns"
-    assert not any(left <= crease <= right for left, right in doubled for crease in creases)
+        # The lower bone isn't creased, so it moves as far as its root.
+        self.slide = self.mountains[-1] - lands(self.mountains[-1], self.creases)
 
-    # Each fold covers exactly its own week's picture, and lands where two flaps can hold it.
-    flaps = everywhere(flap_cuts)
-    pictures = everywhere(windows, "week")
-    assert len(pictures) == weeks
-    for week, (left, right, _, words) in enumerate(pictures, 1):
-        assert (f"{to_go[week - 1]} to go." if week < weeks else "The last one.") in words
-        done = creases[: 2 * week]
-        assert right == mountains[week - 1] and lands(right, done) == lands(left, done)
-        assert sum(lands(cut[1][0], done) == lands(right, done) for cut in flaps) == 2
+    def everywhere(self, look, *arguments):
+        return [found for piece, x in self.placed for found in look(piece, *arguments, x)]
 
-    # Across the whole width of the leg, each fold puts its own week out of sight, and no other.
-    flat = covered(lines(piece, "cut", x)[:1] for piece, x in placed)
-    pleats = list(zip((left for left, _, _, _ in pictures), valleys, mountains))
+    def slid(self, points):
+        """Where these points on the lower bone are after the last fold."""
+        return [(x - self.slide, y) for x, y in points]
+
+    def zigzag(self):
+        """Where the pennants' cut edge is after the last fold."""
+        return self.slid(self.tongue[1 + len(self.upper_teeth) : -1])
+
+
+def check_creases(leg, weeks):
+    assert len(leg.valleys) == len(leg.mountains) == weeks
+    assert leg.creases == sorted(leg.creases), "valleys and mountains have to take turns"
+    assert not any(left <= crease <= right for left, right in leg.doubled for crease in leg.creases)
+
+
+def check_weeks(leg, to_go):
+    """Each fold covers exactly its own week's picture, and lands where two flaps can hold it."""
+    assert len(leg.pictures) == len(to_go)
+    for week, (left, right, _, words) in enumerate(leg.pictures, 1):
+        assert (f"{to_go[week - 1]} to go." if week < len(to_go) else "The last one.") in words
+        done = leg.creases[: 2 * week]
+        assert right == leg.mountains[week - 1] and lands(right, done) == lands(left, done)
+        assert sum(lands(cut[1][0], done) == lands(right, done) for cut in leg.flaps) == 2
+
+
+def check_preview(leg, folds, shape):
+    _, saved = save(*leg.command, "--preview", folds)
+    ((file, page),) = saved.items()
+    assert file.name == f"preview-{folds}.svg"
+    assert pictured(page) == shape, f"preview {folds} is wrong"
+
+
+def check_folds(leg, weeks):
+    """Across the whole width of the leg, each fold puts its own week out of sight, and no other."""
+    flat = covered(lines(piece, "cut", x)[:1] for piece, x in leg.placed)
+    pleats = list(zip((left for left, _, _, _ in leg.pictures), leg.valleys, leg.mountains))
     for folds in range(weeks + 1):
         shape = fold(flat, pleats[:folds])
-        tuck(flaps, creases[: 2 * folds], flat, shape)
+        tuck(leg.flaps, leg.creases[: 2 * folds], flat, shape)
 
         # The preview has that shape. A long leg's previews are large, so only some are read.
         if weeks <= 8 or folds in (0, 1, weeks // 2, weeks - 1, weeks):
-            _, saved = save(*command, *extend_options(extensions), "--preview", folds)
-            ((file, page),) = saved.items()
-            assert file.name == f"preview-{folds}.svg"
-            assert pictured(page) == shape, f"preview {folds} is wrong"
+            check_preview(leg, folds, shape)
 
-    # The lower bone isn't creased, so it moves with its root.
-    (tongue,) = [cut for cut in everywhere(lines, "cut") if len(cut) > 2 and cut[0] != cut[-1]]
-    assert tongue[0][0] == tongue[-1][0] == mountains[-1] and min(tongue)[0] > valleys[-1]
-    slide = mountains[-1] - lands(mountains[-1], creases)
-    upper_teeth, _ = everywhere(lines, "bone")
-    assert len(upper_teeth) > 5 and max(upper_teeth)[0] < pictures[0][0]
-    assert [(x - slide, y) for x, y in tongue[1 : 1 + len(upper_teeth)]] == upper_teeth
 
-    # The lump reaches from one bone's slit to the other's, with no slack.
-    upper_slit, lower_slit = slits(*placed[0])[0], slits(*placed[-2])[1]
-    half_span = (lower_slit[0][0] - slide - upper_slit[0][0]) / 2
-    (edge,) = lines(lump, "cut")
+def check_teeth(leg):
+    """The lower bone is joined at the last mountain, and its teeth slide onto the upper ones."""
+    tongue, upper_teeth = leg.tongue, leg.upper_teeth
+    assert tongue[0][0] == tongue[-1][0] == leg.mountains[-1] and min(tongue)[0] > leg.valleys[-1]
+    assert len(upper_teeth) > 5 and max(upper_teeth)[0] < leg.pictures[0][0]
+    assert leg.slid(tongue[1 : 1 + len(upper_teeth)]) == upper_teeth
+
+
+def check_lump(leg):
+    """The lump reaches from one bone's slit to the other's, with no slack."""
+    upper_slit, lower_slit = slits(*leg.placed[0])[0], slits(*leg.placed[-2])[1]
+    half_span = (lower_slit[0][0] - leg.slide - upper_slit[0][0]) / 2
+    (edge,) = lines(leg.lump, "cut")
     for side, slit in [(-1, upper_slit), (1, lower_slit)]:
         neck = [y for x, y in edge if side * x == half_span]
         assert_locks(neck, [y for x, y in edge if side * x > half_span], slit)
 
-    # The scraps end up side by side, and every one puts its ribbon in the same place.
-    scraps = everywhere(windows, "scrap")
-    origin = reached = scraps[0][0]
-    for left, right, part, words in scraps:
-        assert words == lettering
-        assert not any(left < end and start < right for start, end, _, _ in pictures)
-        assert lands(left, creases) == reached == origin + part
-        reached = lands(right, creases)
-    assert reached - origin == int(find(placed[0][0], "scrap")[0][0][0][0].get("width"))
-    ((left, right, part, words),) = everywhere(windows, "pennants")
-    assert left - slide == origin + part and words == lettering
 
-    # Every scrap is level with the rest, and has the same ribbon, letter for letter.
-    ((pennants, x, level),) = everywhere(find, "pennants")
+def check_scraps(leg, lettering):
+    """The scraps end up side by side, and every one puts its ribbon in the same place."""
+    origin = reached = leg.scraps[0][0]
+    for left, right, part, words in leg.scraps:
+        assert words == lettering
+        assert not any(left < end and start < right for start, end, _, _ in leg.pictures)
+        assert lands(left, leg.creases) == reached == origin + part
+        reached = lands(right, leg.creases)
+    assert reached - origin == int(find(leg.placed[0][0], "scrap")[0][0][0][0].get("width"))
+
+
+def check_pennants(leg, lettering):
+    """The pennants arrive on that same ribbon, and fill the gaps in the scraps."""
+    origin, zigzag = leg.scraps[0][0], leg.zigzag()
+    ((left, right, part, words),) = leg.everywhere(windows, "pennants")
+    assert left - leg.slide == origin + part and words == lettering
+
+    # Every scrap is level with them, and has the same ribbon, letter for letter.
+    ((pennants, x, level),) = leg.everywhere(find, "pennants")
     ribbon = [ElementTree.tostring(part) for part in pennants[0]]
-    zigzag = [(x - slide, y) for x, y in tongue[1 + len(upper_teeth) : -1]]
-    for scrap, _, y in everywhere(find, "scrap"):
+    for scrap, _, y in leg.everywhere(find, "scrap"):
         *drawing, gaps = scrap[0]
         assert y == level and [ElementTree.tostring(part) for part in drawing] == ribbon
         top, height = (int(scrap[0].get(key)) for key in ("y", "height"))
@@ -234,8 +267,21 @@ def check(lettering, name, cause, original_weeks, *options, extensions=()):
         assert corners(gaps, origin, y) == zigzag
 
     # They have their lettering all the way across, and only what's around them is painted out.
-    assert (left - slide, right - slide) == (zigzag[0][0], zigzag[-1][0])
-    assert corners(pennants[1], x - slide, level) == zigzag
+    assert (left - leg.slide, right - leg.slide) == (zigzag[0][0], zigzag[-1][0])
+    assert corners(pennants[1], x - leg.slide, level) == zigzag
+
+
+def check(lettering, name, cause, original_weeks, *options, extensions=()):
+    print(name, cause, original_weeks, *options, *extensions)
+    leg = Leg([name, cause, original_weeks, *options], extensions)
+    to_go = countdowns(original_weeks, extensions)
+    check_creases(leg, len(to_go))
+    check_weeks(leg, to_go)
+    check_folds(leg, len(to_go))
+    check_teeth(leg)
+    check_lump(leg)
+    check_scraps(leg, lettering)
+    check_pennants(leg, lettering)
 
 
 for weeks in [*range(1, 21), 52, 105]:

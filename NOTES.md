@@ -16,7 +16,8 @@
    the other, and I can read the instructions and the joints' numbers.
 5. I can print a lost sheet again, and it fits the pieces that I have. The same command makes the
    same leg, and `--ink 100` saves the same bytes as no `--ink`. Another ink or a later version
-   changes no cut, fold, worker, report or lettering. Versions older than commit bbd5bb5 needn't fit.
+   changes no cut, fold, worker, report or lettering. Versions older than commit bbd5bb5 needn't
+   fit.
 6. From any one sheet I can read whose leg it is, its original weeks, its seed and every extension
    so far, and that label never lies on a piece.
 7. A preview is either saved whole or refused with a reason, for any weeks and folds. It has the
@@ -27,40 +28,42 @@
    against my leg, and find its joint. Kept and new pieces make one leg that keeps all these rules.
 
 ## Other rules
-- A recovery is any whole number of weeks from 1 to a billion.
+### Words
+- A name, a cause or a thing to avoid may be any text but a blank. Long text shrinks to fit, and
+  letters that the typewriter font lacks are squeezed or stretched to its spacing.
+- If a name's or a cause's first letter is right-to-left, all its rows run that way, flush left, on
+  the knee's card and in the label. Digits and signs aren't letters. No other text is turned.
+- If the guess finds no thing in the cause, as in "fell over", the lettering is "Avoid gravity". A
+  few common culprits, such as "ladder" and "accident", take their plural with or without an "a". A
+  cause that's all in capitals gets its culprit in capitals.
+- The label's weeks, seed and extensions, and the seed on the knee's card, are always whole, in type
+  that's no smaller than that of "1 to go." The label has those details in one size. Its name stays
+  on one row, and accents that are piled higher than the row are cropped.
+- The knee's card writes its weeks with commas, and an extension's check quotes them so. The check's
+  other numbers, and the label's, have none.
+
+### Weeks
 - Every pleat shows all three jobs. The clot gives way to callus and then to bone as the weeks pass.
-- A name, a cause or a thing to avoid may be any text but a blank. Long text shrinks to fit.
-  Letters that the typewriter font lacks are squeezed or stretched to its spacing.
-- If a name's or a cause's first letter is right-to-left, all its rows run that way, on the card and
-  in the label. Digits and signs aren't letters. The rows are still flush left, and the reports and
-  the lettering always run from left to right.
-- If the guess finds no thing in the cause, as in "fell over", the lettering is "Avoid gravity".
-- A few common culprits, such as "ladder" and "accident", take their plural with or without an "a".
-- A cause that's all in capitals gets its thing to avoid in capitals.
-- Week three's report is always the ceiling, unless it's the last week. No report repeats within two
-  years, counting kept weeks.
+  An extension's works and reports carry on from the last kept week, so the new bone never shrinks.
+- No report repeats within two years, counting kept weeks.
 - An extension's first report begins "Sentence extended to 8 weeks.", with no commas in its TOTAL.
-  If that's week three, it keeps the ceiling, and no report announces the extension.
-- The works and the reports carry on from the last kept week, so the new bone never shrinks.
-- There are at most eight scraps of lettering, so that none is too thin to fold. In a recovery of
-  more than seven weeks, some pleats therefore stack on the one before, and share its flaps.
-- An extension adds no scraps. Those that aren't kept divide the new weeks into stacks that differ
-  by at most one pleat, with the last scrap after the last week. So the last pleat may share its
-  flaps.
+- Week three's report is the ceiling, unless it's the last week. If it's an extension's first, no
+  report announces that extension.
+- There are at most eight scraps, so that none is too thin to fold, and a recovery of more than
+  seven weeks has stacked pleats. The scraps that an extension doesn't keep divide its weeks into
+  stacks that differ by at most one pleat, with the last scrap after the last week. So its last
+  pleat may share its flaps.
 - New strips carry the remaining weeks in twos, with the last by itself. Weeks and joints are
   numbered on from the kept ones, the last tab says "foot", and "N to go" counts to TOTAL.
-- The knee's card has the whole seed, in type that's no smaller than that of "1 to go." An
-  extension's check words the weeks as that card does, with commas. Its other numbers have none.
-- A sheet's label is at least 8 mm from the paper's edges, and clear of the instructions, the
-  sheet's number and the key. Its weeks, seed and extensions are always whole, with no commas in
-  them, in one size of type that's no smaller than that of "1 to go." Its name stays on one row, and
-  accents that are piled higher than the row are cropped.
+
+### Ink
 - `--ink N` shows each red, green or blue value `v` as `255 - (255 - v) * N / 100`, give or take
-  one, even in an emoji. Below 70, the cuts, the folds and all that's on no piece (the instructions,
-  their pictures and the footer) stay as they are at 70. The joints' numbers, and "foot" on a tab,
-  are `#77707f` at every strength. A preview has none of those, so all of it pales.
+  one. The joints' numbers, and "foot" on a tab, are `#77707f` at every strength. A preview has no
+  lines, notes or joints' numbers, so all of it pales.
 - A row of text with an emoji is paled by a CSS filter. A viewer that lacks those shows it at full
   strength. Signs such as © and ™ count, since Unicode lists them as emoji.
-- A sheet's file name has the number of sheets in it. An earlier leg's sheets are left in the
-  folder if it had another number of them.
+
+### Files
+- A sheet's file name has the number of sheets in it. An earlier leg's sheets are left in the folder
+  if it had another number of them.
 - A preview is built in memory, at about 45 KB for each unfolded week. Sheets are saved one by one.
